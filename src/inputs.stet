@@ -1,0 +1,71 @@
+// Reads the command's CSV files. A row that can't be read stops the run, since a report that
+// skipped it could clear a visitor who had no escort.
+import csv
+import ./escort { BadgeRead, Pairing }
+import ./log_time
+
+pub data BadRow { line: Int, problem: Text }
+
+// Calls `handle` with each row's line number, and its trimmed cells in the order of `columns`.
+fn each_row(text: Str, columns: [Str], handle: fn(Int, [Str]) fails BadRow) {
+  {
+    var reader = csv.named_reader(text, ',')
+    reader.rename_columns(name => name.trim().lower_ascii())
+    positions = columns.map(column => {
+      reader.names.find_where(name => name == column)
+        else fail BadRow { line: reader.line, problem: "the header has no column named {column}" }
+    })
+
+    while reader.next() {
+      // A spreadsheet saves an empty row as a line of commas.
+      if reader.row.all(cell => cell.is_blank()) { continue }
+      handle(reader.line, positions.map(position => reader.row[position].trim()))
+    }
+  } catch csv.ParseError(e) {
+    fail BadRow { line: e.line, problem: e.kind.message().text() }
+  }
+}
+
+fn required(cell: Str, column: Str, line: Int) -> Text {
+  if cell.is_empty() { fail BadRow { line, problem: "the {column} is blank" } }
+  cell
+}
+
+pub fn parse_log(text: Str) -> List<BadgeRead> {
+  var log = List<BadgeRead>(), first_form: log_time.Form? = none
+  each_row(text, ["time", "badge", "door"], (line, cells) => {
+    parsed = log_time.parse(cells[0])
+      else fail BadRow { line, problem: "expected a time such as 08:15:00 or 2027-01-07 08:15:00" }
+
+    form = first_form else parsed.form
+    if parsed.form != form {
+      fail BadRow { line, problem: "expected {form.description}, as in the first row" }
+    }
+
+    first_form = form
+    log.push(BadgeRead {
+      time: parsed.time,
+      badge: required(cells[1], "badge", line),
+      door: required(cells[2], "door", line),
+      written_time: cells[0],
+      line,
+    })
+  })
+
+  log
+}
+
+pub fn parse_pairings(text: Str) -> List<Pairing> {
+  var pairings = List<Pairing>()
+  each_row(text, ["visitor", "escort"], (line, cells) => {
+    visitor = required(cells[0], "visitor", line)
+    escort: Text? = if cells[1].is_empty() { none } else { cells[1] }
+    if escort == visitor {
+      fail BadRow { line, problem: "a visitor can't be their own escort" }
+    }
+
+    pairings.push(Pairing { visitor, escort })
+  })
+
+  pairings
+}

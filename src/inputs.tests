@@ -1,0 +1,61 @@
+test "a log's columns are found by name, whatever else the export has" {
+  log = parse_log(
+    "\u{feff}Door,Site, Badge ,TIME\r\n\"Lab, east\",HQ, V1 ,00:00:02\r\n\r\n,,,\r\nDock,HQ,E1,00:00:01"
+  )
+  expect log == [
+    BadgeRead {
+      time: 2_000_000,
+      badge: "V1",
+      door: "Lab, east",
+      written_time: "00:00:02",
+      line: 2,
+    },
+    BadgeRead { time: 1_000_000, badge: "E1", door: "Dock", written_time: "00:00:01", line: 5 },
+  ]
+}
+
+expect parse_log("time,badge,door\n").is_empty()
+
+test "a log with a bad row is refused, with its line" {
+  start = "time,badge,door\n08:00:00,V1,Lab\n"
+  expect parse_log(start + "08:00:01,,Lab") fails BadRow { line: 3, problem: "the badge is blank" }
+  expect parse_log(start + "08:00:01,V1, ") fails BadRow { line: 3, problem: "the door is blank" }
+  expect parse_log(start + each("noon,V1,Lab", "08:00:01,V1", "08:00:01,V1,\"Lab")) fails BadRow {
+    line: 3,
+    ..,
+  }
+
+  expect parse_log(start + "2027-01-07 08:00:01,V1,Lab") fails BadRow {
+    line: 3,
+    problem: "expected a time of day, as in the first row",
+  }
+}
+
+test "a file without its header is refused" {
+  expect parse_log(each("", "08:00:00,V1,Lab\n")) fails BadRow {
+    line: 1,
+    problem: "the header has no column named time",
+  }
+
+  expect parse_log("time,badge,door,Door\n") fails BadRow { line: 1, .. }
+}
+
+test "a visitor may have several escorts, or none" {
+  expect parse_pairings("visitor,escort\nV1,E1\nV1,E2\nV2,\n") == [
+    Pairing { visitor: "V1", escort: "E1" },
+    Pairing { visitor: "V1", escort: "E2" },
+    Pairing { visitor: "V2", escort: none },
+  ]
+}
+
+test "a pairing needs a visitor, who isn't the escort" {
+  expect parse_pairings("visitor,escort\n,E1") fails BadRow {
+    line: 2,
+    problem: "the visitor is blank",
+  }
+
+  expect parse_pairings("visitor,escort\nV1, V1") fails BadRow {
+    line: 2,
+    problem: "a visitor can't be their own escort",
+  }
+}
