@@ -180,3 +180,8 @@ pub fn judge(log: [BadgeRead], pairings: [Pairing], allowed: Seconds) -> List<Cr
 
   crossings
 }
+
+// The rows of the incident table.
+pub fn unescorted(crossings: [Crossing]) -> List<BadgeRead> {
+  crossings.filter(crossing => not crossing.is_escorted).map(crossing => crossing.entry)
+}

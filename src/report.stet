@@ -1,0 +1,36 @@
+// Writes the tables for the incident report.
+import unicode
+import ./escort { Crossing, Pairing, Seconds }
+
+// A heading with its table below it, or by itself if there are no rows.
+fn section<n>(heading: Str, columns: [Text; n], rows: [[Text; n]]) -> Text {
+  if rows.is_empty() { return "{heading}\n" }
+  var cells: List<List<Text>> = [copy columns[..]]
+  for row in rows { cells.push(copy row[..]) }
+  "{heading}\n{unicode.format_table(cells, [])}"
+}
+
+// Each visitor's escorts, as they're shown in a cell.
+fn escort_names(pairings: [Pairing]) -> Map<Text, Text> {
+  var names = Map<Text, Text>()
+  for visitor, own in pairings.group_by(pairing => pairing.visitor) {
+    escorts = Set.of(own.filter_map(pairing => pairing.escort)).keys()
+    names[visitor] = if escorts.is_empty() { "(none)" } else { escorts.join(", ") }
+  }
+
+  names
+}
+
+pub fn incident_table(crossings: [Crossing], pairings: [Pairing], allowed: Seconds) -> Text {
+  escorts_of = escort_names(pairings)
+  rows = escort.unescorted(crossings).map(entry => {
+    escorts = escorts_of.get(entry.badge) else panic("every crossing is a paired visitor's")
+    [entry.written_time, entry.badge, entry.door, escorts, "{entry.line}"]
+  })
+
+  section(
+    "Unescorted crossings: {rows.size} of {crossings.size} (no escort read within {allowed} s)",
+    ["Time", "Visitor", "Door", "Assigned escorts", "Log line"],
+    rows,
+  )
+}
