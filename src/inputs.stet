@@ -1,6 +1,7 @@
 // Reads the command's CSV files. A row that can't be read stops the run, since a report that
 // skipped it could clear a visitor who had no escort.
 import csv
+import ./doors { Point }
 import ./escort { BadgeRead, Pairing }
 import ./log_time
 
@@ -68,4 +69,26 @@ pub fn parse_pairings(text: Str) -> List<Pairing> {
   })
 
   pairings
+}
+
+fn parse_position(x: Str, y: Str, line: Int) -> Point? {
+  if x.is_empty() and y.is_empty() { return none }
+  (some(column), some(row)) = (x.to_int(), y.to_int())
+    else fail BadRow { line, problem: "expected whole numbers of pixels for x and y" }
+  Point { x: column, y: row }
+}
+
+pub fn parse_positions(text: Str) -> Map<Text, Point?> {
+  var positions = Map<Text, Point?>()
+  each_row(text, ["door", "x", "y"], (line, cells) => {
+    door = required(cells[0], "door", line)
+    position = parse_position(cells[1], cells[2], line)
+    if positions.get(door) is some(earlier) and earlier != position {
+      fail BadRow { line, problem: "an earlier row gives this door another position" }
+    }
+
+    positions[door] = position
+  })
+
+  positions
 }

@@ -59,3 +59,17 @@ test "a pairing needs a visitor, who isn't the escort" {
     problem: "a visitor can't be their own escort",
   }
 }
+
+test "a door has one position, or none" {
+  positions = parse_positions("door,x,y\nLab,3,-4\nYard,,\nLab, 3, -4")
+  expect positions == Map.of_pairs([("Lab", some(Point { x: 3, y: -4 })), ("Yard", none)])
+  expect parse_positions("door,x,y\nLab,3,4\n" + each("Lab,3,5", "Lab,,")) fails BadRow {
+    line: 3,
+    problem: "an earlier row gives this door another position",
+  }
+
+  expect parse_positions("door,x,y\n" + each("Lab,3,", "Lab,,4", "Lab,3.5,4")) fails BadRow {
+    line: 2,
+    problem: "expected whole numbers of pixels for x and y",
+  }
+}

@@ -10,17 +10,26 @@ const sample_log = """
   09:00:00,V2,Roof
   09:30:11,E2,Lab
   12:00:00,S9,Yard
+  10:00:00,V1,Yard
+  10:00:00,E2,Yard
   """
 
 const sample_pairings = "visitor,escort\nV1,E1\nV1,E2\nV1,E1\nV2,\n"
-const inputs_named = "--log log --pairings pairings"
+const sample_doors = "door,x,y\nLobby,20,20\nLab,100,20\nRoof,120,5\n"
+const sample_plan = concat(["P6 120 80 255\n", List.filled(120 * 80 * 3, u8(255))])
+const inputs_named = "--log log --plan plan --doors doors --pairings pairings"
 const command = "{inputs_named} --seconds 10"
 
 fn with_sample(scene: fn()) {
   scenarios.run(
     main,
     autostart: false,
-    files: [("log", sample_log), ("pairings", sample_pairings)],
+    files: [
+      ("log", sample_log),
+      ("plan", sample_plan),
+      ("doors", sample_doors),
+      ("pairings", sample_pairings),
+    ],
     scene,
   )
 }
@@ -31,10 +40,15 @@ fn refusal(exit_code: u8, message: Str) -> CommandResult {
 
 test "the report for a sample day" with scenarios {
   expected = """
-    Unescorted crossings: 2 of 3 (no escort read within 10 s)
+    Unescorted crossings: 2 of 4 (no escort read within 10 s)
     Time      Visitor  Door  Assigned escorts  Log line
     09:00:00  V2       Roof  (none)            6
     09:30:00  V1       Lab   E1, E2            2
+
+    Unplaced reads: 2
+    Time      Visitor  Door  Not drawn because          Log line
+    09:00:00  V2       Roof  120,5 is outside the plan  6
+    10:00:00  V1       Yard  no position                9
 
     """
   with_sample(() => {
@@ -45,8 +59,9 @@ test "the report for a sample day" with scenarios {
 test "a day with no reads" with scenarios {
   with_sample(() => {
     write_file("log", "time,badge,door\n")
-    expect run_command(command)
-      == CommandResult { stdout: "Unescorted crossings: 0 of 0 (no escort read within 10 s)\n" }
+    expect run_command(command) == CommandResult {
+      stdout: "Unescorted crossings: 0 of 0 (no escort read within 10 s)\n\nUnplaced reads: 0\n",
+    }
   })
 }
 
@@ -62,6 +77,10 @@ test "bad input is refused, and nothing is reported" with scenarios {
     write_file("pairings", "visitor,escort\nV1,V1\n")
     expect run_command(command)
       == refusal(1, "pairings: line 2: a visitor can't be their own escort")
+    write_file("doors", "door,x\n")
+    expect run_command(command) == refusal(1, "doors: line 1: the header has no column named y")
+    write_file("plan", "GIF89a")
+    expect run_command(command) == refusal(1, "plan: the file isn't a PPM picture (P3 or P6)")
     write_file("log", [0xff, 0xfe])
     expect run_command(command) == refusal(1, "log: the file isn't UTF-8 text")
   })

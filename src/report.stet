@@ -1,5 +1,6 @@
 // Writes the tables for the incident report.
 import unicode
+import ./doors { Doors }
 import ./escort { Crossing, Pairing, Seconds }
 
 // A heading with its table below it, or by itself if there are no rows.
@@ -31,6 +32,24 @@ pub fn incident_table(crossings: [Crossing], pairings: [Pairing], allowed: Secon
   section(
     "Unescorted crossings: {rows.size} of {crossings.size} (no escort read within {allowed} s)",
     ["Time", "Visitor", "Door", "Assigned escorts", "Log line"],
+    rows,
+  )
+}
+
+pub fn unplaced_table(crossings: [Crossing], site: Doors) -> Text {
+  rows = site.unplaced(crossings).map(entry => {
+    reason = if site.positions.get(entry.door) is some(some(point)) {
+      "{point.x},{point.y} is outside the plan"
+    } else {
+      "no position"
+    }
+
+    [entry.written_time, entry.badge, entry.door, reason, "{entry.line}"]
+  })
+
+  section(
+    "Unplaced reads: {rows.size}",
+    ["Time", "Visitor", "Door", "Not drawn because", "Log line"],
     rows,
   )
 }

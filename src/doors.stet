@@ -1,0 +1,31 @@
+// Where the doors are on the plan.
+import ./escort { BadgeRead, Crossing }
+
+// A pixel, counted from 0 at the top left.
+pub data Point { x: Int, y: Int }
+
+// A door that's listed without a position has none.
+pub data Doors { positions: Map<Text, Point?>, plan_width: Int, plan_height: Int }
+
+// Returns none unless the door has a position that's on the plan.
+pub fn Doors.place(self, door: Str) -> Point? {
+  claim every point: Point {
+    (result == point)
+      == (@positions.get(door) is some(some(listed))
+        and listed == point
+        and 0 <= point.x < @plan_width
+        and 0 <= point.y < @plan_height)
+  }
+
+  point = try try @positions.get(door)
+  if 0 <= point.x < @plan_width and 0 <= point.y < @plan_height { point } else { none }
+}
+
+// The visitors' reads that can't be drawn.
+pub fn Doors.unplaced(self, crossings: [Crossing]) -> List<BadgeRead> {
+  claim every crossing in crossings {
+    result.has(crossing.entry) == (@place(crossing.entry.door) is none)
+  }
+
+  crossings.map(crossing => crossing.entry).filter(entry => @place(entry.door) is none)
+}
