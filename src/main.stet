@@ -4,23 +4,30 @@ import io
 import system
 import ./doors { Doors }
 import ./escort
+import ./floor_map
 import ./inputs
+import ./palette
 import ./picture { Picture }
 import ./ppm
 import ./report
 
-// Lists the doors that visitors crossed with no escort.
+// Draws visitors' trails on a floor plan, and lists the doors that they crossed with no escort.
 data Options {
   log: cli.File,            // the door-reader log: CSV with the columns time, badge and door
   plan: cli.File,           // the floor plan: a PPM picture
   doors: cli.File,          // each door's pixel on the plan: CSV with the columns door, x and y
   pairings: cli.File,       // who escorts whom: CSV with the columns visitor and escort
   seconds: escort.Seconds,  // how long before or after a visitor's read an escort's may come
+  out: cli.File,            // where to save the picture, as PPM
 }
 
 Options is cli.Cli { seconds as "--seconds N" }
 
-type Failure = bad_input(Text) | read_failed(Text) | write_failed(Text)
+// Nothing is saved but the picture, and only where no input is.
+claim before io.save(path, _) { is_an_input(out: path) returned false }
+claim never uses files except [files.read, io.save]
+
+type Failure = bad_input(Text) | read_failed(Text) | out_is_input | write_failed(Text)
 
 fn read_bytes(path: Path) -> List<u8> {
   io.read(path) catch e { fail Failure.read_failed(e.unquoted()) }
@@ -37,6 +44,23 @@ fn read_csv<T: Owned>(path: Path, parse: fn(Str) -> T fails inputs.BadRow) -> T 
   parse(text) catch e { fail Failure.bad_input("{path}: line {e.line}: {e.problem}") }
 }
 
+fn is_an_input(out: Path, options: Options) -> Bool {
+  io.is_same_file(out, options.log.path())
+    or io.is_same_file(out, options.plan.path())
+    or io.is_same_file(out, options.doors.path())
+    or io.is_same_file(out, options.pairings.path())
+}
+
+fn save_picture(image: Picture, options: Options) {
+  out = options.out.path()
+  {
+    if is_an_input(out, options) { fail Failure.out_is_input }
+    io.save(out, ppm.encode(image))
+  } catch io.Error(e) {
+    fail Failure.write_failed(e.unquoted())
+  }
+}
+
 fn run(options: Options) {
   log = read_csv(options.log.path(), inputs.parse_log)
   plan = read_plan(options.plan.path())
@@ -45,6 +69,9 @@ fn run(options: Options) {
 
   site = Doors { positions, plan_width: plan.width, plan_height: plan.height }
   crossings = escort.judge(log, pairings, options.seconds)
+  inks = palette.assign(pairings)
+  save_picture(floor_map.draw(plan, crossings, site, inks), options)
+
   tables = [
     report.incident_table(crossings, pairings, options.seconds),
     report.unplaced_table(crossings, site),
@@ -64,6 +91,7 @@ fn main() -> u8 {
     return match failure {
       :bad_input(message) => report_error(1, message)
       :read_failed(message) => report_error(2, message)
+      :out_is_input => report_error(2, "--out is one of the input files")
       :write_failed(message) => report_error(3, message)
     }
   }

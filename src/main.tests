@@ -1,5 +1,7 @@
 // These tests run the real main on a simulated machine.
-import server/scenarios { CommandResult, run_command, start_command, write_file }
+import server/scenarios {
+  CommandResult, check_all_or_nothing, read_file_bytes, run_command, start_command, write_file,
+}
 
 const sample_log = """
   time,badge,door
@@ -17,7 +19,7 @@ const sample_log = """
 const sample_pairings = "visitor,escort\nV1,E1\nV1,E2\nV1,E1\nV2,\n"
 const sample_doors = "door,x,y\nLobby,20,20\nLab,100,20\nRoof,120,5\n"
 const sample_plan = concat(["P6 120 80 255\n", List.filled(120 * 80 * 3, u8(255))])
-const inputs_named = "--log log --plan plan --doors doors --pairings pairings"
+const inputs_named = "--log log --plan plan --doors doors --pairings pairings --out map"
 const command = "{inputs_named} --seconds 10"
 
 fn with_sample(scene: fn()) {
@@ -56,12 +58,57 @@ test "the report for a sample day" with scenarios {
   })
 }
 
+fn saved_map() -> Picture {
+  ppm.decode(read_file_bytes("map") else panic("the map was saved"))
+}
+
+test "the picture for a sample day" with scenarios {
+  with_sample(() => {
+    expect run_command(command).exit_code == 0
+    map = saved_map()
+    expect map.width == 120 and map.height == 80
+
+    // The lobby is circled in V1's blue, and so is the lab, which is red too.
+    expect map.pixel(20, 12) == [0x12, 0x57, 0xc9] and map.pixel(20, 20) == [255, 255, 255]
+    expect map.pixel(100, 12) == [0x12, 0x57, 0xc9] and map.pixel(100, 20) == [234, 38, 38]
+
+    // The roof is a pixel outside the plan, and no part of its circle shows.
+    expect map.pixel(each(110..120), 5) == [255, 255, 255]
+  })
+}
+
+test "the picture is never saved over an input" with scenarios {
+  with_sample(() => {
+    input = each("log", "plan", "doors", "pairings")
+    before = read_file_bytes(input)
+    expect run_command(command.replace("--out map", "--out ./{input}"))
+      == refusal(2, "--out is one of the input files")
+    expect read_file_bytes(input) == before
+  })
+}
+
+test "whatever fails, the picture is the old one or the new one" with scenarios {
+  with_sample(() => {
+    write_file("map", "yesterday's")
+    check_all_or_nothing(command)
+  })
+}
+
+test "a picture that can't be saved is a failure" with scenarios {
+  with_sample(() => {
+    expect run_command(command.replace("--out map", "--out gone/map"))
+      == refusal(3, "gone/map: no such file or folder")
+  })
+}
+
 test "a day with no reads" with scenarios {
   with_sample(() => {
     write_file("log", "time,badge,door\n")
     expect run_command(command) == CommandResult {
       stdout: "Unescorted crossings: 0 of 0 (no escort read within 10 s)\n\nUnplaced reads: 0\n",
     }
+
+    expect saved_map() == ppm.decode(sample_plan)
   })
 }
 
@@ -83,6 +130,7 @@ test "bad input is refused, and nothing is reported" with scenarios {
     expect run_command(command) == refusal(1, "plan: the file isn't a PPM picture (P3 or P6)")
     write_file("log", [0xff, 0xfe])
     expect run_command(command) == refusal(1, "log: the file isn't UTF-8 text")
+    expect read_file_bytes("map") is none
   })
 }
 

@@ -22,10 +22,10 @@ printf 'time,badge,door\n08:00:00,V1,Lobby\n08:00:05,E1,Lobby\n09:00:00,V1,Lab\n
 printf 'P3 1 1 1 1 1 1' > plan.ppm
 printf 'door,x,y\nLobby,0,0\n' > doors.csv
 printf 'visitor,escort\nV1,E1\n' > pairings.csv
-expect_exit 0 "$PROGRAM" --log log.csv --plan plan.ppm --doors doors.csv --pairings pairings.csv --seconds 10
+expect_exit 0 "$PROGRAM" --log log.csv --plan plan.ppm --doors doors.csv --pairings pairings.csv --seconds 10 --out map.ppm
 expect_text out 'Unescorted crossings: 1 of 2'
 
-expect_exit 2 "$PROGRAM" --log missing --plan plan.ppm --doors doors.csv --pairings pairings.csv --seconds 10
+expect_exit 2 "$PROGRAM" --log missing --plan plan.ppm --doors doors.csv --pairings pairings.csv --seconds 10 --out map.ppm
 expect_text err 'no such file or folder'
 
 expect_exit 0 "$PROGRAM" --help
