@@ -1,8 +1,11 @@
 // Where the doors are on the plan.
+import shading { Vec2, vec2 }
 import ./escort { BadgeRead, Crossing }
 
 // A pixel, counted from 0 at the top left.
 pub data Point { x: Int, y: Int }
+
+pub fn Point.center(self) -> Vec2 { vec2(F32(@x), F32(@y)) }
 
 // A door that's listed without a position has none.
 pub data Doors { positions: Map<Text, Point?>, plan_width: Int, plan_height: Int }

@@ -1,7 +1,8 @@
 // Draws the day on the floor plan.
-import shading { Rgb, Vec2, vec2, white }
-import ./doors { Doors, Point }
-import ./escort { Crossing }
+import shading { Rgb, vec2, white }
+import ./doors { Doors }
+import ./escort { BadgeRead, Crossing, Time }
+import ./lanes { Lane }
 import ./palette { Ink }
 import ./picture { Picture }
 import ./shapes
@@ -13,6 +14,9 @@ const alarm = picture.color(0xe60000).with_alpha(0.85)
 // How far the white edge reaches that sets a shape off from a dark or a busy plan.
 const casing: F32 = 1
 
+// How near to white a trail is by the end of the day. It has to stay easy to see.
+const max_fade: F32 = 0.62
+
 // The sizes of what's drawn, in pixels.
 data Style { radius: F32, line_width: F32 }
 
@@ -21,16 +25,51 @@ fn style_for(plan: Picture) -> Style {
   Style { radius, line_width: radius / 5 }
 }
 
-fn center_of(point: Point) -> Vec2 { vec2(F32(point.x), F32(point.y)) }
+// The times that trails fade between.
+pub data Day { start: Time, end: Time }
+
+pub fn Day.of(log: [BadgeRead]) -> Day {
+  times = log.map(entry => entry.time)
+  Day { start: times.min() else 0, end: times.max() else 0 }
+}
+
+fn Day.faded(self, color: Rgb, time: Time) -> Rgb {
+  if @start == @end { return color }
+  color.mix(white, max_fade * F32(time - @start) / F32(@end - @start))
+}
 
 fn color_of(visitor: Str, inks: Map<Text, Ink>) -> Rgb {
   ink = inks.get(visitor) else panic("every visitor has a color")
   picture.color(ink.hex)
 }
 
+fn draw_arrowhead(edit image: Picture, lane: Lane, color: Rgb) {
+  back = (lane.start - lane.end).normalize_or_zero() * lane.width * 2.6
+  side = vec2(-back.y, back.x) * 0.6
+  tip = lane.start.mix(lane.end, lane.arrow_at) - back / 2
+  for barb in [back + side, back - side] {
+    shapes.line(edit image, tip, tip + barb, lane.width * 0.8, color, color)
+  }
+}
+
+fn draw_trails(edit image: Picture, all: [Lane], inks: Map<Text, Ink>, day: Day) {
+  // The white edges go first, so that none of them rubs out a line beside it.
+  for lane in all {
+    shapes.line(edit image, lane.start, lane.end, lane.width + 2 * casing, white, white)
+  }
+
+  for lane in all {
+    color = color_of(lane.leg.start.visitor, inks)
+    first = day.faded(color, lane.leg.start.time)
+    last = day.faded(color, lane.leg.end.time)
+    shapes.line(edit image, lane.start, lane.end, lane.width, first, last)
+    draw_arrowhead(edit image, lane, first.mix(last, lane.arrow_at))
+  }
+}
+
 fn draw_marks(edit image: Picture, marks: [Mark], inks: Map<Text, Ink>, style: Style) {
   for mark in marks {
-    center = center_of(mark.point)
+    center = mark.point.center()
     colors = mark.visitors.map(visitor => color_of(visitor, inks))
     shapes.ring(edit image, center, style.radius, style.line_width + 2 * casing, [white])
     shapes.ring(edit image, center, style.radius, style.line_width, colors)
@@ -40,7 +79,7 @@ fn draw_marks(edit image: Picture, marks: [Mark], inks: Map<Text, Ink>, style: S
   inner_radius = style.radius - style.line_width / 2 - casing
   for mark in marks {
     if mark.is_red {
-      shapes.disc(edit image, center_of(mark.point), inner_radius, alarm)
+      shapes.disc(edit image, mark.point.center(), inner_radius, alarm)
     }
   }
 }
@@ -50,10 +89,13 @@ pub fn draw(
   crossings: [Crossing],
   site: Doors,
   inks: Map<Text, Ink>,
+  day: Day,
 ) -> Picture {
   claim result.width == (old plan).width and result.height == (old plan).height
 
   style = style_for(plan)
+  legs = stops.legs(stops.on_plan(crossings, site))
+  draw_trails(edit plan, lanes.lay_out(legs, style.radius, style.line_width), inks, day)
   draw_marks(edit plan, stops.marks(crossings, site), inks, style)
   plan
 }

@@ -70,7 +70,7 @@ fn run(options: Options) {
   site = Doors { positions, plan_width: plan.width, plan_height: plan.height }
   crossings = escort.judge(log, pairings, options.seconds)
   inks = palette.assign(pairings)
-  save_picture(floor_map.draw(plan, crossings, site, inks), options)
+  save_picture(floor_map.draw(plan, crossings, site, inks, floor_map.Day.of(log)), options)
 
   tables = [
     report.incident_table(crossings, pairings, options.seconds),

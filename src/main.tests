@@ -72,6 +72,10 @@ test "the picture for a sample day" with scenarios {
     expect map.pixel(20, 12) == [0x12, 0x57, 0xc9] and map.pixel(20, 20) == [255, 255, 255]
     expect map.pixel(100, 12) == [0x12, 0x57, 0xc9] and map.pixel(100, 20) == [234, 38, 38]
 
+    // The trail between them starts in full blue at 08:00, and has paled by 09:30.
+    reds = List.filled_by(8, i => map.pixel(32 + 8 * i, 20)[0])
+    expect reds.is_sorted() and reds[0] < 30 and 60 < reds[7] < 80
+
     // The roof is a pixel outside the plan, and no part of its circle shows.
     expect map.pixel(each(110..120), 5) == [255, 255, 255]
   })

@@ -75,3 +75,31 @@ fn circle(stops: [Stop]) -> List<Mark> {
     is_red: unescorted_at.has(point),
   })
 }
+
+// The piece of a trail from one of a visitor's stops to their next.
+pub data Leg { start: Stop, end: Stop }
+
+// Returns the legs of every trail, in the order that they end. A trail passes over a read that
+// has no place, and a second read at the same spot adds no leg.
+pub fn legs(stops: [Stop]) -> List<Leg> {
+  claim every leg in result {
+    leg.start.visitor == leg.end.visitor and stops.has(leg.start) and stops.has(leg.end)
+  }
+
+  claim if stops.sorted((a, b) => a.time < b.time) {
+    every leg in result { leg.start.time <= leg.end.time }
+  }
+
+  var found = List<Leg>(), latest = Map<Text, Stop>()
+  for at, end in stops {
+    invariant every visitor, stop in latest { stop.visitor == visitor and stops[..at].has(stop) }
+
+    if latest.get(end.visitor) is some(start) and start.point != end.point {
+      found.push(Leg { start, end })
+    }
+
+    latest[end.visitor] = end
+  }
+
+  found
+}

@@ -27,3 +27,18 @@ test "a door has one circle, which any unescorted crossing makes red" {
     Mark { point: east, visitors: ["vic"], is_red: false },
   ]
 }
+
+test "a trail joins one visitor's placed reads, in order" {
+  crossings = [
+    crossing(1, "vic", "in"),
+    crossing(2, "val", "lab"),
+    crossing(3, "vic", "out"),
+    crossing(4, "vic", "roof"),
+    crossing(5, "vic", "lab"),
+    crossing(5, "vic", "in"),
+    crossing(6, "val", "in"),
+  ]
+
+  expect legs(on_plan(crossings, site)).map(leg => (leg.start.time, leg.end.time, leg.end.point))
+    == [(3, 5, east), (5, 5, west), (2, 6, west)]
+}
