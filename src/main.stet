@@ -75,6 +75,7 @@ fn run(options: Options) {
   tables = [
     report.incident_table(crossings, pairings, options.seconds),
     report.unplaced_table(crossings, site),
+    report.visitor_table(crossings, inks),
   ]
   io.write_stdout(tables.join("\n")) catch e {
     fail Failure.write_failed("the report is incomplete: {e.unquoted()}")

@@ -52,6 +52,11 @@ test "the report for a sample day" with scenarios {
     09:00:00  V2       Roof  120,5 is outside the plan  6
     10:00:00  V1       Yard  no position                9
 
+    Visitors: 2
+    Visitor  Trail  Crossings  Unescorted
+    V1       blue   3          1
+    V2       green  1          1
+
     """
   with_sample(() => {
     expect run_command(command) == CommandResult { stdout: expected }
@@ -106,11 +111,20 @@ test "a picture that can't be saved is a failure" with scenarios {
 }
 
 test "a day with no reads" with scenarios {
+  expected = """
+    Unescorted crossings: 0 of 0 (no escort read within 10 s)
+
+    Unplaced reads: 0
+
+    Visitors: 2
+    Visitor  Trail  Crossings  Unescorted
+    V1       blue   0          0
+    V2       green  0          0
+
+    """
   with_sample(() => {
     write_file("log", "time,badge,door\n")
-    expect run_command(command) == CommandResult {
-      stdout: "Unescorted crossings: 0 of 0 (no escort read within 10 s)\n\nUnplaced reads: 0\n",
-    }
+    expect run_command(command) == CommandResult { stdout: expected }
 
     expect saved_map() == ppm.decode(sample_plan)
   })

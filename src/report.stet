@@ -2,6 +2,7 @@
 import unicode
 import ./doors { Doors }
 import ./escort { Crossing, Pairing, Seconds }
+import ./palette { Ink }
 
 // A heading with its table below it, or by itself if there are no rows.
 fn section<n>(heading: Str, columns: [Text; n], rows: [[Text; n]]) -> Text {
@@ -52,4 +53,17 @@ pub fn unplaced_table(crossings: [Crossing], site: Doors) -> Text {
     ["Time", "Visitor", "Door", "Not drawn because", "Log line"],
     rows,
   )
+}
+
+// The picture's key. It also shows a visitor with no reads at all, whose badge may be mistyped.
+pub fn visitor_table(crossings: [Crossing], inks: Map<Text, Ink>) -> Text {
+  var totals = Map<Text, Int>(), misses = Map<Text, Int>()
+  for crossing in crossings { totals.increment(crossing.entry.badge) }
+  for entry in escort.unescorted(crossings) { misses.increment(entry.badge) }
+
+  rows = inks.map((visitor, ink) => {
+    [visitor, "{ink.name}", "{totals.get(visitor) else 0}", "{misses.get(visitor) else 0}"]
+  })
+
+  section("Visitors: {rows.size}", ["Visitor", "Trail", "Crossings", "Unescorted"], rows)
 }
