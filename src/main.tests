@@ -167,3 +167,90 @@ test "a report that can't be printed is a failure" with scenarios {
     expect process.wait_for_exit(1m) == 3
   })
 }
+
+// A small world, in which reads often tie and fall on the edge of the allowance.
+type Person = ann | bo | cy | di
+type Second = Int where 0 <= it <= 9
+
+table Door | x: Int? {
+  west     | 20
+  middle   | 60
+  east     | 100
+  roof     | none
+}
+
+data Row { second: Second, person: Person, door: Door }
+
+// The words on each row of the report's table that starts with this heading.
+fn table_rows(report: Str, heading: Str) -> List<List<Text>> {
+  table = report.split_text("\n\n").first_where(part => part.starts_with(heading))
+    else panic("the report has that table")
+  table.lines()
+    .last_items(max(table.lines().size - 2, 0))
+    .map(row => row.words().map(word => "{word}"))
+}
+
+// The time, the visitor, the door and the log line of each row.
+fn listed_reads(report: Str, heading: Str) -> List<Text> {
+  table_rows(report, heading)
+    .map(words => "{words[0]} {words[1]} {words[2]} {words[words.size - 1]}")
+}
+
+test "the tables and the circles match a plain reading of the spec" (
+  rows: List<Row>,
+  drawn_pairs: List<(Person, Person)>,
+  allowed: Second,
+) with scenarios {
+  pairs = drawn_pairs.filter(((visitor, guide)) => visitor != guide)  // The others are refused.
+  var unescorted = List<Text>(), unplaced = List<Text>(), crossed = Set<Door>(), red = Set<Door>()
+  for second in 0..=9 {
+    for index, row in rows {
+      if row.second != second or not pairs.any(pair => pair.0 == row.person) { continue }
+      listed = "08:00:0{second} {row.person} {row.door} {index + 2}"
+      crossed.add(row.door)
+      if row.door.x is none { unplaced.push(listed) }
+      if not rows.any(
+        other => pairs.has((row.person, other.person))
+          and other.door == row.door
+          and (other.second - second).abs() <= allowed
+      ) {
+        unescorted.push(listed)
+        red.add(row.door)
+      }
+    }
+  }
+
+  with_sample(() => {
+    write_file(
+      "log",
+      "time,badge,door\n"
+        + rows.map(row => "08:00:0{row.second},{row.person},{row.door}\n").join(""),
+    )
+    write_file("pairings", "visitor,escort\n" + pairs.map(pair => "{pair.0},{pair.1}\n").join(""))
+    write_file("doors", "door,x,y\nwest,20,40\nmiddle,60,40\neast,100,40\n")
+    result = run_command("{inputs_named} --seconds {allowed}")
+    expect result.exit_code == 0
+    expect listed_reads(result.stdout, "Unescorted") == unescorted
+    expect listed_reads(result.stdout, "Unplaced") == unplaced
+
+    map = saved_map()
+    for door in Door.all {
+      x = door.x else continue
+      [r, g, b] = map.pixel(x, 40)
+      expect (r > 190 and g < 45 and b < 45) == red.has(door)
+      if crossed.has(door) { expect map.pixel(x, 32) != [255, 255, 255] }
+    }
+
+    if crossed.all(door => door.x is none) { expect map == ppm.decode(sample_plan) }
+  })
+}
+
+test "a read at an unplaced door leaves the picture as it was" with scenarios {
+  with_sample(() => {
+    expect run_command(command).exit_code == 0
+    before = saved_map()
+    write_file("log", "{sample_log}\n09:00:00,V1,{each("Roof", "Yard")}")
+    expect run_command(command).stdout.contains("Unplaced reads: 3")
+    expect saved_map() == before
+  })
+}
