@@ -75,11 +75,13 @@ fn draw_marks(edit image: Picture, marks: [Mark], inks: Map<Text, Ink>, style: S
     shapes.ring(edit image, center, style.radius, style.line_width, colors)
   }
 
-  // Red goes on last, so that a neighboring door's circle can't hide it.
+  // Red goes on last, so that a neighboring door's circle can't hide it. It stops halfway to a
+  // door with no incident, which would otherwise look red too.
+  clear = marks.filter(mark => not mark.is_red).map(mark => mark.point.center())
   inner_radius = style.radius - style.line_width / 2 - casing
   for mark in marks {
     if mark.is_red {
-      shapes.disc(edit image, mark.point.center(), inner_radius, alarm)
+      shapes.disc(edit image, mark.point.center(), inner_radius, alarm, clear)
     }
   }
 }

@@ -67,6 +67,8 @@ fn saved_map() -> Picture {
   ppm.decode(read_file_bytes("map") else panic("the map was saved"))
 }
 
+fn is_red(pixel: [u8; 3]) -> Bool { pixel[0] > 190 and pixel[1] < 45 and pixel[2] < 45 }
+
 test "the picture for a sample day" with scenarios {
   with_sample(() => {
     expect run_command(command).exit_code == 0
@@ -236,8 +238,7 @@ test "the tables and the circles match a plain reading of the spec" (
     map = saved_map()
     for door in Door.all {
       x = door.x else continue
-      [r, g, b] = map.pixel(x, 40)
-      expect (r > 190 and g < 45 and b < 45) == red.has(door)
+      expect is_red(map.pixel(x, 40)) == red.has(door)
       if crossed.has(door) { expect map.pixel(x, 32) != [255, 255, 255] }
     }
 
@@ -252,5 +253,15 @@ test "a read at an unplaced door leaves the picture as it was" with scenarios {
     write_file("log", "{sample_log}\n09:00:00,V1,{each("Roof", "Yard")}")
     expect run_command(command).stdout.contains("Unplaced reads: 3")
     expect saved_map() == before
+  })
+}
+
+test "of two doors whose circles overlap, only the unescorted one is red" with scenarios {
+  with_sample(() => {
+    lobby_x = each(93, 99, 101, 104)
+    write_file("doors", "door,x,y\nLobby,{lobby_x},20\nLab,100,20\n")
+    expect run_command(command).exit_code == 0
+    map = saved_map()
+    expect is_red(map.pixel(100, 20)) and not is_red(map.pixel(lobby_x, 20))
   })
 }

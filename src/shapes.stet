@@ -21,9 +21,16 @@ fn paint_around(edit image: Picture, center: Vec2, reach: F32, paint: fn(Vec2) -
   }
 }
 
-pub fn disc(edit image: Picture, center: Vec2, radius: F32, paint: Rgba) {
+// A filled circle, less the parts that are nearer to one of the `neighbors` than to its center.
+pub fn disc(edit image: Picture, center: Vec2, radius: F32, paint: Rgba, neighbors: [Vec2] = []) {
+  gaps = neighbors.map(neighbor => neighbor - center).filter(gap => gap.length() <= 2 * radius + 1)
   paint_around(edit image, center, radius, offset => {
-    paint.rgb().with_alpha(paint.a * coverage(offset.length() - radius))
+    var distance = offset.length() - radius
+    for gap in gaps {
+      distance = max(distance, (offset - gap / 2).dot(gap.normalize_or_zero()))
+    }
+
+    paint.rgb().with_alpha(paint.a * coverage(distance))
   })
 }
 
