@@ -1,4 +1,3 @@
-import arrays
 import shading { black, white }
 
 fn blank(width: u8, height: u8) -> Picture {
@@ -39,10 +38,11 @@ test "a line covers the pixels that are near it, and no others" (
   ends: [Coordinate; 4],
   width: Width,
 ) {
-  [x0, y0, x1, y1] = arrays.map(ends, n => F32(n))
+  start = vec2(F32(ends[0]), F32(ends[1]))
+  end = vec2(F32(ends[2]), F32(ends[3]))
   var image = blank(16, 16)
-  line(edit image, vec2(x0, y0), vec2(x1, y1), F32(width), black, black)
-  dots = List.filled_by(201, i => vec2(x0, y0).mix(vec2(x1, y1), F32(i) / 200))
+  line(edit image, start, end, F32(width), black, black)
+  dots = List.filled_by(201, i => start.mix(end, F32(i) / 200))
   for y in 0..16 {
     for x in 0..16 {
       distance =
