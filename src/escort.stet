@@ -143,7 +143,7 @@ pub fn judge(log: [BadgeRead], pairings: [Pairing], allowed: Seconds) -> List<Cr
     }
   }
 
-  claim every i in 1..result.size { result[i - 1].entry.time <= result[i].entry.time }
+  claim result.sorted((a, b) => a.entry.time < b.entry.time)
 
   // Nobody is cleared at a door that only they used.
   claim every crossing in result {
@@ -183,5 +183,9 @@ pub fn judge(log: [BadgeRead], pairings: [Pairing], allowed: Seconds) -> List<Cr
 
 // The rows of the incident table.
 pub fn unescorted(crossings: [Crossing]) -> List<BadgeRead> {
+  claim every crossing in crossings { crossing.is_escorted or result.has(crossing.entry) }
+  claim every entry in result { crossings.has(Crossing { entry, is_escorted: false }) }
+  claim result.size == crossings.count(crossing => not crossing.is_escorted)
+
   crossings.filter(crossing => not crossing.is_escorted).map(crossing => crossing.entry)
 }

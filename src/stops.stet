@@ -26,6 +26,10 @@ pub fn on_plan(crossings: [Crossing], site: Doors) -> List<Stop> {
     }
   }
 
+  claim if crossings.sorted((a, b) => a.entry.time < b.entry.time) {
+    result.sorted((a, b) => a.time < b.time)
+  }
+
   crossings.filter_map(crossing => {
     entry = crossing.entry
     point = try site.place(entry.door)
