@@ -19,3 +19,23 @@
 5. A read at a door with no position on the plan is listed as unplaced, and is never drawn.
 6. The picture has the plan's own width and height.
 7. The evidence is never overwritten: the picture isn't saved over an input.
+
+## Other rules
+- A read exactly the allowed seconds away counts. Times are compared to the microsecond.
+- One escort read can cover several crossings, and several visitors.
+- Every row of the log is a read, and the pairings apply to all of it, whatever its date. Columns
+  other than the named ones are ignored, so a denied swipe has to be left out of the export.
+- CSV files are UTF-8. Column names may be in any case and order. Badges and doors are compared
+  exactly, apart from spaces around them.
+- A row that can't be read stops the run, with its line number, and nothing is saved or reported.
+  So does a visitor paired with themselves, or a door with two different positions. Blank rows are
+  skipped.
+- A door has no position on the plan if it isn't in the doors file, has a blank x and y, or lies
+  outside the picture. Its crossings are still judged, and the trail joins the reads on either side.
+- Doors at the same pixel share a circle. Where circles overlap, the red stops halfway to a door
+  with no incident, and no line is drawn between them.
+- Walks between the same two doors are drawn side by side, each with an arrowhead.
+- There are eight trail colors, given out in the order of the pairings, and then repeated.
+- A plan with more or fewer than 8 bits to a color is scaled to 8. A file with more than one picture
+  in it is refused.
+- If the picture can't be saved, the old one stays, and no tables are printed.

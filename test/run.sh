@@ -18,14 +18,27 @@ expect_text() {
   grep -qF -- "$2" "$1" || { echo "expected '$2' in $1, but got: $(cat "$1")"; exit 1; }
 }
 
-printf 'time,badge,door\n08:00:00,V1,Lobby\n08:00:05,E1,Lobby\n09:00:00,V1,Lab\n' > log.csv
-printf 'P3 1 1 1 1 1 1' > plan.ppm
-printf 'door,x,y\nLobby,0,0\n' > doors.csv
-printf 'visitor,escort\nV1,E1\n' > pairings.csv
-expect_exit 0 "$PROGRAM" --log log.csv --plan plan.ppm --doors doors.csv --pairings pairings.csv --seconds 10 --out map.ppm
-expect_text out 'Unescorted crossings: 1 of 2'
+project=$(dirname "$0")/..
+python3 "$project/example/plan.py" > plan.ppm
 
-expect_exit 2 "$PROGRAM" --log missing --plan plan.ppm --doors doors.csv --pairings pairings.csv --seconds 10 --out map.ppm
+run_example() {
+  "$PROGRAM" --log "$project/example/log.csv" --plan plan.ppm --doors "$project/example/doors.csv" \
+    --pairings "$project/example/pairings.csv" --seconds 30 --out "$1"
+}
+
+# The example prints what README.md says, and its picture has the plan's header and size.
+expect_exit 0 run_example map.ppm
+sed -n '/^    Unescorted crossings/,/^    V-103/{s/^    //;p;}' "$project/README.md" | diff - out
+[ "$(head -n 3 map.ppm)" = "$(head -n 3 plan.ppm)" ]
+[ "$(wc -c < map.ppm)" -eq "$(wc -c < plan.ppm)" ]
+
+# A link doesn't get the picture saved over an input.
+ln -s plan.ppm link.ppm
+expect_exit 2 run_example link.ppm
+expect_text err 'one of the input files'
+
+rm plan.ppm
+expect_exit 2 run_example map.ppm
 expect_text err 'no such file or folder'
 
 expect_exit 0 "$PROGRAM" --help
