@@ -57,7 +57,7 @@ Proved, for any reads, pairings and positions:
 - Drawing keeps the plan's width and height.
 - The one file that's saved is first checked against the inputs. The check itself is only tested.
 
-Only tested: reading CSV and times, reading and writing PPM, the printed text, that a trail leaves out
-no placed read and joins tied ones in log order, and the pixels that are drawn. The whole command is
-compared with a plain model on generated days. A script runs half a million reads on a 4000 by 3000
-plan, which takes about 3 seconds and 300 MB.
+Only tested: reading CSV and times, reading and writing PPM, passing each step's results to the next,
+the printed text, that a trail leaves out no placed read and joins tied ones in log order, and the
+pixels that are drawn. The tables and circles are compared with a plain model on generated days. A
+script runs half a million reads on a 4000 by 3000 plan, which takes about 3 seconds and 300 MB.
