@@ -183,9 +183,17 @@ pub fn judge(log: [BadgeRead], pairings: [Pairing], allowed: Seconds) -> List<Cr
 
 // The rows of the incident table.
 pub fn unescorted(crossings: [Crossing]) -> List<BadgeRead> {
+  // The rows keep the crossings' order.
+  claim result.map(entry => Crossing { entry, is_escorted: false })
+    == crossings.filter(crossing => not crossing.is_escorted)
+
+  // No incident is left out, and none is made up.
   claim every crossing in crossings { crossing.is_escorted or result.has(crossing.entry) }
   claim every entry in result { crossings.has(Crossing { entry, is_escorted: false }) }
   claim result.size == crossings.count(crossing => not crossing.is_escorted)
+
+  // The report never jumps back in time.
+  claim if crossings.sorted((a, b) => a.entry.time < b.entry.time) { is_in_time_order(result) }
 
   crossings.filter(crossing => not crossing.is_escorted).map(crossing => crossing.entry)
 }
