@@ -16,6 +16,11 @@ spec fn is_stop_of(stop: Stop, crossing: Crossing, site: Doors) -> Bool {
 }
 
 pub fn on_plan(crossings: [Crossing], site: Doors) -> List<Stop> {
+  // Each placed crossing has one stop, in the same order, so ties can't change places.
+  spec placed = crossings.filter(crossing => site.place(crossing.entry.door) is not none)
+  claim result.size == placed.size
+  claim every at, stop in result { is_stop_of(stop, placed[at], site) }
+
   claim every stop in result {
     any crossing in crossings { is_stop_of(stop, crossing, site) }
   }
@@ -83,9 +88,46 @@ fn circle(stops: [Stop]) -> List<Mark> {
 // The piece of a trail from one of a visitor's stops to their next.
 pub data Leg { start: Stop, end: Stop }
 
+// One visitor's trail: a leg from each of their stops to the next, unless they didn't move.
+spec fn trail_through(own: [Stop]) -> [Leg] {
+  if own.size < 2 { return [] }
+  leg = Leg { start: own[own.size - 2], end: own[own.size - 1] }
+  trail_through(own[..own.size - 1]) + if leg.start.point == leg.end.point { [] } else { [leg] }
+}
+
+// Whether `second` comes after `first`, with no stop of the same visitor between them.
+spec fn is_next(stops: [Stop], first: Int, second: Int) -> Bool {
+  0 <= first < second < stops.size
+    and stops[first].visitor == stops[second].visitor
+    and every between in first + 1..second { stops[between].visitor != stops[second].visitor }
+}
+
 // Returns the legs of every trail, in the order that they end. A trail passes over a read that
 // has no place, and a second read at the same spot adds no leg.
 pub fn legs(stops: [Stop]) -> List<Leg> {
+  claim every visitor: Text {
+    result.filter(leg => leg.start.visitor == visitor)
+      == trail_through(stops.filter(stop => stop.visitor == visitor))
+  }
+
+  // No leg shows a walk that nobody made, by skipping a stop or by turning a tie around.
+  claim every leg in result {
+    any second in 0..stops.size {
+      any first in 0..second {
+        is_next(stops, first, second) and leg == Leg { start: stops[first], end: stops[second] }
+      }
+    }
+  }
+
+  // No move is left off the plan.
+  claim every second, end in stops {
+    every first, start in stops {
+      if is_next(stops, first, second) and start.point != end.point {
+        result.has(Leg { start, end })
+      }
+    }
+  }
+
   claim every leg in result {
     leg.start.visitor == leg.end.visitor and stops.has(leg.start) and stops.has(leg.end)
   }
@@ -97,6 +139,22 @@ pub fn legs(stops: [Stop]) -> List<Leg> {
   var found = List<Leg>(), latest = Map<Text, Stop>()
   for at, end in stops {
     invariant every visitor, stop in latest { stop.visitor == visitor and stops[..at].has(stop) }
+    invariant every visitor: Text {
+      latest.get(visitor) == stops[..at].filter(stop => stop.visitor == visitor).last()
+    }
+
+    invariant every visitor: Text {
+      found.filter(leg => leg.start.visitor == visitor)
+        == trail_through(stops[..at].filter(stop => stop.visitor == visitor))
+    }
+
+    invariant every visitor, stop in latest {
+      any first in 0..at {
+        stops[first] == stop and every later in first + 1..at { stops[later].visitor != visitor }
+      }
+    }
+
+    invariant every stop in stops[..at] { latest.has(stop.visitor) }
 
     if latest.get(end.visitor) is some(start) and start.point != end.point {
       found.push(Leg { start, end })
