@@ -14,8 +14,20 @@ pub table Ink | hex: u32 {
 
 // Gives out the colors in the order of the pairings, and starts again when they run out.
 pub fn assign(pairings: [Pairing]) -> Map<Text, Ink> {
+  claim every badge: Text {
+    result.has(badge) == any pairing in pairings { pairing.visitor == badge }
+  }
+
+  // No two visitors share a color while there are enough to go around.
+  claim if result.size <= 8 { result.values().all_distinct(ink => ink) }
+
   var inks = Map<Text, Ink>()
-  for index, visitor in Set.of(pairings.map(pairing => pairing.visitor)).keys() {
+  visitors = Set.of(pairings.map(pairing => pairing.visitor)).keys()
+  prove visitors.all_distinct(visitor => visitor)
+  for index, visitor in visitors {
+    invariant inks.keys() == visitors[..index]
+    invariant every at, ink in inks.values() { Int(ink) == at % 8 }
+
     inks[visitor] = Ink.all[index % Ink.all.size]
   }
 

@@ -61,7 +61,28 @@ pub fn marks(crossings: [Crossing], site: Doors) -> List<Mark> {
     }
   }
 
+  // A circle names everyone who crossed there, once each, and nobody else.
+  claim every mark in result {
+    mark.visitors.all_distinct(visitor => visitor) and every visitor: Text {
+      mark.visitors.has(visitor) == any crossing in crossings {
+        site.place(crossing.entry.door) == mark.point and crossing.entry.badge == visitor
+      }
+    }
+  }
+
+  claim result.all_distinct(mark => mark.point)
+
   circle(on_plan(crossings, site))
+}
+
+fn visitors_of(stops: [Stop]) -> List<Text> {
+  claim result.all_distinct(visitor => visitor)
+  claim every stop in stops { result.has(stop.visitor) }
+  claim every visitor in result {
+    any stop in stops { stop.visitor == visitor }
+  }
+
+  Set.of(stops.map(stop => stop.visitor)).keys()
 }
 
 fn circle(stops: [Stop]) -> List<Mark> {
@@ -77,10 +98,30 @@ fn circle(stops: [Stop]) -> List<Mark> {
     mark.is_red == any stop in stops { stop.point == mark.point and not stop.is_escorted }
   }
 
+  claim every mark in result {
+    every stop in stops {
+      if stop.point == mark.point { mark.visitors.has(stop.visitor) }
+    }
+  }
+
+  claim every mark in result {
+    every visitor in mark.visitors {
+      any stop in stops { stop.point == mark.point and stop.visitor == visitor }
+    }
+  }
+
+  claim every mark in result { mark.visitors.all_distinct(visitor => visitor) }
+  claim result.all_distinct(mark => mark.point)
+
   unescorted_at = Set.of(stops.filter(stop => not stop.is_escorted).map(stop => stop.point))
-  stops.group_by(stop => stop.point).map((point, here) => Mark {
+  groups = stops.group_by(stop => stop.point)
+  prove every point, here in groups {
+    every stop in here { stop.point == point and stops.has(stop) }
+  }
+
+  groups.map((point, here) => Mark {
     point,
-    visitors: Set.of(here.map(stop => stop.visitor)).keys(),
+    visitors: visitors_of(here),
     is_red: unescorted_at.has(point),
   })
 }
