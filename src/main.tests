@@ -2,6 +2,8 @@
 import server/scenarios {
   CommandResult, check_all_or_nothing, read_file_bytes, run_command, start_command, write_file,
 }
+import shading { Vec2, vec2 }
+import ./read_map { Corridor, paper }
 
 const sample_log = """
   time,badge,door
@@ -264,4 +266,176 @@ test "of two doors whose circles overlap, only the unescorted one is red" with s
     map = saved_map()
     expect is_red(map.pixel(100, 20)) and not is_red(map.pixel(lobby_x, 20))
   })
+}
+
+// A plan that's large enough to tell each line from the next. Its doors stand in a triangle, so no
+// two corridors cross.
+const hall_side = 960
+const hall_radius = 30
+const corners: List<(Int, Int)> = [(60, 860), (480, 80), (900, 860)]
+
+table HallDoor | corner: Int? {
+  west_in      | 0
+  west_out     | 0
+  north        | 1
+  east         | 2
+  roof         | none
+}
+
+// di isn't a visitor, and only ann has an escort.
+const hall_pairings = "visitor,escort\ncy,\nann,di\nbo,\n"
+
+data Swipe { second: Second, person: Person, door: HallDoor }
+
+// More than eight lines in one corridor would be too thin to read back.
+type Swipes = List<Swipe> where it.size <= 9
+
+data Walk { start: Swipe, end: Swipe }
+
+fn corner_at(index: Int) -> Vec2 { vec2(F32(corners[index].0), F32(corners[index].1)) }
+
+// Runs the command on these reads, and returns each visitor's color as the printed key gives it.
+fn run_in_hall(swipes: [Swipe]) -> Map<Person, [u8; 3]> {
+  var doors = "door,x,y\n", log = "time,badge,door\n"
+  for door in HallDoor.all {
+    if door.corner is some(at) { doors.add("{door},{corners[at].0},{corners[at].1}\n") }
+  }
+
+  for swipe in swipes {
+    log.add("08:00:0{swipe.second},{swipe.person},{swipe.door}\n")
+  }
+
+  blank = List.filled(hall_side * hall_side * 3, u8(255))
+  write_file("plan", concat(["P6 {hall_side} {hall_side} 255\n", blank]))
+  write_file("doors", doors)
+  write_file("log", log)
+  write_file("pairings", hall_pairings)
+  result = run_command("{inputs_named} --seconds 2")
+  expect result.exit_code == 0
+
+  Map.of(table_rows(result.stdout, "Visitors"), words => {
+    person = Person.from_name(words[0]) else panic("the key names a visitor")
+    ink = palette.Ink.from_name(words[1]) else panic("the key names a color")
+    [_, red, green, blue] = ink.hex.be_bytes()
+    (person, [red, green, blue])
+  })
+}
+
+// The visitors' reads at placed doors, by time and then in log order.
+fn placed_swipes(swipes: [Swipe]) -> List<Swipe> {
+  var placed = List<Swipe>()
+  for second in 0..=9 {
+    for swipe in swipes {
+      if swipe.second == second and swipe.person != :di and swipe.door != :roof {
+        placed.push(swipe)
+      }
+    }
+  }
+
+  placed
+}
+
+// Every walk between two corners, either way, in the order that they end.
+fn walks_between(a: Int, b: Int, swipes: [Swipe]) -> List<Walk> {
+  placed = placed_swipes(swipes)
+  var walks = List<Walk>()
+  for at, end in placed {
+    start = placed[..at].last_where(swipe => swipe.person == end.person) else continue
+    if start.door.corner == a and end.door.corner == b { walks.push(Walk { start, end }) }
+    if start.door.corner == b and end.door.corner == a { walks.push(Walk { start, end }) }
+  }
+
+  walks
+}
+
+// Whether `seen` is this ink as it has faded by this second of the log's day. A line at the side
+// of a corridor is a little longer than one in the middle, which can shift it by up to 3 of 255.
+fn is_faded(seen: [u8; 3], ink: [u8; 3], second: F32, swipes: [Swipe]) -> Bool {
+  seconds = swipes.map(swipe => swipe.second)
+  (some(first), some(last)) = (seconds.min(), seconds.max()) else panic("there are reads")
+  fade = if first == last { F32(0) } else { 0.62 * (second - F32(first)) / F32(last - first) }
+  [0, 1, 2].all(channel => {
+    expected = F32(ink[channel]) + (255 - F32(ink[channel])) * fade
+    (F32(seen[channel]) - expected).abs() <= 3
+  })
+}
+
+// Each walk has a line of its own, in its visitor's color, which fades from its first read's time
+// to its second's. There's no other line.
+fn expect_trails(map: Picture, swipes: [Swipe], key: Map<Person, [u8; 3]>) {
+  for (a, b) in [(0, 1), (0, 2), (1, 2)] {
+    corridor = Corridor { from: corner_at(a), to: corner_at(b), half_width: hall_radius }
+    length = (corridor.to - corridor.from).length()
+    walks = walks_between(a, b, swipes)
+    for along in [F32(0.1), 0.9] {
+      stripes = corridor.stripes(map, along)
+      expect stripes.size == walks.size
+      past_a = (along * length - F32(hall_radius)) / (length - F32(2 * hall_radius))
+      for at, walk in walks {
+        walked = if walk.start.door.corner == a { past_a } else { 1 - past_a }
+        second = F32(walk.start.second) + F32(walk.end.second - walk.start.second) * walked
+        expect is_faded(stripes[at].color, key[walk.start.person], second, swipes)
+      }
+    }
+
+    // Only the outer two lines' arrowheads can be seen against the plan.
+    if walks.is_empty() { continue }
+    stripes = corridor.stripes(map, 0.1)
+    last = walks.size - 1
+    expect corridor.points_ahead(map, stripes[0].left, -1) == (walks[0].end.door.corner == b)
+    expect corridor.points_ahead(map, stripes[last].right, 1) == (walks[last].end.door.corner == b)
+  }
+}
+
+// Each circle is shared equally among those who crossed there, in the order that they came.
+fn expect_circles(map: Picture, swipes: [Swipe], key: Map<Person, [u8; 3]>) {
+  for corner in 0..corners.size {
+    var colors = List<[u8; 3]>()
+    for swipe in placed_swipes(swipes) {
+      if swipe.door.corner == corner { colors.push_unique(key[swipe.person]) }
+    }
+
+    if colors.is_empty() { colors.push(paper) }
+    expect read_map.sixths(map, corner_at(corner), F32(hall_radius))
+      == List.filled_by(6, sixth => colors[sixth * colors.size / 6])
+  }
+}
+
+fn expect_picture_of(swipes: [Swipe]) {
+  with_sample(() => {
+    key = run_in_hall(swipes)
+    map = saved_map()
+    expect_trails(map, swipes, key)
+    expect_circles(map, swipes, key)
+  })
+}
+
+fn swipe(second: Second, person: Person, door: HallDoor) -> Swipe { Swipe { second, person, door } }
+
+test "the saved picture shows three visitors' walks, with ties in log order" with scenarios {
+  expect_picture_of([
+    swipe(9, :di, :roof),  // The day ends with a read that's neither a visitor's nor placed.
+    swipe(7, :ann, :west_out),
+    swipe(1, :ann, :west_in),
+    swipe(2, :bo, :north),
+    swipe(3, :ann, :north),
+    swipe(3, :ann, :east),
+    swipe(4, :bo, :roof),
+    swipe(5, :bo, :west_out),
+    swipe(5, :cy, :west_in),
+    swipe(6, :cy, :west_out),
+    swipe(8, :cy, :east),
+    swipe(0, :di, :north),
+  ])
+}
+
+test "the saved picture shows each of eight walks along one corridor" with scenarios {
+  (here, there) = each((HallDoor.west_in, HallDoor.east), (:east, :north), (:north, :west_out))
+  expect_picture_of(List.filled_by(9, at => {
+    swipe(Second.of(at) else panic("it's small"), :bo, if at % 2 == 0 { here } else { there })
+  }))
+}
+
+test "the saved picture shows the walks and circles of any day" (swipes: Swipes) with scenarios {
+  expect_picture_of(swipes)
 }

@@ -1,0 +1,63 @@
+// Reads a finished picture as the officer would, by looking at it. It knows nothing of how the
+// picture was drawn, except that the plan was white.
+import math { tau }
+import shading { Vec2, vec2 }
+import ./picture { Picture }
+
+pub const paper: [u8; 3] = [255, 255, 255]
+
+fn color_at(map: Picture, point: Vec2) -> [u8; 3] {
+  map.pixel(
+    point.x.round().to_int_clamped(0, map.width - 1),
+    point.y.round().to_int_clamped(0, map.height - 1),
+  )
+}
+
+// The color in the middle of each sixth of a circle, clockwise from the top.
+pub fn sixths(map: Picture, center: Vec2, radius: F32) -> List<[u8; 3]> {
+  List.filled_by(6, sixth => {
+    angle = F32(tau) * (F32(sixth) + 0.5) / 6
+    color_at(map, center + vec2(angle.sin(), -angle.cos()) * radius)
+  })
+}
+
+// The strip between two doors, which reaches `half_width` pixels to each side.
+pub data Corridor { from: Vec2, to: Vec2, half_width: Int }
+
+// The color at a fraction of the way along, and some pixels to the right of the middle.
+fn Corridor.look(self, map: Picture, along: F32, right: F32) -> [u8; 3] {
+  ahead = (@to - @from).normalize_or_zero()
+  color_at(map, @from.mix(@to, along) + vec2(-ahead.y, ahead.x) * right)
+}
+
+// A line that runs along a corridor. Its edges are in pixels to the right of the middle.
+pub data Stripe { left: F32, right: F32, color: [u8; 3] }
+
+// The lines that pass this fraction of the way along, from left to right.
+pub fn Corridor.stripes(self, map: Picture, along: F32) -> List<Stripe> {
+  offsets = List.filled_by(4 * @half_width + 1, step => F32(step) / 2 - F32(@half_width))
+  var found = List<Stripe>()
+  for run in offsets.split_where(offset => @look(map, along, offset) == paper) {
+    if run.is_empty() { continue }
+    color = @look(map, along, run[run.size / 2])
+    found.push(Stripe { left: run[0], right: run[run.size - 1], color })
+  }
+
+  found
+}
+
+// How far along the ink is on average at this offset, away from the doors.
+fn Corridor.ink_along(self, map: Picture, right: F32) -> F32? {
+  inked = List
+    .filled_by(800, step => 0.1 + F32(step) / 1000)
+    .filter(along => @look(map, along, right) != paper)
+  if inked.is_empty() { none } else { inked.sum() / F32(inked.size) }
+}
+
+// Whether the arrowhead that sticks out past this edge points from `from` to `to`, or none if there
+// isn't one. `outward` is 1 for a right edge and -1 for a left one.
+pub fn Corridor.points_ahead(self, map: Picture, edge: F32, outward: F32) -> Bool? {
+  root = try @ink_along(map, edge + 1.5 * outward)
+  barb = try @ink_along(map, edge + 4 * outward)
+  root > barb
+}
