@@ -24,3 +24,10 @@ test "legs in one corridor get a lane each, and all of them meet the circles" {
 }
 
 expect lay_out([walk(0, 15)], 10, 2).is_empty()
+
+test "neighbors' arrowheads keep apart, whichever way they were walked" {
+  lanes = lay_out(List.filled_by(4, _ => each(walk(0, 100), walk(100, 0))), 10, 2)
+  arrows = lanes.map(lane => lane.start.mix(lane.end, lane.arrow_at).x)
+  expect arrows[0] > 20 and arrows[3] < 80
+  for i in 1..4 { expect arrows[i] - arrows[i - 1] > 10 }
+}

@@ -439,3 +439,85 @@ test "the saved picture shows each of eight walks along one corridor" with scena
 test "the saved picture shows the walks and circles of any day" (swipes: Swipes) with scenarios {
   expect_picture_of(swipes)
 }
+
+// A small plan, on which doors overlap, touch the edges and fall just outside.
+type Column = Int where -1 <= it <= 56
+type PlanRow = Int where -1 <= it <= 40
+
+// It's dark, with no red and no white, and no pixel is like its neighbors.
+fn dark_plan() -> Picture {
+  Picture(56, 40, List.filled_by(56 * 40 * 3, at => u8(at * 7 % 101)))
+}
+
+// Runs the command on the dark plan. V1 reads one door a second, and E1 reads it too if it's true.
+fn run_on_dark_plan(spots: [(Column, PlanRow)], visits: [(Int, Bool)]) -> CommandResult {
+  var doors = "door,x,y\n", log = "time,badge,door\n"
+  for at, (x, y) in spots { doors.add("Door {at},{x},{y}\n") }
+  for second, (door, is_escorted) in visits {
+    log.add("08:00:{second.zero_pad(2)},V1,Door {door}\n")
+    if is_escorted { log.add("08:00:{second.zero_pad(2)},E1,Door {door}\n") }
+  }
+
+  write_file("plan", ppm.encode(dark_plan()))
+  write_file("doors", doors)
+  write_file("log", log)
+  run_command("{inputs_named} --seconds 0")
+}
+
+type SpotNumber = Int where 0 <= it <= 3
+type Visits = List<(SpotNumber, Bool)> where it.size <= 12
+
+test "wherever the doors are, only incidents are red and the rest of the plan is kept" (
+  spots: [(Column, PlanRow); 4],
+  visits: Visits,
+) with scenarios {
+  var path = List<Vec2>(), incidents = List<Vec2>()
+  for (door, is_escorted) in visits {
+    (x, y) = spots[door]
+    if x is -1 | 56 or y is -1 | 40 { continue }
+    path.push(vec2(F32(x), F32(y)))
+    if not is_escorted { incidents.push(vec2(F32(x), F32(y))) }
+  }
+
+  with_sample(() => {
+    result = run_on_dark_plan(spots, visits.map(visit => (Int(visit.0), visit.1)))
+    expect listed_reads(result.stdout, "Unplaced").size == visits.size - path.size
+    expect listed_reads(result.stdout, "Unescorted").size == visits.count(visit => not visit.1)
+
+    (map, plan) = (saved_map(), dark_plan())
+    expect map.width == 56 and map.height == 40
+    for y in 0..40 {
+      for x in 0..56 {
+        point = vec2(F32(x), F32(y))
+        pixel = map.pixel(x, y)
+        if path.has(point) { expect is_red(pixel) == incidents.has(point) }
+        if is_red(pixel) { expect incidents.any(door => (door - point).length() < 7) }
+
+        // A circle has a radius of 8, and its white edge ends before 11.
+        if path.any(door => ((door - point).length() - 8).abs() <= 1) {
+          expect pixel != plan.pixel(x, y)
+        }
+
+        var is_near = false
+        for at, door in path {
+          if read_map.distance_to_walk(point, path[max(at - 1, 0)], door) < 11 { is_near = true }
+        }
+
+        if not is_near { expect pixel == plan.pixel(x, y) }
+      }
+    }
+  })
+}
+
+test "on a dark plan, red fills its circle and white sets off each shape" with scenarios {
+  with_sample(() => {
+    expect run_on_dark_plan([(10, 20), (45, 20)], [(0, false), (1, true)]).exit_code == 0
+    map = saved_map()
+    expect is_red(map.pixel(10, each(15..=25))) and is_red(map.pixel(each(5..=15), 20))
+    expect map.pixel(45, 20) == dark_plan().pixel(45, 20)
+
+    // These are beside the escorted door's circle, and beside the trail.
+    (x, y) = each((45, 11), (45, 29), (21, 19), (21, 21))
+    expect map.pixel(x, y).all(channel => channel > 170)
+  })
+}

@@ -38,3 +38,12 @@ test "each visitor gets the next color, until they run out" {
   inks = assign(List.filled_by(18, i => Pairing { visitor: "V{i / 2}", escort: "E{i}" }))
   expect inks.values() == [:blue, :green, :purple, :gold, :teal, :black, :lime, :brown, :blue]
 }
+
+test "no color can be taken for red, or for another color" {
+  [_, red, green, blue] = each(Ink.all).hex.be_bytes()
+  expect Int(red) - Int(max(green, blue)) < 64
+  expect Ink.all.count(other => {
+    [_, r, g, b] = other.hex.be_bytes()
+    (Int(r) - red).abs() + (Int(g) - green).abs() + (Int(b) - blue).abs() < 90
+  }) == 1
+}

@@ -13,6 +13,14 @@ fn color_at(map: Picture, point: Vec2) -> [u8; 3] {
   )
 }
 
+// How far a point is from the straight walk between two doors.
+pub fn distance_to_walk(point: Vec2, from: Vec2, to: Vec2) -> F32 {
+  if (point - from).dot(to - from) <= 0 { return (point - from).length() }
+  if (point - to).dot(from - to) <= 0 { return (point - to).length() }
+  ahead = (to - from).normalize_or_zero()
+  (point - from).dot(vec2(-ahead.y, ahead.x)).abs()
+}
+
 // The color in the middle of each sixth of a circle, clockwise from the top.
 pub fn sixths(map: Picture, center: Vec2, radius: F32) -> List<[u8; 3]> {
   List.filled_by(6, sixth => {
