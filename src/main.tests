@@ -200,6 +200,16 @@ fn listed_reads(report: Str, heading: Str) -> List<Text> {
     .map(words => "{words[0]} {words[1]} {words[2]} {words[words.size - 1]}")
 }
 
+// A visitor's escorts, once each, as the words of their cell.
+fn escort_words(visitor: Person, pairs: [(Person, Person)]) -> Text {
+  var escorts = List<Text>()
+  for (paired, guide) in pairs {
+    if paired == visitor { escorts.push_unique("{guide}") }
+  }
+
+  escorts.join(", ")
+}
+
 test "the tables and the circles match a plain reading of the spec" (
   rows: List<Row>,
   drawn_pairs: List<(Person, Person)>,
@@ -207,11 +217,13 @@ test "the tables and the circles match a plain reading of the spec" (
 ) with scenarios {
   pairs = drawn_pairs.filter(((visitor, guide)) => visitor != guide)  // The others are refused.
   var unescorted = List<Text>(), unplaced = List<Text>(), crossed = Set<Door>(), red = Set<Door>()
+  var escort_cells = List<Text>(), crossers = List<Person>(), strays = List<Person>()
   for second in 0..=9 {
     for index, row in rows {
       if row.second != second or not pairs.any(pair => pair.0 == row.person) { continue }
       listed = "08:00:0{second} {row.person} {row.door} {index + 2}"
       crossed.add(row.door)
+      crossers.push(row.person)
       if row.door.x is none { unplaced.push(listed) }
       if not rows.any(
         other => pairs.has((row.person, other.person))
@@ -219,10 +231,26 @@ test "the tables and the circles match a plain reading of the spec" (
           and (other.second - second).abs() <= allowed
       ) {
         unescorted.push(listed)
+        escort_cells.push(escort_words(row.person, pairs))
+        strays.push(row.person)
         red.add(row.door)
       }
     }
   }
+
+  var visitors = List<Person>(), key = List<Text>()
+  for (visitor, _) in pairs { visitors.push_unique(visitor) }
+  for at, visitor in visitors {
+    ink = ["blue", "green", "purple", "gold"][at]
+    crossings = crossers.count(person => person == visitor)
+    key.push("{visitor} {ink} {crossings} {strays.count(person => person == visitor)}")
+  }
+
+  headings = [
+    "Unescorted crossings: {strays.size} of {crossers.size} (no escort read within {allowed} s)",
+    "Unplaced reads: {unplaced.size}",
+    "Visitors: {visitors.size}",
+  ]
 
   with_sample(() => {
     write_file(
@@ -236,6 +264,10 @@ test "the tables and the circles match a plain reading of the spec" (
     expect result.exit_code == 0
     expect listed_reads(result.stdout, "Unescorted") == unescorted
     expect listed_reads(result.stdout, "Unplaced") == unplaced
+    expect table_rows(result.stdout, "Unescorted").map(words => words[3..words.size - 1].join(" "))
+      == escort_cells
+    expect table_rows(result.stdout, "Visitors").map(words => words.join(" ")) == key
+    expect result.stdout.split_text("\n\n").map(part => "{part.lines()[0]}") == headings
 
     map = saved_map()
     for door in Door.all {
@@ -245,6 +277,23 @@ test "the tables and the circles match a plain reading of the spec" (
     }
 
     if crossed.all(door => door.x is none) { expect map == ppm.decode(sample_plan) }
+  })
+}
+
+test "a night shift is judged across midnight, a clock change and a long allowance" with scenarios {
+  // By the clock on the wall, the escort's read at the lab is the same second as the visitor's.
+  night = """
+    time,badge,door
+    2027-10-31T02:30:00+01:00,V1,Lab
+    2027-10-31T02:30:00+02:00,E1,Lab
+    2027-10-31T00:00:05+02:00,E1,Lobby
+    2027-10-30T23:59:55+02:00,V1,Lobby
+    """
+  with_sample(() => {
+    write_file("log", night)
+    (allowed, lines) = each((9, "5 2"), (10, "2"), (3599, "2"), (3600, ""))
+    report = run_command("{inputs_named} --seconds {allowed}").stdout
+    expect table_rows(report, "Unescorted").map(words => words[words.size - 1]).join(" ") == lines
   })
 }
 
