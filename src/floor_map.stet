@@ -93,6 +93,8 @@ pub fn draw(
   inks: Map<Text, Ink>,
   day: Day,
 ) -> Picture {
+  // Otherwise a door could count as placed, and yet fall outside the picture.
+  proved require site.plan_width == plan.width and site.plan_height == plan.height
   claim result.width == (old plan).width and result.height == (old plan).height
 
   style = style_for(plan)

@@ -45,6 +45,12 @@ fn read_csv<T: Owned>(path: Path, parse: fn(Str) -> T fails inputs.BadRow) -> T 
 }
 
 fn is_an_input(out: Path, options: Options) -> Bool {
+  claim if succeeds and not result {
+    every input in [options.log, options.plan, options.doors, options.pairings] {
+      any io.is_same_file(first, second) returned false { first == out and second == input.path() }
+    }
+  }
+
   io.is_same_file(out, options.log.path())
     or io.is_same_file(out, options.plan.path())
     or io.is_same_file(out, options.doors.path())
@@ -62,6 +68,18 @@ fn save_picture(image: Picture, options: Options) {
 }
 
 fn run(options: Options) {
+  // The picture that's saved has the plan's own size.
+  claim before io.save(_, bytes) {
+    any read_plan(_) returned plan {
+      any ppm.encode(image) returned encoded {
+        bytes == encoded and image.width == plan.width and image.height == plan.height
+      }
+    }
+  }
+
+  // No report is printed without its picture.
+  claim before io.write_stdout(_) { io.save returned _ }
+
   log = read_csv(options.log.path(), inputs.parse_log)
   plan = read_plan(options.plan.path())
   positions = read_csv(options.doors.path(), inputs.parse_positions)

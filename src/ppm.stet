@@ -104,5 +104,7 @@ pub fn decode(file: [u8]) -> Picture {
 
 // Writes a raw (P6) picture.
 pub fn encode(image: Picture) -> List<u8> {
+  claim result == "P6\n{image.width} {image.height}\n255\n".bytes + image.samples
+
   concat(["P6\n{image.width} {image.height}\n255\n", image.samples])
 }
