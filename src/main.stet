@@ -3,7 +3,7 @@ import cli
 import io
 import system
 import ./doors { Doors }
-import ./escort
+import ./escort { BadgeRead, Pairing }
 import ./floor_map
 import ./inputs
 import ./palette
@@ -68,6 +68,19 @@ fn save_picture(image: Picture, options: Options) {
 }
 
 fn run(options: Options) {
+  // The whole log is judged, by all of the pairings and the seconds that were asked for.
+  claim before escort.judge(log, pairings, allowed) {
+    allowed == options.seconds
+      and read_csv<List<BadgeRead>>(path: options.log.path()) returned log
+      and read_csv<List<Pairing>>(path: options.pairings.path()) returned pairings
+  }
+
+  // The picture and the tables are all made from those verdicts.
+  claim before floor_map.draw(_, crossings, _, _, _) { escort.judge returned crossings }
+  claim before report.incident_table(crossings, _, _) { escort.judge returned crossings }
+  claim before report.unplaced_table(crossings, _) { escort.judge returned crossings }
+  claim before report.visitor_table(crossings, _) { escort.judge returned crossings }
+
   // The picture that's saved has the plan's own size.
   claim before io.save(_, bytes) {
     any read_plan(_) returned plan {
