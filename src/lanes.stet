@@ -18,12 +18,18 @@ fn corridor_of(leg: Leg) -> ((Int, Int), (Int, Int)) {
   if start < end { (start, end) } else { (end, start) }
 }
 
-// Lays out the leg that's number `index` of the `count` in its corridor. Returns none if its doors'
-// circles are so close that there's nothing between them to draw.
-fn lane(leg: Leg, index: Int, count: Int, radius: F32, line_width: F32) -> Lane? {
+// Whether there's any room for a line between the circles at a leg's two ends.
+fn has_room(leg: Leg, radius: F32) -> Bool {
+  (leg.end.point.center() - leg.start.point.center()).length() > 2 * radius
+}
+
+// Lays out the leg that's number `index` of the `count` in its corridor.
+fn lane(leg: Leg, index: Int, count: Int, radius: F32, line_width: F32) -> Lane {
+  claim result.leg == leg
+
   from = leg.start.point.center()
   to = leg.end.point.center()
-  ahead = try (to - from).normalize()
+  ahead = (to - from).normalize_or_zero()
   is_forward = corridor_of(leg).0 == (leg.start.point.x, leg.start.point.y)
   across = vec2(-ahead.y, ahead.x) * if is_forward { 1 } else { -1 }
 
@@ -31,7 +37,6 @@ fn lane(leg: Leg, index: Int, count: Int, radius: F32, line_width: F32) -> Lane?
   spacing = min(line_width / fill, 1.7 * radius / F32(count))
   shift = (F32(index) - F32(count - 1) / 2) * spacing
   inset = sqrt(radius * radius - shift * shift)
-  if (to - from).length() <= 2 * inset { return none }
 
   // Neighbors' arrowheads are staggered, so that they don't touch.
   stagger = 0.15 + 0.7 * (F32(index) + 0.5) / F32(count)
@@ -44,13 +49,44 @@ fn lane(leg: Leg, index: Int, count: Int, radius: F32, line_width: F32) -> Lane?
   }
 }
 
+fn side_by_side(together: [Leg], radius: F32, line_width: F32) -> List<Lane> {
+  claim result.map(found => found.leg) == together
+
+  List.filled_by(together.size, at => lane(together[at], at, together.size, radius, line_width))
+}
+
 // Each line runs from the edge of one door's circle, which has this radius, to the next one's.
 pub fn lay_out(legs: [Leg], radius: F32, line_width: F32) -> List<Lane> {
-  var lanes = List<Lane>()
-  for _, together in legs.group_by(corridor_of) {
-    for index, leg in together {
-      if lane(leg, index, together.size, radius, line_width) is some(found) { lanes.push(found) }
+  // Every leg that there's room for gets a lane, and nothing else does.
+  claim every leg in legs {
+    if has_room(leg, radius) {
+      any found in result { found.leg == leg }
     }
+  }
+
+  claim every found in result { legs.has(found.leg) and has_room(found.leg, radius) }
+
+  var lanes = List<Lane>()
+  corridors = legs.filter(leg => has_room(leg, radius)).group_by(corridor_of)
+  prove every _, together in corridors {
+    every leg in together { legs.has(leg) and has_room(leg, radius) }
+  }
+
+  prove every leg in legs {
+    if has_room(leg, radius) {
+      corridors.get(corridor_of(leg)) is some(together) and together.has(leg)
+    }
+  }
+
+  for _, together in corridors {
+    invariant every found in lanes { legs.has(found.leg) and has_room(found.leg, radius) }
+    invariant every corridor, done in corridors {
+      _rest.has(corridor) or every leg in done {
+        any found in lanes { found.leg == leg }
+      }
+    }
+
+    lanes.append(side_by_side(together, radius, line_width))
   }
 
   lanes

@@ -25,6 +25,12 @@ test "legs in one corridor get a lane each, and all of them meet the circles" {
 
 expect lay_out([walk(0, 15)], 10, 2).is_empty()
 
+test "no line is drawn between overlapping circles, however many walk there" {
+  count = each(1, 2, 5, 40)
+  expect lay_out(List.filled(count, walk(0, each(12, 19, 20))), 10, 2).is_empty()
+  expect lay_out(List.filled(count, walk(0, 21)), 10, 2).size == count
+}
+
 test "neighbors' arrowheads keep apart, whichever way they were walked" {
   lanes = lay_out(List.filled_by(4, _ => each(walk(0, 100), walk(100, 0))), 10, 2)
   arrows = lanes.map(lane => lane.start.mix(lane.end, lane.arrow_at).x)
