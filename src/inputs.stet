@@ -7,19 +7,41 @@ import ./log_time
 
 pub data BadRow { line: Int, problem: Text }
 
+// Moves to the next row that isn't blank. A spreadsheet saves an empty row as a line of commas.
+fn next_row(edit reader: csv.Reader) -> Bool {
+  while reader.next() {
+    if not reader.row.all(cell => cell.is_blank()) { return true }
+  }
+
+  false
+}
+
+fn find_column(names: [Text], column: Str, line: Int) -> Int {
+  if names.count(name => name == column) > 1 {
+    fail BadRow { line, problem: "the header has two columns named {column}" }
+  }
+
+  names.find_where(name => name == column)
+    else fail BadRow { line, problem: "the header has no column named {column}" }
+}
+
 // Calls `handle` with each row's line number, and its trimmed cells in the order of `columns`.
 fn each_row(text: Str, columns: [Str], handle: fn(Int, [Str]) fails BadRow) {
   {
-    var reader = csv.named_reader(text, ',')
-    reader.rename_columns(name => name.trim().lower_ascii())
-    positions = columns.map(column => {
-      reader.names.find_where(name => name == column)
-        else fail BadRow { line: reader.line, problem: "the header has no column named {column}" }
-    })
+    // csv.named_reader would refuse a short blank row, and a name that two unused columns share.
+    var reader = csv.reader(text, ',')
+    names: List<Text> = if next_row(edit reader) {
+      reader.row.map(name => name.trim().lower_ascii())
+    } else {
+      []
+    }
 
-    while reader.next() {
-      // A spreadsheet saves an empty row as a line of commas.
-      if reader.row.all(cell => cell.is_blank()) { continue }
+    positions = columns.map(column => find_column(names, column, reader.line))
+    while next_row(edit reader) {
+      if reader.row.size != names.size {
+        fail csv.ParseError { line: reader.line, kind: :wrong_cell_count }
+      }
+
       handle(reader.line, positions.map(position => reader.row[position].trim()))
     }
   } catch csv.ParseError(e) {

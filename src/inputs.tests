@@ -37,7 +37,10 @@ test "a file without its header is refused" {
     problem: "the header has no column named time",
   }
 
-  expect parse_log("time,badge,door,Door\n") fails BadRow { line: 1, .. }
+  expect parse_log("time,badge,door,Door\n") fails BadRow {
+    line: 1,
+    problem: "the header has two columns named door",
+  }
 }
 
 test "a visitor may have several escorts, or none" {
@@ -72,4 +75,21 @@ test "a door has one position, or none" {
     line: 2,
     problem: "expected whole numbers of pixels for x and y",
   }
+}
+
+test "a blank row is skipped wherever it is, however many cells it has" {
+  blank = each("", "  ", "\t", ",", ",,", " , ,,,")
+  log = parse_log("{blank}\ntime,badge,door\n{blank}\n08:00:00,V1,Lab\n{blank}")
+  expect log.map(entry => (entry.badge, entry.line)) == [("V1", 4)]
+}
+
+test "other columns may share a name" {
+  log = parse_log("note,time,badge,{each("note", "Note")},door\na,08:00:00,V1,b,Lab\n")
+  expect log.map(entry => (entry.badge, entry.door)) == [("V1", "Lab")]
+}
+
+test "a row with too few or too many cells is refused, since they may have slipped" {
+  expect parse_log(
+    "time,badge,door,note\n" + each("08:00:00,V1,Lab", "08:00:00,V1,Lab,east,x")
+  ) fails BadRow { line: 2, problem: "a row has a different number of cells than the header" }
 }
