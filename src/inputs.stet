@@ -1,6 +1,7 @@
 // Reads the command's CSV files. A row that can't be read stops the run, since a report that
 // skipped it could clear a visitor who had no escort.
 import csv
+import unicode
 import ./doors { Point }
 import ./escort { BadgeRead, Pairing }
 import ./log_time
@@ -31,7 +32,7 @@ fn each_row(text: Str, columns: [Str], handle: fn(Int, [Str]) fails BadRow) {
     // csv.named_reader would refuse a short blank row, and a name that two unused columns share.
     var reader = csv.reader(text, ',')
     names: List<Text> = if next_row(edit reader) {
-      reader.row.map(name => name.trim().lower_ascii())
+      reader.row.map(name => unicode.trim(name).lower_ascii())
     } else {
       []
     }
@@ -42,7 +43,7 @@ fn each_row(text: Str, columns: [Str], handle: fn(Int, [Str]) fails BadRow) {
         fail csv.ParseError { line: reader.line, kind: :wrong_cell_count }
       }
 
-      handle(reader.line, positions.map(position => reader.row[position].trim()))
+      handle(reader.line, positions.map(position => unicode.trim(reader.row[position])))
     }
   } catch csv.ParseError(e) {
     fail BadRow { line: e.line, problem: e.kind.message().text() }

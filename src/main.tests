@@ -297,6 +297,26 @@ test "a night shift is judged across midnight, a clock change and a long allowan
   })
 }
 
+test "no kind of space around a badge hides its incident" with scenarios {
+  // A badge that's pasted from a mail or a web page often brings a no-break space with it.
+  space = each(" ", "\t", "\u{a0}", "\u{202f}", "\u{3000}")
+  with_sample(() => {
+    expected = run_command(command)
+    write_file("pairings", sample_pairings.replace("V1", "{space}V1{space}"))
+    expect run_command(command) == expected
+    write_file("log", sample_log.replace(",", "{space},{space}"))
+    expect run_command(command) == expected
+  })
+}
+
+test "a badge or a door that's only spelled alike doesn't clear a visitor" with scenarios {
+  with_sample(() => {
+    near_miss = each("e1,Lab 1", "E01,Lab 1", "E1,lab 1", "E1,Lab1", "E1,Lab  1", "E1,Lab 10")
+    write_file("log", "time,badge,door\n08:00:00,V1,Lab 1\n08:00:00,{near_miss}\n")
+    expect run_command(command).stdout.starts_with("Unescorted crossings: 1 of 1 ")
+  })
+}
+
 test "a read at an unplaced door leaves the picture as it was" with scenarios {
   with_sample(() => {
     expect run_command(command).exit_code == 0
