@@ -97,6 +97,14 @@ pub fn draw(
   proved require site.plan_width == plan.width and site.plan_height == plan.height
   claim result.width == (old plan).width and result.height == (old plan).height
 
+  // However busy the day, no leg or circle is dropped on its way to being drawn.
+  claim before lanes.lay_out(all, _, _) { all == stops.legs(stops.on_plan(crossings, site)) }
+  claim any lanes.lay_out returned laid_out {
+    any draw_trails(_, drawn, _, _) returned _ { identical(drawn, laid_out) }
+  }
+
+  claim any draw_marks(_, drawn, _, _) returned _ { drawn == stops.marks(crossings, site) }
+
   style = style_for(plan)
   legs = stops.legs(stops.on_plan(crossings, site))
   draw_trails(edit plan, lanes.lay_out(legs, style.radius, style.line_width), inks, day)
