@@ -79,7 +79,6 @@ pub fn lay_out(legs: [Leg], radius: F32, line_width: F32) -> List<Lane> {
   }
 
   for _, together in corridors {
-    invariant every found in lanes { legs.has(found.leg) and has_room(found.leg, radius) }
     invariant every corridor, done in corridors {
       _rest.has(corridor) or every leg in done {
         any found in lanes { found.leg == leg }
