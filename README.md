@@ -48,16 +48,36 @@ an input, 2 for a wrong option or a file that can't be read, and 3 if output can
 
 Proved, for any reads, pairings and positions:
 - Every visitor's read is judged once, in time order with ties in log order, and is escorted exactly
-  when the rule above says so.
-- The reads chosen for the incident table are exactly the unescorted ones. A visitor's read is chosen
-  as unplaced exactly when its door has no position inside the plan.
-- The doors chosen for a circle are exactly the placed ones that a visitor crossed. One is chosen for
-  red exactly when a crossing there was unescorted.
-- Each piece of a trail joins two placed reads of one visitor, and never goes back in time.
-- Drawing keeps the plan's width and height.
-- The one file that's saved is first checked against the inputs. The check itself is only tested.
+  when the rule above says so. The command judges all that it read, by the seconds that were asked
+  for, and hands those verdicts to the picture and to each table.
+- The reads chosen for the incident table are exactly the unescorted ones. Those chosen as unplaced
+  are exactly the visitors' reads whose door has no position inside the plan. Both lists have each
+  read once, in that same order.
+- The doors chosen for a circle are exactly the placed ones that a visitor crossed, with one circle
+  to a position. It's given the visitors who crossed there and nobody else, and is chosen for red
+  exactly when a crossing there was unescorted.
+- A visitor's trail has a piece from each of their placed reads to their next, in that same order,
+  unless both are at one position. It has no other piece, so it never skips a read or jumps back.
+- Every circle is passed on to be drawn, and so is every piece whose two circles have room between
+  them. Whether there's room is only tested.
+- Every visitor has a color, and with up to eight visitors no two have the same one.
+- The saved picture has the width and height of the plan that was read.
+- No file is changed but the picture, which is saved only after the system has said that its path
+  leads to none of the four inputs. No table is printed until it's saved.
 
-Only tested: reading CSV and times, reading and writing PPM, passing each step's results to the next,
-the printed text, that a trail leaves out no placed read and joins tied ones in log order, and the
-pixels that are drawn. The tables and circles are compared with a plain model on generated days. A
-script runs half a million reads on a 4000 by 3000 plan, which takes about 3 seconds and 300 MB.
+The proofs start from the values that were read, and stop where those choices become text and pixels.
+The rest is only tested:
+- Reading CSV, times and PPM, and passing the doors' positions, the colors and the day's span along.
+- The printed text. The tables' reads, escorts and counts are compared with a plain model on
+  generated days.
+- The pixels. On generated days, the lines are read back from the saved picture and compared with
+  the log: their number, order, color and fade, the direction of each corridor's outer arrowheads,
+  and each circle's colors. That covers up to eight walks between two doors.
+- The rest of the plan. With doors anywhere on a dark plan, only incidents may be red, and the pixels
+  away from the trails and circles must be unchanged.
+- That a crash or a failing disk leaves the old picture or the new one.
+- Size. A script runs half a million reads on a 4000 by 3000 plan, which takes 3 to 5 seconds and
+  300 MB.
+
+Checked as it runs, and not proved: that indexes and arithmetic stay in range, and that each lookup of
+a visitor's color or escorts finds them. A slip there would stop the run with exit code 101.
