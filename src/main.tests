@@ -309,6 +309,14 @@ test "no kind of space around a badge hides its incident" with scenarios {
   })
 }
 
+test "an invisible character in a badge doesn't hide its incident" with scenarios {
+  with_sample(() => {
+    expected = run_command(command)
+    write_file("log", sample_log.replace("09:30:00,V1", "09:30:00,V1\u{200b}"))
+    expect run_command(command) == expected
+  })
+}
+
 test "a badge or a door that's only spelled alike doesn't clear a visitor" with scenarios {
   with_sample(() => {
     near_miss = each("e1,Lab 1", "E01,Lab 1", "E1,lab 1", "E1,Lab1", "E1,Lab  1", "E1,Lab 10")
