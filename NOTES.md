@@ -25,8 +25,9 @@
 - One escort read can cover several crossings, and several visitors.
 - Every row of the log is a read, and the pairings apply to all of it, whatever its date. Columns
   other than the named ones are ignored, so a denied swipe has to be left out of the export.
-- CSV files are UTF-8. Column names may be in any case and order. Badges and doors are compared
-  exactly, apart from spaces of any kind around them, such as a no-break space.
+- CSV files are UTF-8. Column names may be in any case and order.
+- Badges and doors are compared exactly, apart from what can't be seen: spaces or control characters
+  around them, invisible characters, the kind of a space or a hyphen, and how an accent is encoded.
 - A row that can't be read stops the run, with its line number, and nothing is saved or reported.
   So does a visitor paired with themselves, or a door with two different positions. Blank rows are
   skipped.

@@ -5,6 +5,7 @@ import unicode
 import ./doors { Point }
 import ./escort { BadgeRead, Pairing }
 import ./log_time
+import ./names
 
 pub data BadRow { line: Int, problem: Text }
 
@@ -17,12 +18,12 @@ fn next_row(edit reader: csv.Reader) -> Bool {
   false
 }
 
-fn find_column(names: [Text], column: Str, line: Int) -> Int {
-  if names.count(name => name == column) > 1 {
+fn find_column(header: [Text], column: Str, line: Int) -> Int {
+  if header.count(name => name == column) > 1 {
     fail BadRow { line, problem: "the header has two columns named {column}" }
   }
 
-  names.find_where(name => name == column)
+  header.find_where(name => name == column)
     else fail BadRow { line, problem: "the header has no column named {column}" }
 }
 
@@ -31,15 +32,15 @@ fn each_row(text: Str, columns: [Str], handle: fn(Int, [Str]) fails BadRow) {
   {
     // csv.named_reader would refuse a short blank row, and a name that two unused columns share.
     var reader = csv.reader(text, ',')
-    names: List<Text> = if next_row(edit reader) {
+    header: List<Text> = if next_row(edit reader) {
       reader.row.map(name => unicode.trim(name).lower_ascii())
     } else {
       []
     }
 
-    positions = columns.map(column => find_column(names, column, reader.line))
+    positions = columns.map(column => find_column(header, column, reader.line))
     while next_row(edit reader) {
-      if reader.row.size != names.size {
+      if reader.row.size != header.size {
         fail csv.ParseError { line: reader.line, kind: :wrong_cell_count }
       }
 
@@ -50,9 +51,13 @@ fn each_row(text: Str, columns: [Str], handle: fn(Int, [Str]) fails BadRow) {
   }
 }
 
-fn required(cell: Str, column: Str, line: Int) -> Text {
-  if cell.is_empty() { fail BadRow { line, problem: "the {column} is blank" } }
-  cell
+fn optional_name(cell: Str) -> Text? {
+  name = names.as_seen(cell)
+  if name.is_empty() { none } else { name }
+}
+
+fn required_name(cell: Str, column: Str, line: Int) -> Text {
+  optional_name(cell) else fail BadRow { line, problem: "the {column} is blank" }
 }
 
 pub fn parse_log(text: Str) -> List<BadgeRead> {
@@ -69,8 +74,8 @@ pub fn parse_log(text: Str) -> List<BadgeRead> {
     first_form = form
     log.push(BadgeRead {
       time: parsed.time,
-      badge: required(cells[1], "badge", line),
-      door: required(cells[2], "door", line),
+      badge: required_name(cells[1], "badge", line),
+      door: required_name(cells[2], "door", line),
       written_time: cells[0],
       line,
     })
@@ -82,8 +87,8 @@ pub fn parse_log(text: Str) -> List<BadgeRead> {
 pub fn parse_pairings(text: Str) -> List<Pairing> {
   var pairings = List<Pairing>()
   each_row(text, ["visitor", "escort"], (line, cells) => {
-    visitor = required(cells[0], "visitor", line)
-    escort: Text? = if cells[1].is_empty() { none } else { cells[1] }
+    visitor = required_name(cells[0], "visitor", line)
+    escort = optional_name(cells[1])
     if escort == visitor {
       fail BadRow { line, problem: "a visitor can't be their own escort" }
     }
@@ -104,7 +109,7 @@ fn parse_position(x: Str, y: Str, line: Int) -> Point? {
 pub fn parse_positions(text: Str) -> Map<Text, Point?> {
   var positions = Map<Text, Point?>()
   each_row(text, ["door", "x", "y"], (line, cells) => {
-    door = required(cells[0], "door", line)
+    door = required_name(cells[0], "door", line)
     position = parse_position(cells[1], cells[2], line)
     if positions.get(door) is some(earlier) and earlier != position {
       fail BadRow { line, problem: "an earlier row gives this door another position" }
