@@ -164,6 +164,16 @@ test "a wrong command line is refused" with scenarios {
   })
 }
 
+test "a second file for one option is refused, so that the first isn't dropped" with scenarios {
+  with_sample(() => {
+    option = each("log", "pairings", "doors", "plan")
+    write_file("more", read_file_bytes(option) else panic("the sample has that file"))
+    result = run_command("{command} --{option} more")
+    expect result.exit_code == 2 and result.stderr.contains("--{option} was given twice")
+    expect result.stdout == "" and read_file_bytes("map") is none
+  })
+}
+
 test "a report that can't be printed is a failure" with scenarios {
   with_sample(() => {
     process = start_command(command)
