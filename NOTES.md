@@ -39,4 +39,5 @@
 - There are eight trail colors, given out in the order of the pairings, and then repeated.
 - A plan with more or fewer than 8 bits to a color is scaled to 8. A file with more than one picture
   in it is refused.
+- An option that's given twice is refused, so two logs have to be joined into one file first.
 - If the picture can't be saved, the old one stays, and no tables are printed.
