@@ -156,6 +156,14 @@ test "bad input is refused, and nothing is reported" with scenarios {
   })
 }
 
+test "ditto marks in the pairings don't hide a visitor" with scenarios {
+  with_sample(() => {
+    write_file("pairings", "visitor,escort\nV3,E1\nV2,\"\nV1,\"\n")
+    expect run_command(command)
+      == refusal(1, "pairings: line 3: the escort has a line break in it, or a stray quote")
+  })
+}
+
 test "a wrong command line is refused" with scenarios {
   with_sample(() => {
     expect run_command(command.replace("--log log", "--log gone"))
