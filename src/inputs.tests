@@ -142,3 +142,43 @@ test "names that look different stay different" {
   name = each("Zoe", "zo\u{eb}", "B 1", "B  1", "B\u{2014}1", "B\u{b2}", "007", "\u{8b66}\u{5099}")
   expect read_everywhere(name).all(found => found == name)
 }
+
+table Quotes | before: Str | after: Str {
+  neither    | ""          | ""
+  both       | "\""        | "\""
+  opening    | "\""        | ""
+  closing    | ""          | "\""
+}
+
+// A file of three rows, in which the cells of one column have these quotes around them.
+fn quoted_file(header: Str, cells: [Str], column: Int, quotes: [Quotes]) -> Text {
+  var file = "{header}\n"
+  for row, around in quotes {
+    var written: List<Text> = cells.map(cell => "{cell}{row}")
+    written[column] = "{around.before}{written[column]}{around.after}"
+    file.add("{written.join(",")}\n")
+  }
+
+  file
+}
+
+test "wherever the quotes are, every row is read or the file is refused" {
+  quotes = [each(Quotes.all), each(Quotes.all), each(Quotes.all)]
+  column = each(0..3)
+  log = quoted_file("time,badge,door", ["08:00:0", "V", "D"], column, quotes)
+  pairings = quoted_file("visitor,escort", ["V", "E"], column % 2, quotes)
+  doors = quoted_file("door,x,y", ["D", "1", "2"], column, quotes)
+  counts = [
+    some(parse_log(log).size) catch _ { none },
+    some(parse_pairings(pairings).size) catch _ { none },
+    some(parse_positions(doors).size) catch _ { none },
+  ]
+
+  is_paired = quotes.all(around => around.before == around.after)
+  expect counts.all(count => count == if is_paired { some(3) } else { none })
+}
+
+test "a line break is harmless around a name, and in a column that isn't used" {
+  log = parse_log("time,badge,door,note\n08:00:00,\"V1\n\",Lab,\"a\nb\"\n08:00:01,V2,Lab,")
+  expect log.map(entry => (entry.badge, entry.line)) == [("V1", 2), ("V2", 5)]
+}
