@@ -27,6 +27,12 @@ fn find_column(header: [Text], column: Str, line: Int) -> Int {
     else fail BadRow { line, problem: "the header has no column named {column}" }
 }
 
+// Two stray quotes make one cell of all the rows between them. A line break at a cell's edge is
+// only a space, unless a comma shows that the next row has come with it.
+fn spans_rows(cell: Str) -> Bool {
+  cell.has('\n') and (cell.has(',') or unicode.trim(cell).has('\n'))
+}
+
 // Calls `handle` with each row's line number, and its trimmed cells in the order of `columns`.
 fn each_row(text: Str, columns: [Str], handle: fn(Int, [Str]) fails BadRow) {
   {
@@ -42,6 +48,11 @@ fn each_row(text: Str, columns: [Str], handle: fn(Int, [Str]) fails BadRow) {
     while next_row(edit reader) {
       if reader.row.size != header.size {
         fail csv.ParseError { line: reader.line, kind: :wrong_cell_count }
+      }
+
+      if positions.find_where(position => spans_rows(reader.row[position])) is some(at) {
+        problem = "the {columns[at]} has a line break in it, or a stray quote"
+        fail BadRow { line: reader.line, problem }
       }
 
       handle(reader.line, positions.map(position => unicode.trim(reader.row[position])))

@@ -148,6 +148,7 @@ table Quotes | before: Str | after: Str {
   both       | "\""        | "\""
   opening    | "\""        | ""
   closing    | ""          | "\""
+  ditto      | "\""        | ""  // The quote is all that's in the cell.
 }
 
 // A file of three rows, in which the cells of one column have these quotes around them.
@@ -155,6 +156,7 @@ fn quoted_file(header: Str, cells: [Str], column: Int, quotes: [Quotes]) -> Text
   var file = "{header}\n"
   for row, around in quotes {
     var written: List<Text> = cells.map(cell => "{cell}{row}")
+    if around == :ditto { written[column] = "" }
     written[column] = "{around.before}{written[column]}{around.after}"
     file.add("{written.join(",")}\n")
   }

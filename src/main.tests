@@ -136,8 +136,11 @@ test "a day with no reads" with scenarios {
 
 test "a name can't forge a row or send the terminal an escape" with scenarios {
   with_sample(() => {
-    write_file("log", "time,badge,door\n08:00:00,V1,\"a\nb\u{1b}[2J\"\n")
+    write_file("log", "time,badge,door\n08:00:00,V1,\"a\rb\u{1b}[2J\"\n")
     expect run_command(command).stdout.contains("a\u{fffd}b\u{fffd}[2J")
+    write_file("log", "time,badge,door\n08:00:00,V1,\"a\nb\u{1b}[2J\"\n")
+    expect run_command(command)
+      == refusal(1, "log: line 2: the door has a line break in it, or a stray quote")
   })
 }
 
