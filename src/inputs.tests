@@ -184,3 +184,10 @@ test "a line break is harmless around a name, and in a column that isn't used" {
   log = parse_log("time,badge,door,note\n08:00:00,\"V1\n\",Lab,\"a\nb\"\n08:00:01,V2,Lab,")
   expect log.map(entry => (entry.badge, entry.line)) == [("V1", 2), ("V2", 5)]
 }
+
+test "the header of a second pairings file isn't taken for a visitor" {
+  expect parse_pairings("visitor,escort\nV1,E1\nescort,visitor\nE2,V2\n") fails BadRow {
+    line: 3,
+    problem: "this row is a second header",
+  }
+}
