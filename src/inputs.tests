@@ -191,3 +191,17 @@ test "the header of a second pairings file isn't taken for a visitor" {
     problem: "this row is a second header",
   }
 }
+
+test "whatever is accepted as a header is never read as a row" {
+  (first, second, third) = each(("a", "b", "c"), ("c", "b", "a"), (" B", "A ", "C"))
+  header = "{each("", "\u{feff}")}{first},{second},{third}{each("\n", "\r\n")}"
+  columns = each(["a", "b"][..], ["b", "c"][..], ["c", "a", "b"][..])
+  each_row(header, columns, (_, _) => panic("there are no rows"))
+  expect each_row("a,b,c\n1,2,3\n{header}4,5,6\n", columns, (_, _) => {}) fails BadRow {
+    line: 3,
+    problem: "this row is a second header",
+  }
+}
+
+// One cell that's named like a column doesn't make a header.
+expect parse_pairings("visitor,escort\nVisitor,E1\nV2,Escort").size == 2
