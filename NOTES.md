@@ -29,8 +29,8 @@
 - Badges and doors are compared exactly, apart from what can't be seen: spaces or control characters
   around them, invisible characters, the kind of a space or a hyphen, and how an accent is encoded.
 - A row that can't be read stops the run, with its line number, and nothing is saved or reported.
-  So does a line break inside a badge or a door, a visitor paired with themselves, or a door with
-  two different positions. Blank rows are skipped.
+  So does a second header, a line break inside a badge or a door, a visitor paired with themselves,
+  or a door with two different positions. Blank rows are skipped.
 - A door has no position on the plan if it isn't in the doors file, has a blank x and y, or lies
   outside the picture. Its crossings are still judged, and the trail joins the reads on either side.
 - Doors at the same pixel share a circle. Where circles overlap, the red stops halfway to a door
@@ -39,5 +39,5 @@
 - There are eight trail colors, given out in the order of the pairings, and then repeated.
 - A plan with more or fewer than 8 bits to a color is scaled to 8. A file with more than one picture
   in it is refused.
-- An option that's given twice is refused, so two logs have to be joined into one file first.
+- An option that's given twice is refused, so two logs have to be joined under one header.
 - If the picture can't be saved, the old one stays, and no tables are printed.

@@ -18,12 +18,17 @@ fn next_row(edit reader: csv.Reader) -> Bool {
   false
 }
 
+// A header that's in the middle of a file may still have its byte-order mark.
+fn is_title(cell: Str, column: Str) -> Bool {
+  unicode.trim(cell.trim_prefix("\u{feff}")).equals_no_case_ascii(column)
+}
+
 fn find_column(header: [Text], column: Str, line: Int) -> Int {
-  if header.count(name => name == column) > 1 {
+  if header.count(cell => is_title(cell, column)) > 1 {
     fail BadRow { line, problem: "the header has two columns named {column}" }
   }
 
-  header.find_where(name => name == column)
+  header.find_where(cell => is_title(cell, column))
     else fail BadRow { line, problem: "the header has no column named {column}" }
 }
 
@@ -38,14 +43,13 @@ fn each_row(text: Str, columns: [Str], handle: fn(Int, [Str]) fails BadRow) {
   {
     // csv.named_reader would refuse a short blank row, and a name that two unused columns share.
     var reader = csv.reader(text, ',')
-    header: List<Text> = if next_row(edit reader) {
-      reader.row.map(name => unicode.trim(name).lower_ascii())
-    } else {
-      []
-    }
-
+    header: List<Text> = if next_row(edit reader) { copy reader.row } else { [] }
     positions = columns.map(column => find_column(header, column, reader.line))
     while next_row(edit reader) {
+      if columns.all(column => reader.row.any(cell => is_title(cell, column))) {
+        fail BadRow { line: reader.line, problem: "this row is a second header" }
+      }
+
       if reader.row.size != header.size {
         fail csv.ParseError { line: reader.line, kind: :wrong_cell_count }
       }
