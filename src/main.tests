@@ -392,6 +392,10 @@ data Walk { start: Swipe, end: Swipe }
 
 fn corner_at(index: Int) -> Vec2 { vec2(F32(corners[index].0), F32(corners[index].1)) }
 
+fn blank_hall() -> List<u8> {
+  concat(["P6 {hall_side} {hall_side} 255\n", List.filled(hall_side * hall_side * 3, u8(255))])
+}
+
 // Runs the command on these reads, and returns each visitor's color as the printed key gives it.
 fn run_in_hall(swipes: [Swipe]) -> Map<Person, [u8; 3]> {
   var doors = "door,x,y\n", log = "time,badge,door\n"
@@ -403,8 +407,7 @@ fn run_in_hall(swipes: [Swipe]) -> Map<Person, [u8; 3]> {
     log.add("08:00:0{swipe.second},{swipe.person},{swipe.door}\n")
   }
 
-  blank = List.filled(hall_side * hall_side * 3, u8(255))
-  write_file("plan", concat(["P6 {hall_side} {hall_side} 255\n", blank]))
+  write_file("plan", blank_hall())
   write_file("doors", doors)
   write_file("log", log)
   write_file("pairings", hall_pairings)
@@ -536,6 +539,47 @@ test "the saved picture shows each of eight walks along one corridor" with scena
 
 test "the saved picture shows the walks and circles of any day" (swipes: Swipes) with scenarios {
   expect_picture_of(swipes)
+}
+
+// Runs a day on a white plan, in which each walk is by an escorted visitor of its own. All the
+// reads are at one time, so nothing fades.
+fn run_walks(walks: [(Vec2, Vec2)]) {
+  var doors = "door,x,y\n", log = "time,badge,door\n", pairings = "visitor,escort\n"
+  for at, (from, to) in walks {
+    doors.add("from {at},{from.x},{from.y}\nto {at},{to.x},{to.y}\n")
+    for badge in ["V{at}", "E{at}"] {
+      log.add("08:00:00,{badge},from {at}\n08:00:00,{badge},to {at}\n")
+    }
+
+    pairings.add("V{at},E{at}\n")
+  }
+
+  write_file("plan", blank_hall())
+  write_file("doors", doors)
+  write_file("log", log)
+  write_file("pairings", pairings)
+  expect run_command(command).exit_code == 0
+}
+
+// Each visitor's color shows for most of their walk. A circle or an arrowhead may cover a little.
+fn expect_every_walk_to_show(walks: [(Vec2, Vec2)]) {
+  with_sample(() => {
+    run_walks(walks)
+    map = saved_map()
+    for at, (from, to) in walks {
+      [_, red, green, blue] = palette.Ink.all[at].hex.be_bytes()
+      expect Corridor { from, to, half_width: hall_radius }.share_of(map, [red, green, blue]) >= 0.7
+    }
+  })
+}
+
+test "a walk past a door doesn't hide a walk to that door" with scenarios {
+  (office, lab, server_room) = (vec2(320, 230), vec2(560, 230), vec2(800, 230))
+  expect_every_walk_to_show([(office, lab), (office, server_room)])
+}
+
+test "a walk along the plan's edge isn't drawn outside it" with scenarios {
+  expect_every_walk_to_show([(vec2(300, 0), vec2(800, 0)), (vec2(800, 0), vec2(300, 0))])
 }
 
 // A small plan, on which doors overlap, touch the edges and fall just outside.

@@ -54,6 +54,13 @@ pub fn Corridor.stripes(self, map: Picture, along: F32) -> List<Stripe> {
   found
 }
 
+// How much of the way, from 0 to 1, this color can be seen. The two ends are left out.
+pub fn Corridor.share_of(self, map: Picture, color: [u8; 3]) -> F32 {
+  offsets = List.filled_by(4 * @half_width + 1, step => F32(step) / 2 - F32(@half_width))
+  places = List.filled_by(50, step => 0.2 + 0.6 * F32(step) / 49)
+  F32(places.count(along => offsets.any(right => @look(map, along, right) == color))) / 50
+}
+
 // How far along the ink is on average at this offset, away from the doors.
 fn Corridor.ink_along(self, map: Picture, right: F32) -> F32? {
   inked = List
