@@ -582,6 +582,40 @@ test "a walk along the plan's edge isn't drawn outside it" with scenarios {
   expect_every_walk_to_show([(vec2(300, 0), vec2(800, 0)), (vec2(800, 0), vec2(300, 0))])
 }
 
+// A wall with four doors: where the first is, and the step from each to the next.
+table Wall | x: Int | y: Int | step_x: Int | step_y: Int {
+  level    | 100    | 400    | 250         | 0
+  upright  | 400    | 100    | 0           | 250
+  slanting | 100    | 700    | 230         | -140
+  diagonal | 0      | 0      | 319         | 319
+  top      | 0      | 0      | 319         | 0
+  bottom   | 100    | 959    | 250         | 0
+  left     | 0      | 100    | 0           | 250
+  right    | 959    | 0      | 0           | 319
+}
+
+// Positions are picked by hand, so they're a few pixels off the wall's line.
+type Slip = Int where -3 <= it <= 3
+type WallDoor = Int where 0 <= it <= 3
+type WallWalks = List<(WallDoor, WallDoor)> where it.size <= 5
+
+test "every walk along a wall shows, wherever the wall is" (
+  wall: Wall,
+  slips: [(Slip, Slip); 4],
+  walks: WallWalks,
+) with scenarios {
+  doors = List.filled_by(
+    4,
+    at => vec2(
+      F32((wall.x + at * wall.step_x + slips[at].0).clamp(0, hall_side - 1)),
+      F32((wall.y + at * wall.step_y + slips[at].1).clamp(0, hall_side - 1)),
+    ),
+  )
+
+  moves = walks.filter(((from, to)) => from != to)
+  expect_every_walk_to_show(moves.map(((from, to)) => (doors[from], doors[to])))
+}
+
 // A small plan, on which doors overlap, touch the edges and fall just outside.
 type Column = Int where -1 <= it <= 56
 type PlanRow = Int where -1 <= it <= 40
