@@ -1,6 +1,7 @@
-// Lays legs between the same two doors side by side, as on a metro map. On one line, the last
+// Lays legs that run along one another side by side, as on a metro map. On one line, the last
 // visitor to walk a corridor would hide everyone before them.
-import shading { Vec2, sqrt, vec2 }
+import shading { Vec2, sqrt }
+import ./bundles { Axis, Bundle }
 import ./stops { Leg }
 
 const min_width: F32 = 1
@@ -8,56 +9,91 @@ const min_width: F32 = 1
 // How much of its lane a line fills.
 const fill: F32 = 0.6
 
+// How far to the side of a door a lane may pass, as a part of the circle's radius.
+const max_shift: F32 = 0.85
+
 // Where a leg is drawn. `arrow_at` says how far along it its arrowhead is, from 0 to 1.
 pub data Lane { leg: Leg, start: Vec2, end: Vec2, width: F32, arrow_at: F32 }
-
-// The two ends of a leg, in the same order whichever way it was walked.
-fn corridor_of(leg: Leg) -> ((Int, Int), (Int, Int)) {
-  start = (leg.start.point.x, leg.start.point.y)
-  end = (leg.end.point.x, leg.end.point.y)
-  if start < end { (start, end) } else { (end, start) }
-}
 
 // Whether there's any room for a line between the circles at a leg's two ends.
 fn has_room(leg: Leg, radius: F32) -> Bool {
   (leg.end.point.center() - leg.start.point.center()).length() > 2 * radius
 }
 
-// Lays out the leg that's number `index` of the `count` in its corridor.
-fn lane(leg: Leg, index: Int, count: Int, radius: F32, line_width: F32) -> Lane {
-  claim result.leg == leg
+// The strip that a bundle's lanes have to keep to, in pixels to the right of its axis.
+data Strip { left: F32, right: F32 }
 
-  from = leg.start.point.center()
-  to = leg.end.point.center()
-  ahead = (to - from).normalize_or_zero()
-  is_forward = corridor_of(leg).0 == (leg.start.point.x, leg.start.point.y)
-  across = vec2(-ahead.y, ahead.x) * if is_forward { 1 } else { -1 }
-
-  // The lanes narrow as they multiply, so that they all still meet the circles.
-  spacing = min(line_width / fill, 1.7 * radius / F32(count))
-  shift = (F32(index) - F32(count - 1) / 2) * spacing
-  inset = sqrt(radius * radius - shift * shift)
-
-  // Neighbors' arrowheads are staggered, so that they don't touch.
-  stagger = 0.15 + 0.7 * (F32(index) + 0.5) / F32(count)
-  Lane {
-    leg,
-    start: from + across * shift + ahead * inset,
-    end: to + across * shift - ahead * inset,
-    width: max(spacing * fill, min_width),
-    arrow_at: if is_forward { stagger } else { 1 - stagger },
+// Every line in the strip meets all of the bundle's circles.
+fn strip_for(bundle: Bundle, legs: [Leg], radius: F32) -> Strip {
+  var strip = Strip { left: -max_shift * radius, right: max_shift * radius }
+  for track in bundle.tracks {
+    for at in track {
+      for door in [legs[at].start.point, legs[at].end.point] {
+        aside = bundle.axis.aside(door.center())
+        strip.left = max(strip.left, aside - max_shift * radius)
+        strip.right = min(strip.right, aside + max_shift * radius)
+      }
+    }
   }
+
+  strip
 }
 
-fn side_by_side(together: [Leg], radius: F32, line_width: F32) -> List<Lane> {
-  claim result.map(found => found.leg) == together
+// Where a track is: `shift` pixels to the right of its axis. Its arrowheads are `stagger` of the
+// way along each leg, counted in the axis's direction.
+data Slot { axis: Axis, shift: F32, width: F32, stagger: F32 }
 
-  List.filled_by(together.size, at => lane(together[at], at, together.size, radius, line_width))
+// Returns the slot of each leg, by its position in the list.
+fn slots_for(legs: [Leg], radius: F32, line_width: F32) -> Map<Int, Slot> {
+  var slots = Map<Int, Slot>()
+  for bundle in bundles.gather(legs, radius / 2) {
+    // The lanes narrow as they multiply, and keep as near to the axis as the strip lets them.
+    strip = strip_for(bundle, legs, radius)
+    count = F32(bundle.tracks.size)
+    spacing = min(line_width / fill, (strip.right - strip.left) / count)
+    left = max(strip.left, min(-spacing * count / 2, strip.right - spacing * count))
+    for index, track in bundle.tracks {
+      // Neighbors' arrowheads are staggered, so that they don't touch.
+      middle = F32(index) + 0.5
+      slot = Slot {
+        axis: bundle.axis,
+        shift: left + middle * spacing,
+        width: max(spacing * fill, min_width),
+        stagger: 0.15 + 0.7 * middle / count,
+      }
+
+      for at in track { slots[at] = slot }
+    }
+  }
+
+  slots
+}
+
+// Where the slot meets a door's circle. `side` is 1 for ahead of the door, and -1 for behind it.
+fn Slot.meets(self, door: Vec2, radius: F32, side: F32) -> Vec2 {
+  shift = @shift - @axis.aside(door)
+  door + @axis.across() * shift + @axis.ahead * side * sqrt(radius * radius - shift * shift)
+}
+
+fn lane(leg: Leg, slot: Slot, radius: F32) -> Lane {
+  claim result.leg == leg
+
+  (from, to) = (leg.start.point.center(), leg.end.point.center())
+  is_forward = slot.axis.along(from) < slot.axis.along(to)
+  side: F32 = if is_forward { 1 } else { -1 }
+  Lane {
+    leg,
+    start: slot.meets(from, radius, side),
+    end: slot.meets(to, radius, -side),
+    width: slot.width,
+    arrow_at: if is_forward { slot.stagger } else { 1 - slot.stagger },
+  }
 }
 
 // Each line runs from the edge of one door's circle, which has this radius, to the next one's.
 pub fn lay_out(legs: [Leg], radius: F32, line_width: F32) -> List<Lane> {
-  // Every leg that there's room for gets a lane, and nothing else does.
+  // Every leg that there's room for gets one lane, and nothing else does.
+  claim result.map(found => found.leg) == legs.filter(leg => has_room(leg, radius))
   claim every leg in legs {
     if has_room(leg, radius) {
       any found in result { found.leg == leg }
@@ -66,27 +102,7 @@ pub fn lay_out(legs: [Leg], radius: F32, line_width: F32) -> List<Lane> {
 
   claim every found in result { legs.has(found.leg) and has_room(found.leg, radius) }
 
-  var lanes = List<Lane>()
-  corridors = legs.filter(leg => has_room(leg, radius)).group_by(corridor_of)
-  prove every _, together in corridors {
-    every leg in together { legs.has(leg) and has_room(leg, radius) }
-  }
-
-  prove every leg in legs {
-    if has_room(leg, radius) {
-      corridors.get(corridor_of(leg)) is some(together) and together.has(leg)
-    }
-  }
-
-  for _, together in corridors {
-    invariant every corridor, done in corridors {
-      _rest.has(corridor) or every leg in done {
-        any found in lanes { found.leg == leg }
-      }
-    }
-
-    lanes.append(side_by_side(together, radius, line_width))
-  }
-
-  lanes
+  drawn = legs.filter(leg => has_room(leg, radius))
+  slots = slots_for(drawn, radius, line_width)
+  List.filled_by(drawn.size, at => lane(drawn[at], slots[at], radius))
 }

@@ -1,4 +1,4 @@
-import shading { abs }
+import shading { abs, vec2 }
 import ./doors { Point }
 import ./stops { Stop }
 
@@ -36,4 +36,34 @@ test "neighbors' arrowheads keep apart, whichever way they were walked" {
   arrows = lanes.map(lane => lane.start.mix(lane.end, lane.arrow_at).x)
   expect arrows[0] > 20 and arrows[3] < 80
   for i in 1..4 { expect arrows[i] - arrows[i - 1] > 10 }
+}
+
+test "legs in a row keep to the middle, unless a longer one runs beside them" {
+  expect lay_out([walk(0, 100), walk(100, 200), walk(300, 200)], 10, 3).map(lane => lane.start.y)
+    == [50, 50, 50]
+
+  // The short legs share a track, and the one that's farther on isn't moved.
+  lanes = lay_out([walk(0, 200), walk(0, 100), walk(200, 100), walk(200, 300)], 10, 3)
+  expect lanes.map(lane => lane.start.y) == [47.5, 52.5, 52.5, 50]
+}
+
+// A small plan, on which legs often run along one another, or nearly do.
+type Column = Int where 0 <= it <= 99
+type Row = Int where 0 <= it <= 29
+
+test "wherever the doors are, each line runs from its first circle to its second" (
+  moves: List<[(Column, Row); 2]>,
+) {
+  legs = moves.map(ends => {
+    [start, end] = ends.map(((x, y)) => Stop { ..walk(0, 0).start, point: Point { x, y } })
+      else panic("a move has two ends")
+    Leg { start, end }
+  })
+
+  for lane in lay_out(legs, 10, 2) {
+    (from, to) = (lane.leg.start.point.center(), lane.leg.end.point.center())
+    expect abs((lane.start - from).length() - 10) < 0.001
+    expect abs((lane.end - to).length() - 10) < 0.001
+    expect (lane.end - lane.start).dot(to - from) > 0
+  }
 }

@@ -1,0 +1,92 @@
+// Finds the legs that run along one another, such as those among the doors of one wall, and gives
+// each of them a track where no other is.
+import shading { Vec2, vec2 }
+import ./stops { Leg }
+
+// A straight line across the plan. `ahead` has a length of 1.
+pub data Axis { origin: Vec2, ahead: Vec2 }
+
+pub fn Axis.across(self) -> Vec2 { vec2(-@ahead.y, @ahead.x) }
+
+// How far ahead of the origin a point is.
+pub fn Axis.along(self, point: Vec2) -> F32 { (point - @origin).dot(@ahead) }
+
+// How far to the right of the line a point is.
+pub fn Axis.aside(self, point: Vec2) -> F32 { (point - @origin).dot(@across()) }
+
+// Each track has the positions, in the list of legs, of some legs that don't overlap.
+pub data Bundle { axis: Axis, tracks: List<List<Int>> }
+
+// The leg at position `at`, with its ends in the same order whichever way it was walked.
+data Segment { at: Int, first: Vec2, last: Vec2 }
+
+fn Segment.of(at: Int, leg: Leg) -> Segment {
+  (start, end) = (leg.start.point, leg.end.point)
+  if (start.x, start.y) < (end.x, end.y) {
+    Segment { at, first: start.center(), last: end.center() }
+  } else {
+    Segment { at, first: end.center(), last: start.center() }
+  }
+}
+
+// The part of an axis that the leg at position `at` takes up.
+data Stretch { at: Int, start: F32, end: F32 }
+
+// Returns none unless both ends are within `slack` of the axis. The stretch stops that much short
+// of each end, so that two legs don't overlap just by meeting at a door.
+fn Segment.stretch_on(self, axis: Axis, slack: F32) -> Stretch? {
+  if axis.aside(@first).abs() > slack or axis.aside(@last).abs() > slack { return none }
+  (first, last) = (axis.along(@first), axis.along(@last))
+  Stretch { at: @at, start: min(first, last) + slack, end: max(first, last) - slack }
+}
+
+// The stretches that are joined to that of the leg at position `at`, by a chain of overlaps.
+fn chain_of(at: Int, stretches: [Stretch]) -> List<Stretch> {
+  var chain = List<Stretch>(), reach = -F32.infinity()
+  for stretch in stretches.sorted_by(stretch => stretch.start) {
+    if stretch.start >= reach {
+      if chain.any(link => link.at == at) { break }
+      chain.clear()
+    }
+
+    chain.push(stretch)
+    reach = max(reach, stretch.end)
+  }
+
+  chain
+}
+
+// Puts each stretch on the first track that's free by its start. They're sorted by their starts.
+fn tracks_for(chain: [Stretch]) -> List<List<Int>> {
+  var tracks = List<List<Int>>(), ends = List<F32>()
+  for stretch in chain {
+    if ends.find_where(end => end <= stretch.start) is some(free) {
+      tracks[free].push(stretch.at)
+      ends[free] = stretch.end
+    } else {
+      tracks.push([stretch.at])
+      ends.push(stretch.end)
+    }
+  }
+
+  tracks
+}
+
+// Each bundle follows its longest leg, and has its doors within `slack` of that line. Every leg
+// has to be more than four times as long as that.
+pub fn gather(legs: [Leg], slack: F32) -> List<Bundle> {
+  var waiting = List.filled_by(legs.size, at => Segment.of(at, legs[at]))
+  waiting.sort_by(segment => -(segment.last - segment.first).length())
+
+  var bundles = List<Bundle>(), is_taken = List.filled(legs.size, false)
+  while waiting.first() is some(longest) {
+    axis = Axis { origin: longest.first, ahead: (longest.last - longest.first).normalize_or_zero() }
+    chain = chain_of(longest.at, waiting.filter_map(segment => segment.stretch_on(axis, slack)))
+    for stretch in chain { is_taken[stretch.at] = true }
+    if not is_taken[longest.at] { panic("a leg lies along its own axis") }
+    waiting.retain(segment => not is_taken[segment.at])
+    bundles.push(Bundle { axis, tracks: tracks_for(chain) })
+  }
+
+  bundles
+}
