@@ -36,7 +36,7 @@
 - Doors at the same pixel share a circle. Where circles overlap, the red stops halfway to a door
   with no incident, and no line is drawn between them.
 - Walks between the same two doors, or along the same row of doors, are drawn side by side, each
-  with an arrowhead.
+  with an arrowhead. At the plan's edge, they move inward.
 - There are eight trail colors, given out in the order of the pairings, and then repeated.
 - A plan with more or fewer than 8 bits to a color is scaled to 8. A file with more than one picture
   in it is refused.

@@ -98,7 +98,7 @@ pub fn draw(
   claim result.width == (old plan).width and result.height == (old plan).height
 
   // However busy the day, no leg or circle is dropped on its way to being drawn.
-  claim before lanes.lay_out(all, _, _) { all == stops.legs(stops.on_plan(crossings, site)) }
+  claim before lanes.lay_out(all, _, _, _) { all == stops.legs(stops.on_plan(crossings, site)) }
   claim any lanes.lay_out returned laid_out {
     any draw_trails(_, drawn, _, _) returned _ { identical(drawn, laid_out) }
   }
@@ -107,7 +107,8 @@ pub fn draw(
 
   style = style_for(plan)
   legs = stops.legs(stops.on_plan(crossings, site))
-  draw_trails(edit plan, lanes.lay_out(legs, style.radius, style.line_width), inks, day)
+  plan_size = vec2(F32(plan.width), F32(plan.height))
+  draw_trails(edit plan, lanes.lay_out(legs, style.radius, style.line_width, plan_size), inks, day)
   draw_marks(edit plan, stops.marks(crossings, site), inks, style)
   plan
 }

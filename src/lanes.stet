@@ -23,15 +23,35 @@ fn has_room(leg: Leg, radius: F32) -> Bool {
 // The strip that a bundle's lanes have to keep to, in pixels to the right of its axis.
 data Strip { left: F32, right: F32 }
 
-// Every line in the strip meets all of the bundle's circles.
-fn strip_for(bundle: Bundle, legs: [Leg], radius: F32) -> Strip {
-  var strip = Strip { left: -max_shift * radius, right: max_shift * radius }
-  for track in bundle.tracks {
-    for at in track {
-      for door in [legs[at].start.point, legs[at].end.point] {
-        aside = bundle.axis.aside(door.center())
-        strip.left = max(strip.left, aside - max_shift * radius)
-        strip.right = min(strip.right, aside + max_shift * radius)
+// Cuts off what isn't between two offsets. If that's all of it, the nearest edge is left.
+fn Strip.narrow(edit self, one: F32, other: F32) {
+  @left = min(max(@left, min(one, other)), @right)
+  @right = max(min(@right, max(one, other)), @left)
+}
+
+// Every line in the strip meets all of the bundle's circles. Where it can, it also passes the
+// middle of each leg inside the plan, whose width and height are `plan_size`.
+fn strip_for(bundle: Bundle, legs: [Leg], radius: F32, plan_size: Vec2) -> Strip {
+  ends = bundle.tracks.flat_map(
+    track => track.map(at => (legs[at].start.point.center(), legs[at].end.point.center()))
+  )
+
+  reach = max_shift * radius
+  var strip = Strip { left: -reach, right: reach }
+  for (from, to) in ends {
+    for aside in [bundle.axis.aside(from), bundle.axis.aside(to)] {
+      strip.narrow(aside - reach, aside + reach)
+    }
+  }
+
+  across = bundle.axis.across()
+  for (from, to) in ends {
+    middle = from.mix(to, 0.5)
+    aside = bundle.axis.aside(middle)
+    for (at, step, size) in [(middle.x, across.x, plan_size.x), (middle.y, across.y, plan_size.y)] {
+      // The plan's edges are half a pixel past the centers of its outer pixels.
+      if step != 0 {
+        strip.narrow(aside + (-0.5 - at) / step, aside + (size - 0.5 - at) / step)
       }
     }
   }
@@ -44,11 +64,11 @@ fn strip_for(bundle: Bundle, legs: [Leg], radius: F32) -> Strip {
 data Slot { axis: Axis, shift: F32, width: F32, stagger: F32 }
 
 // Returns the slot of each leg, by its position in the list.
-fn slots_for(legs: [Leg], radius: F32, line_width: F32) -> Map<Int, Slot> {
+fn slots_for(legs: [Leg], radius: F32, line_width: F32, plan_size: Vec2) -> Map<Int, Slot> {
   var slots = Map<Int, Slot>()
   for bundle in bundles.gather(legs, radius / 2) {
     // The lanes narrow as they multiply, and keep as near to the axis as the strip lets them.
-    strip = strip_for(bundle, legs, radius)
+    strip = strip_for(bundle, legs, radius, plan_size)
     count = F32(bundle.tracks.size)
     spacing = min(line_width / fill, (strip.right - strip.left) / count)
     left = max(strip.left, min(-spacing * count / 2, strip.right - spacing * count))
@@ -91,7 +111,7 @@ fn lane(leg: Leg, slot: Slot, radius: F32) -> Lane {
 }
 
 // Each line runs from the edge of one door's circle, which has this radius, to the next one's.
-pub fn lay_out(legs: [Leg], radius: F32, line_width: F32) -> List<Lane> {
+pub fn lay_out(legs: [Leg], radius: F32, line_width: F32, plan_size: Vec2) -> List<Lane> {
   // Every leg that there's room for gets one lane, and nothing else does.
   claim result.map(found => found.leg) == legs.filter(leg => has_room(leg, radius))
   claim every leg in legs {
@@ -103,6 +123,6 @@ pub fn lay_out(legs: [Leg], radius: F32, line_width: F32) -> List<Lane> {
   claim every found in result { legs.has(found.leg) and has_room(found.leg, radius) }
 
   drawn = legs.filter(leg => has_room(leg, radius))
-  slots = slots_for(drawn, radius, line_width)
+  slots = slots_for(drawn, radius, line_width, plan_size)
   List.filled_by(drawn.size, at => lane(drawn[at], slots[at], radius))
 }
