@@ -2,7 +2,7 @@
 import cli
 import io
 import system
-import ./doors { Doors }
+import ./doors { Doors, Point }
 import ./escort { BadgeRead, Pairing }
 import ./floor_map
 import ./inputs
@@ -80,6 +80,25 @@ fn run(options: Options) {
   claim before report.incident_table(crossings, _, _) { escort.judge returned crossings }
   claim before report.unplaced_table(crossings, _) { escort.judge returned crossings }
   claim before report.visitor_table(crossings, _) { escort.judge returned crossings }
+
+  // Doors are placed by the file of positions, and on the plan that was read.
+  claim before floor_map.draw(plan, _, site, _, _) {
+    read_plan(path: options.plan.path()) returned plan
+      and read_csv<Map<Text, Point?>>(path: options.doors.path()) returned site.positions
+  }
+
+  claim before report.unplaced_table(_, site) { floor_map.draw(site: site) returned _ }
+
+  // What's saved is the picture that was drawn, and what's printed is all three tables.
+  claim before ppm.encode(image) { floor_map.draw returned image }
+  claim if succeeds { io.write_stdout returned _ }
+  claim before io.write_stdout(printed) {
+    any report.incident_table returned incidents {
+      any report.unplaced_table returned unplaced {
+        any report.visitor_table returned key { printed == "{incidents}\n{unplaced}\n{key}".bytes }
+      }
+    }
+  }
 
   // The picture that's saved has the plan's own size.
   claim before io.save(_, bytes) {
