@@ -8,6 +8,20 @@
   circle, which is red if any crossing of it was unescorted.
 - **When do the day's start and end fall?** At the log's earliest and latest reads, whoever made
   them, so that a night shift fades like a day shift.
+- **Should a visitor with no reads be an error?** It isn't, since they may not have come. But a badge
+  that's typed as `v-101` for `V-101`, or has lost its leading zeros in a spreadsheet, goes unchecked
+  in the same way, and the only sign is 0 crossings in the key.
+- **Does the export list denied swipes?** Every row is taken for a crossing, so an escort's denied
+  swipe would clear a visitor. Leaving those out needs the export's column and wording.
+- **Should times without a date or an offset be refused?** They're taken as written. So an escort's
+  read just across midnight doesn't count, and in the hour that the clocks repeat, one that was an
+  hour away does.
+- **May an unused column, such as a note, hold several lines?** It may, as CSV allows. So two stray
+  quotes in such a column hide the rows between them, with no warning.
+- **May one visitor escort another?** Yes, if the pairings say so, even if each escorts the other.
+- **Should circles shrink where doors are close?** They don't. No line is drawn between doors that are
+  closer than a sixteenth of the plan's shorter side, or than 16 pixels, so a walk along a row of
+  them shows only as circles.
 
 ## Rules that must always hold
 1. A crossing is escorted exactly when one of that visitor's own escorts read the same door within
@@ -36,7 +50,8 @@
 - Doors at the same pixel share a circle. Where circles overlap, the red stops halfway to a door
   with no incident, and no line is drawn between them.
 - Walks between the same two doors, or along the same row of doors, are drawn side by side, each
-  with an arrowhead. At the plan's edge, they move inward.
+  with an arrowhead. At the plan's edge, they move inward. They narrow as they multiply, and a few
+  dozen blur into one band.
 - There are eight trail colors, given out in the order of the pairings, and then repeated.
 - A plan with more or fewer than 8 bits to a color is scaled to 8. A file with more than one picture
   in it is refused.

@@ -49,7 +49,8 @@ an input, 2 for a wrong option or a file that can't be read, and 3 if output can
 Proved, for any reads, pairings and positions:
 - Every visitor's read is judged once, in time order with ties in log order, and is escorted exactly
   when the rule above says so. The command judges all that it read, by the seconds that were asked
-  for, and hands those verdicts to the picture and to each table.
+  for, and hands those verdicts to the picture and to each table. It saves that picture, and prints
+  all three tables.
 - The reads chosen for the incident table are exactly the unescorted ones. Those chosen as unplaced
   are exactly the visitors' reads whose door has no position inside the plan. Both lists have each
   read once, in that same order.
@@ -67,17 +68,22 @@ Proved, for any reads, pairings and positions:
 
 The proofs start from the values that were read, and stop where those choices become text and pixels.
 The rest is only tested:
-- Reading CSV, times and PPM, and passing the doors' positions, the colors and the day's span along.
+- Reading CSV, times and PPM, matching names that look the same, and passing the colors and the
+  day's span along.
 - The printed text. The tables' reads, escorts and counts are compared with a plain model on
   generated days.
 - The pixels. On generated days, the lines are read back from the saved picture and compared with
   the log: their number, order, color and fade, the direction of each corridor's outer arrowheads,
-  and each circle's colors. That covers up to eight walks between two doors.
+  and each circle's colors. That covers up to eight walks between two doors. Up to five walks along
+  a row of doors, or along the plan's edge, are checked not to hide one another. On a busier day,
+  lines can.
 - The rest of the plan. With doors anywhere on a dark plan, only incidents may be red, and the pixels
   away from the trails and circles must be unchanged.
 - That a crash or a failing disk leaves the old picture or the new one.
-- Size. A script runs half a million reads on a 4000 by 3000 plan, which takes 3 to 5 seconds and
-  300 MB.
+- Size. A script runs half a million reads, 10,000 of them by visitors, on a 4000 by 3000 plan. That
+  takes about 5 seconds and 300 MB. Drawing takes most of the time, so 50,000 long walks take about
+  half a minute.
 
 Checked as it runs, and not proved: that indexes and arithmetic stay in range, and that each lookup of
-a visitor's color or escorts finds them. A slip there would stop the run with exit code 101.
+a visitor's color, their escorts or a line's place finds it. A slip there would stop the run with exit
+code 101.
