@@ -697,3 +697,85 @@ test "on a dark plan, red fills its circle and white sets off each shape" with s
     expect map.pixel(x, y).all(channel => channel > 170)
   })
 }
+
+// Runs the command with 30 allowed seconds, on a plan that has the doors Lab and Store.
+fn run_day(log: Str, pairings: Str) -> CommandResult {
+  write_file("plan", "P3\n4 3\n255\n" + "255 255 255\n".repeat(12))
+  write_file("doors", "door,x,y\nLab,0,0\nStore,3,2\n")
+  write_file("log", log)
+  write_file("pairings", pairings)
+  write_file("map", "yesterday's")
+  run_command("{inputs_named} --seconds 30")
+}
+
+fn expect_refusal(log: Str, pairings: Str, message: Str) {
+  with_sample(() => {
+    expect run_day(log, pairings) == refusal(1, message)
+    expect read_file_bytes("map") == copy "yesterday's".bytes
+  })
+}
+
+fn expect_report(log: Str, pairings: Str, report: Str) {
+  with_sample(() => {
+    expect run_day(log, pairings) == CommandResult { stdout: report }
+  })
+}
+
+test "a visitor who's typed in the wrong case gets no all-clear" with scenarios {
+  expect_refusal(
+    "time,badge,door\n09:00:00,V-101,Lab\n",
+    "visitor,escort\nv-101,E-7\n",
+    "pairings: line 2: the visitor v-101 has no read, but the log has V-101",
+  )
+}
+
+test "a visitor whose badge has lost its leading zeros gets no all-clear" with scenarios {
+  visitor = each("123A", "123a")
+  expect_refusal(
+    "time,badge,door\n09:00:00,V-1,Lab\n09:00:05,E-7,Lab\n09:30:00,00123A,Store\n",
+    "visitor,escort\nV-1,E-7\n{visitor},E-7\n",
+    "pairings: line 3: the visitor {visitor} has no read, but the log has 00123A",
+  )
+}
+
+test "a visitor with reads of their own is judged, whatever else the log has" with scenarios {
+  expected = """
+    Unescorted crossings: 1 of 2 (no escort read within 30 s)
+    Time      Visitor  Door   Assigned escorts  Log line
+    09:10:00  123      Store  E-7               5
+
+    Unplaced reads: 0
+
+    Visitors: 1
+    Visitor  Trail  Crossings  Unescorted
+    123      blue   2          1
+
+    """
+  expect_report(
+    "time,badge,door\n09:00:00,123,Lab\n09:00:10,E-7,Lab\n09:05:00,0123,Store\n09:10:00,123,Store\n",
+    "visitor,escort\n123,E-7\n",
+    expected,
+  )
+}
+
+test "other zeros don't make a twin, and a mistyped escort shows as an incident" with scenarios {
+  expected = """
+    Unescorted crossings: 1 of 1 (no escort read within 30 s)
+    Time      Visitor  Door   Assigned escorts  Log line
+    09:02:00  V-2      Store  e-7               4
+
+    Unplaced reads: 0
+
+    Visitors: 3
+    Visitor  Trail   Crossings  Unescorted
+    V-1      blue    0          0
+    120      green   0          0
+    V-2      purple  1          1
+
+    """
+  expect_report(
+    "time,badge,door\n09:00:00,V-01,Lab\n09:01:00,1200,Lab\n09:02:00,V-2,Store\n09:02:05,E-7,Store\n",
+    "visitor,escort\nV-1,E-7\n120,E-7\nV-2,e-7\n",
+    expected,
+  )
+}
