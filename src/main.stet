@@ -10,6 +10,7 @@ import ./palette
 import ./picture { Picture }
 import ./ppm
 import ./report
+import ./twins
 
 // Draws visitors' trails on a floor plan, and lists the doors that they crossed with no escort.
 data Options {
@@ -73,6 +74,13 @@ fn run(options: Options) {
     allowed == options.seconds
       and read_csv<List<BadgeRead>>(path: options.log.path()) returned log
       and read_csv<List<Pairing>>(path: options.pairings.path()) returned pairings
+  }
+
+  // Nothing is saved, and so nothing is printed, while a visitor's reads may be under a twin badge.
+  claim before io.save(_, _) {
+    any escort.judge(log, pairings, _) returned _ {
+      every pairing in pairings { not twins.is_mistyped(pairing.visitor, log) }
+    }
   }
 
   // The picture and the tables are all made from those verdicts.

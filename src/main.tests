@@ -779,3 +779,41 @@ test "other zeros don't make a twin, and a mistyped escort shows as an incident"
     expected,
   )
 }
+
+// Badges with the same stem are twins. Stems that look alike differ in some other way.
+table Stem   | usual: Str | other_case: Str {
+  plain      | "V-1a"     | "v-1A"
+  inner_zero | "V-01a"    | "v-01A"
+  last_zero  | "V-1a0"    | "v-1A0"
+  accent     | "\u{e9}a"  | "\u{e9}A"
+  big_accent | "\u{c9}a"  | "\u{c9}A"
+  zero       | "0"        | "0"
+}
+
+type Zeros = Int where 0 <= it <= 2
+
+data Badge { zeros: Zeros, stem: Stem, has_other_case: Bool }
+
+fn Badge.written(self) -> Text {
+  "0".repeat(@zeros) + if @has_other_case { @stem.other_case } else { @stem.usual }
+}
+
+test "the pairings are refused exactly when a visitor with no read has a twin in the log" (
+  visitors: List<Badge>,
+  reads: List<(Second, Badge)>,
+) with scenarios {
+  log = reads.map(((second, badge)) => "08:00:0{second},{badge.written()},Lab\n").join("")
+  pairings = visitors.map(badge => "{badge.written()},E\n").join("")
+  with_sample(() => {
+    result = run_day("time,badge,door\n{log}", "visitor,escort\n{pairings}")
+    for index, visitor in visitors {
+      if reads.any(entry => entry.1.written() == visitor.written()) { continue }
+      (_, twin) = reads.first_where(entry => entry.1.stem == visitor.stem) else continue
+      problem = "the visitor {visitor.written()} has no read, but the log has {twin.written()}"
+      expect result == refusal(1, "pairings: line {index + 2}: {problem}")
+      return
+    }
+
+    expect result.exit_code == 0
+  })
+}
