@@ -8,9 +8,6 @@
   circle, which is red if any crossing of it was unescorted.
 - **When do the day's start and end fall?** At the log's earliest and latest reads, whoever made
   them, so that a night shift fades like a day shift.
-- **Should a visitor with no reads be an error?** It isn't, since they may not have come. But a badge
-  that's typed as `v-101` for `V-101`, or has lost its leading zeros in a spreadsheet, goes unchecked
-  in the same way, and the only sign is 0 crossings in the key.
 - **Does the export list denied swipes?** Every row is taken for a crossing, so an escort's denied
   swipe would clear a visitor. Leaving those out needs the export's column and wording.
 - **Should times without a date or an offset be refused?** They're taken as written. So an escort's
@@ -33,6 +30,8 @@
 5. A read at a door with no position on the plan is listed as unplaced, and is never drawn.
 6. The picture has the plan's own width and height.
 7. The evidence is never overwritten: the picture isn't saved over an input.
+8. No report is printed while a visitor with no read has a twin in the log: a badge that differs from
+   theirs only in the case of A to Z, in zeros at its very start, or in both.
 
 ## Other rules
 - A read exactly the allowed seconds away counts. Times are compared to the microsecond.
@@ -42,6 +41,9 @@
 - CSV files are UTF-8. Column names may be in any case and order.
 - Badges and doors are compared exactly, apart from what can't be seen: spaces or control characters
   around them, invisible characters, the kind of a space or a hyphen, and how an accent is encoded.
+- The refusal for a twin names the first such visitor in the pairings, the line of their first row,
+  and the first of their twins in the log's own order. The twin may be another visitor or an escort.
+  A visitor with a read of their own is never refused, and nor is a badge that's only an escort.
 - A row that can't be read stops the run, with its line number, and nothing is saved or reported.
   So does a second header, a line break inside a badge or a door, a visitor paired with themselves,
   or a door with two different positions. Blank rows are skipped.

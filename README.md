@@ -41,6 +41,11 @@ crossings was unescorted. For one visitor's picture, pass a pairings file with o
 | `--seconds` | The allowed seconds, a whole number. |
 | `--out` | Where to save the picture, as P6. |
 
+Badges match exactly. If a visitor has no read, and the log has a badge that differs from theirs only
+in the case of A to Z or in zeros at its very start (`v-101` and `V-101`, or `123` and `00123`), the
+pairings are refused. **Other typing slips go unnoticed:** the visitor is listed with 0 crossings, so
+check each of those in the key.
+
 It exits with 0 once it has made the report, whatever that found. It exits with 1 for a mistake in
 an input, 2 for a wrong option or a file that can't be read, and 3 if output can't be written.
 
@@ -51,6 +56,8 @@ Proved, for any reads, pairings and positions:
   when the rule above says so. The command judges all that it read, by the seconds that were asked
   for, and hands those verdicts to the picture and to each table. It saves that picture, and prints
   all three tables.
+- Nothing is saved or printed while a visitor with no read has such a twin in the log, and the search
+  for twins finds none otherwise. Which one the message names is only tested.
 - The reads chosen for the incident table are exactly the unescorted ones. Those chosen as unplaced
   are exactly the visitors' reads whose door has no position inside the plan. Both lists have each
   read once, in that same order.

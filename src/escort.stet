@@ -16,7 +16,7 @@ pub data BadgeRead {
 }
 
 // A visitor who was given no escort has a pairing with none.
-pub data Pairing { visitor: Text, escort: Text? }
+pub data Pairing { visitor: Text, escort: Text?, line: Int = 0 }
   where escort != visitor, "a visitor can't be their own escort"
 
 // A visitor's read, and the verdict on it.

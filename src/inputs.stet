@@ -108,7 +108,7 @@ pub fn parse_pairings(text: Str) -> List<Pairing> {
       fail BadRow { line, problem: "a visitor can't be their own escort" }
     }
 
-    pairings.push(Pairing { visitor, escort })
+    pairings.push(Pairing { visitor, escort, line })
   })
 
   pairings

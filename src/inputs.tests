@@ -45,9 +45,9 @@ test "a file without its header is refused" {
 
 test "a visitor may have several escorts, or none" {
   expect parse_pairings("visitor,escort\nV1,E1\nV1,E2\nV2,\n") == [
-    Pairing { visitor: "V1", escort: "E1" },
-    Pairing { visitor: "V1", escort: "E2" },
-    Pairing { visitor: "V2", escort: none },
+    Pairing { visitor: "V1", escort: "E1", line: 2 },
+    Pairing { visitor: "V1", escort: "E2", line: 3 },
+    Pairing { visitor: "V2", escort: none, line: 4 },
   ]
 }
 

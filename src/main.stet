@@ -124,6 +124,10 @@ fn run(options: Options) {
   plan = read_plan(options.plan.path())
   positions = read_csv(options.doors.path(), inputs.parse_positions)
   pairings = read_csv(options.pairings.path(), inputs.parse_pairings)
+  if twins.find(log, pairings) is some(twin) {
+    problem = "the visitor {twin.pairing.visitor} has no read, but the log has {twin.logged}"
+    fail Failure.bad_input("{options.pairings.path()}: line {twin.pairing.line}: {problem}")
+  }
 
   site = Doors { positions, plan_width: plan.width, plan_height: plan.height }
   crossings = escort.judge(log, pairings, options.seconds)

@@ -738,6 +738,15 @@ test "a visitor whose badge has lost its leading zeros gets no all-clear" with s
   )
 }
 
+test "of several twins, the first in each file is named, even an escort or a visitor"
+    with scenarios {
+  expect_refusal(
+    "time,badge,door\n09:00:00,A1,Lab\n11:00:00,0B1,Lab\n08:00:00,B1,Lab\n",
+    "visitor,escort\n0B1,b1\n\nb1,E-7\na1,0B1\nb1,E-8\n",
+    "pairings: line 4: the visitor b1 has no read, but the log has 0B1",
+  )
+}
+
 test "a visitor with reads of their own is judged, whatever else the log has" with scenarios {
   expected = """
     Unescorted crossings: 1 of 2 (no escort read within 30 s)
