@@ -826,3 +826,51 @@ test "the pairings are refused exactly when a visitor with no read has a twin in
     expect result.exit_code == 0
   })
 }
+
+test "ditto marks in an extra column don't hide a visitor" with scenarios {
+  expect_refusal(
+    "time,badge,door\n09:00:00,V-3,Lab\n",
+    "visitor,escort,company\nV-1,E-7,Acme\nV-2,E-7,\"\nV-3,E-7,\"\n",
+    "pairings: line 3: cell 3 has a line break in it, or a stray quote",
+  )
+}
+
+test "a stray quote in the header doesn't hide a visitor" with scenarios {
+  expect_refusal(
+    "time,badge,door\n09:00:00,V-1,Lab\n",
+    "visitor,escort,\"company\nV-1,E-7,\"\nV-2,E-7,Acme\n",
+    "pairings: line 1: cell 3 has a line break in it, or a stray quote",
+  )
+}
+
+test "a note of several lines is refused, since it can't be told from stray quotes" with scenarios {
+  expect_refusal(
+    "time,badge,door,note\n09:00:00,V-1,Lab,\"held open\nfor a trolley\"\n09:00:05,E-7,Lab,\n",
+    "visitor,escort\nV-1,E-7\n",
+    "log: line 2: cell 4 has a line break in it, or a stray quote",
+  )
+}
+
+test "a quoted note on one line may have commas and doubled quotes" with scenarios {
+  log = """
+    time,badge,door,note
+    09:00:00,V-1,Lab,"ladder, 6"" pipe"
+    09:00:05,E-7,Lab,
+    09:20:00,V-2,Store,
+
+    """
+  expected = """
+    Unescorted crossings: 1 of 2 (no escort read within 30 s)
+    Time      Visitor  Door   Assigned escorts  Log line
+    09:20:00  V-2      Store  E-7               4
+
+    Unplaced reads: 0
+
+    Visitors: 2
+    Visitor  Trail  Crossings  Unescorted
+    V-1      blue   1          0
+    V-2      green  1          1
+
+    """
+  expect_report(log, "visitor,escort,company\nV-1,E-7,\"Acme, Inc.\"\nV-2,E-7,\"\"\"\"\n", expected)
+}
