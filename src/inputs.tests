@@ -180,6 +180,32 @@ test "wherever the quotes are, every row is read or the file is refused" {
   expect counts.all(count => count == if is_paired { some(3) } else { none })
 }
 
+// A header and some rows, in which the cells at these positions, counted from the top, have quotes.
+fn marked_file(header: [Str], rows: Int, marks: [(Int, Quotes)]) -> Text {
+  var cells: List<Text> = header.map(title => "{title}")
+  cells.append(List.filled(rows * header.size, "1"))
+  for (at, around) in marks {
+    cells[at] = if around == :ditto { "\"" } else { "{around.before}{cells[at]}{around.after}" }
+  }
+
+  cells.chunks(header.size).map(row => "{row.join(",")}\n").join("")
+}
+
+// All three files are read by each_row.
+test "wherever two quotes stand, in any column or in the header, no row is swallowed" {
+  header = each("a,b", "a,b,note", "note,a,b", "a,note,b", "note,a,b,memo").split(',').list()
+  rows = each(1..=3)
+  (opening, closing) = (each(Quotes.opening, :ditto), each(Quotes.opening, :closing, :ditto))
+  for second in 0..(rows + 1) * header.size {
+    for first in 0..second {
+      file = marked_file(header, rows, [(first, opening), (second, closing)])
+      var lines = List<Int>()
+      each_row(file, ["a", "b"], (line, _) => lines.push(line)) catch _ { continue }
+      expect (file, lines) == (file, List.filled_by(rows, row => row + 2))
+    }
+  }
+}
+
 test "a line break is harmless around a name, and in a column that isn't used" {
   log = parse_log("time,badge,door,note\n08:00:00,\"V1\n\",Lab,\"a\nb\"\n08:00:01,V2,Lab,")
   expect log.map(entry => (entry.badge, entry.line)) == [("V1", 2), ("V2", 5)]
