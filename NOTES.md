@@ -13,8 +13,6 @@
 - **Should times without a date or an offset be refused?** They're taken as written. So an escort's
   read just across midnight doesn't count, and in the hour that the clocks repeat, one that was an
   hour away does.
-- **May an unused column, such as a note, hold several lines?** It may, as CSV allows. So two stray
-  quotes in such a column hide the rows between them, with no warning.
 - **May one visitor escort another?** Yes, if the pairings say so, even if each escorts the other.
 - **Should circles shrink where doors are close?** They don't. No line is drawn between doors that are
   closer than a sixteenth of the plan's shorter side, or than 16 pixels, so a walk along a row of
@@ -32,6 +30,7 @@
 7. The evidence is never overwritten: the picture isn't saved over an input.
 8. No report is printed while a visitor with no read has a twin in the log: a badge that differs from
    theirs only in the case of A to Z, in zeros at its very start, or in both.
+9. Wherever quotes stand, no row of an input is silently swallowed by another.
 
 ## Other rules
 - A read exactly the allowed seconds away counts. Times are compared to the microsecond.
@@ -45,8 +44,9 @@
   and the first of their twins in the log's own order. The twin may be another visitor or an escort.
   A visitor with a read of their own is never refused, and nor is a badge that's only an escort.
 - A row that can't be read stops the run, with its line number, and nothing is saved or reported.
-  So does a second header, a line break inside a badge or a door, a visitor paired with themselves,
-  or a door with two different positions. Blank rows are skipped.
+  So does a second header, a line break inside any cell, a visitor paired with themselves, or a door
+  with two different positions. Blank rows are skipped.
+- A line break at a cell's edge counts as a space, unless the cell has a comma.
 - A door has no position on the plan if it isn't in the doors file, has a blank x and y, or lies
   outside the picture. Its crossings are still judged, and the trail joins the reads on either side.
 - Doors at the same pixel share a circle. Where circles overlap, the red stops halfway to a door

@@ -46,6 +46,10 @@ in the case of A to Z or in zeros at its very start (`v-101` and `V-101`, or `12
 pairings are refused. **Other typing slips go unnoticed:** the visitor is listed with 0 crossings, so
 check each of those in the key.
 
+In all three CSV files, no cell may have a line break inside it, even in the header or in a column
+that isn't used, since that's how two stray quotes hide the rows between them. **So a real note of
+several lines is refused too.** A quoted note on one line is fine, with commas or doubled quotes.
+
 It exits with 0 once it has made the report, whatever that found. It exits with 1 for a mistake in
 an input, 2 for a wrong option or a file that can't be read, and 3 if output can't be written.
 

@@ -38,25 +38,29 @@ fn spans_rows(cell: Str) -> Bool {
   cell.has('\n') and (cell.has(',') or unicode.trim(cell).has('\n'))
 }
 
+// `used` has the position of each of the `columns` that's been found, to name a cell by.
+fn refuse_line_breaks(reader: csv.Reader, columns: [Str], used: [Int]) {
+  at = reader.row.find_where(cell => spans_rows(cell)) else return
+  cell = if used.find(at) is some(column) { "the {columns[column]}" } else { "cell {at + 1}" }
+  fail BadRow { line: reader.line, problem: "{cell} has a line break in it, or a stray quote" }
+}
+
 // Calls `handle` with each row's line number, and its trimmed cells in the order of `columns`.
 fn each_row(text: Str, columns: [Str], handle: fn(Int, [Str]) fails BadRow) {
   {
     // csv.named_reader would refuse a short blank row, and a name that two unused columns share.
     var reader = csv.reader(text, ',')
     header: List<Text> = if next_row(edit reader) { copy reader.row } else { [] }
+    refuse_line_breaks(reader, columns, [])
     positions = columns.map(column => find_column(header, column, reader.line))
     while next_row(edit reader) {
+      refuse_line_breaks(reader, columns, positions)
       if columns.all(column => reader.row.any(cell => is_title(cell, column))) {
         fail BadRow { line: reader.line, problem: "this row is a second header" }
       }
 
       if reader.row.size != header.size {
         fail csv.ParseError { line: reader.line, kind: :wrong_cell_count }
-      }
-
-      if positions.find_where(position => spans_rows(reader.row[position])) is some(at) {
-        problem = "the {columns[at]} has a line break in it, or a stray quote"
-        fail BadRow { line: reader.line, problem }
       }
 
       handle(reader.line, positions.map(position => unicode.trim(reader.row[position])))

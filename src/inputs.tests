@@ -206,9 +206,44 @@ test "wherever two quotes stand, in any column or in the header, no row is swall
   }
 }
 
-test "a line break is harmless around a name, and in a column that isn't used" {
-  log = parse_log("time,badge,door,note\n08:00:00,\"V1\n\",Lab,\"a\nb\"\n08:00:01,V2,Lab,")
+test "a line break is harmless at the edge of a name, a note or a title" {
+  log = parse_log("time,badge,door,note\n08:00:00,\"V1\n\",Lab,\"\na b\"\n08:00:01,V2,Lab,")
   expect log.map(entry => (entry.badge, entry.line)) == [("V1", 2), ("V2", 5)]
+
+  header =
+    each("\"visitor\n\",escort,firm", "visitor,\"escort\r\n\",firm", "visitor,escort,\"\nfirm\"")
+  expect parse_pairings("{header}\nV1,E1,Acme")
+    == [Pairing { visitor: "V1", escort: "E1", line: 3 }]
+}
+
+test "a line break inside an unused cell is refused, in each file" {
+  note = each("\"a\nb\"", "\"a\r\nb\"", "\"a, b\n\"")
+  expect parse_log("note,time,badge,door\n{note},08:00:00,V1,Lab") fails BadRow {
+    line: 2,
+    problem: "cell 1 has a line break in it, or a stray quote",
+  }
+
+  expect parse_pairings("note,visitor,escort\n{note},V1,E1") fails BadRow {
+    line: 2,
+    problem: "cell 1 has a line break in it, or a stray quote",
+  }
+
+  expect parse_positions("note,door,x,y\n{note},Lab,1,2") fails BadRow {
+    line: 2,
+    problem: "cell 1 has a line break in it, or a stray quote",
+  }
+}
+
+test "stray quotes are named as such, even where they've spoiled the row or the header" {
+  expect parse_pairings("visitor,escort,firm\nV1,\"\nV2,E2,\"\n") fails BadRow {
+    line: 2,
+    problem: "the escort has a line break in it, or a stray quote",
+  }
+
+  expect parse_pairings("\nvisitor,\"escort\nV1,\"\n") fails BadRow {
+    line: 2,
+    problem: "cell 2 has a line break in it, or a stray quote",
+  }
 }
 
 test "the header of a second pairings file isn't taken for a visitor" {
