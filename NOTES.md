@@ -46,7 +46,9 @@
 - A row that can't be read stops the run, with its line number, and nothing is saved or reported.
   So does a second header, a line break inside any cell, a visitor paired with themselves, or a door
   with two different positions. Blank rows are skipped.
-- A line break at a cell's edge counts as a space, unless the cell has a comma.
+- A line break at a cell's edge counts as a space, unless the cell has a comma. But a header that's
+  complete at such a break, and has more cells after it, may have swallowed a row. It's refused unless
+  a row on one line is just as wide.
 - A door has no position on the plan if it isn't in the doors file, has a blank x and y, or lies
   outside the picture. Its crossings are still judged, and the trail joins the reads on either side.
 - Doors at the same pixel share a circle. Where circles overlap, the red stops halfway to a door

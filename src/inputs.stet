@@ -45,6 +45,14 @@ fn refuse_line_breaks(reader: csv.Reader, columns: [Str], used: [Int]) {
   fail BadRow { line: reader.line, problem: "{cell} has a line break in it, or a stray quote" }
 }
 
+// Quotes around just a line's end join two rows with no break inside a cell. The joined row is too
+// wide, unless it's the header, which sets the width. That may be so of a header that has named all
+// of its `used` columns by a line break, and goes on to more cells.
+fn may_hold_a_row(header: [Text], used: [Int]) -> Bool {
+  header[..header.size - 1].find_last_where(title => title.has('\n')) is some(joint)
+    and used.all(position => position <= joint)
+}
+
 // Calls `handle` with each row's line number, and its trimmed cells in the order of `columns`.
 fn each_row(text: Str, columns: [Str], handle: fn(Int, [Str]) fails BadRow) {
   {
@@ -53,6 +61,7 @@ fn each_row(text: Str, columns: [Str], handle: fn(Int, [Str]) fails BadRow) {
     header: List<Text> = if next_row(edit reader) { copy reader.row } else { [] }
     refuse_line_breaks(reader, columns, [])
     positions = columns.map(column => find_column(header, column, reader.line))
+    var doubtful_line = if may_hold_a_row(header, positions) { some(reader.line) } else { none }
     while next_row(edit reader) {
       refuse_line_breaks(reader, columns, positions)
       if columns.all(column => reader.row.any(cell => is_title(cell, column))) {
@@ -63,7 +72,13 @@ fn each_row(text: Str, columns: [Str], handle: fn(Int, [Str]) fails BadRow) {
         fail csv.ParseError { line: reader.line, kind: :wrong_cell_count }
       }
 
+      // A row on one line shows that the header really is that wide.
+      if not reader.row.any(cell => cell.has('\n')) { doubtful_line = none }
       handle(reader.line, positions.map(position => unicode.trim(reader.row[position])))
+    }
+
+    if doubtful_line is some(line) {
+      fail BadRow { line, problem: "the header has a line break in it, or a stray quote" }
     }
   } catch csv.ParseError(e) {
     fail BadRow { line: e.line, problem: e.kind.message().text() }

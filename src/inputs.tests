@@ -197,7 +197,7 @@ test "wherever two quotes stand, in any column or in the header, no row is swall
   rows = each(1..=3)
   (opening, closing) = (each(Quotes.opening, :ditto), each(Quotes.opening, :closing, :ditto))
   for second in 0..(rows + 1) * header.size {
-    for first in 0..second {
+    for first in 0..=second {
       file = marked_file(header, rows, [(first, opening), (second, closing)])
       var lines = List<Int>()
       each_row(file, ["a", "b"], (line, _) => lines.push(line)) catch _ { continue }
@@ -215,6 +215,17 @@ test "a line break is harmless at the edge of a name, a note or a title" {
   expect parse_pairings("{header}\nV1,E1,Acme")
     == [Pairing { visitor: "V1", escort: "E1", line: 3 }]
 }
+
+test "a header can't swallow a row by quotes around its line's end" {
+  rest = each("", "V2,E2,\"\nV3\",E3,Acme\n")
+  expect parse_pairings("visitor,escort,\"\nV1\",E1,Acme\n{rest}") fails BadRow {
+    line: 1,
+    problem: "the header has a line break in it, or a stray quote",
+  }
+}
+
+// These headers have no room for a row after the break, or aren't complete without what follows it.
+expect parse_pairings(each("visitor,escort,\"firm\n\"", "\"visitor\n\",escort")).is_empty()
 
 test "a line break inside an unused cell is refused, in each file" {
   note = each("\"a\nb\"", "\"a\r\nb\"", "\"a, b\n\"")
