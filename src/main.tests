@@ -392,8 +392,8 @@ data Walk { start: Swipe, end: Swipe }
 
 fn corner_at(index: Int) -> Vec2 { vec2(F32(corners[index].0), F32(corners[index].1)) }
 
-fn blank_hall() -> List<u8> {
-  concat(["P6 {hall_side} {hall_side} 255\n", List.filled(hall_side * hall_side * 3, u8(255))])
+fn white_plan(width: Int, height: Int) -> List<u8> {
+  concat(["P6 {width} {height} 255\n", List.filled(width * height * 3, u8(255))])
 }
 
 // Runs the command on these reads, and returns each visitor's color as the printed key gives it.
@@ -407,7 +407,7 @@ fn run_in_hall(swipes: [Swipe]) -> Map<Person, [u8; 3]> {
     log.add("08:00:0{swipe.second},{swipe.person},{swipe.door}\n")
   }
 
-  write_file("plan", blank_hall())
+  write_file("plan", white_plan(hall_side, hall_side))
   write_file("doors", doors)
   write_file("log", log)
   write_file("pairings", hall_pairings)
@@ -554,7 +554,7 @@ fn run_walks(walks: [(Vec2, Vec2)]) {
     pairings.add("V{at},E{at}\n")
   }
 
-  write_file("plan", blank_hall())
+  write_file("plan", white_plan(hall_side, hall_side))
   write_file("doors", doors)
   write_file("log", log)
   write_file("pairings", pairings)
@@ -873,4 +873,23 @@ test "a quoted note on one line may have commas and doubled quotes" with scenari
 
     """
   expect_report(log, "visitor,escort,company\nV-1,E-7,\"Acme, Inc.\"\nV-2,E-7,\"\"\"\"\n", expected)
+}
+
+test "a walk across a corridor has a line, and an arrowhead that shows its way" with scenarios {
+  (first, second) = each(("Lab", "Store"), ("Store", "Lab"))
+  with_sample(() => {
+    write_file("plan", white_plan(1600, 1000))
+    write_file("doors", "door,x,y\nLab,400,470\nStore,400,520\n")
+    write_file("log", "time,badge,door\n09:00:00,V1,{first}\n09:00:00,V1,{second}\n")
+    expect run_command(command).exit_code == 0
+    map = saved_map()
+    expect is_red(map.pixel(400, 470)) and is_red(map.pixel(400, 520))
+    for y in 485..=505 { expect map.pixel(400, y) == [0x12, 0x57, 0xc9] }
+
+    // The barbs trail behind the middle of the walk.
+    (behind, ahead) = if first == "Lab" { (492, 498) } else { (498, 492) }
+    for x in [396, 404] {
+      expect map.pixel(x, behind) == [0x12, 0x57, 0xc9] and map.pixel(x, ahead) == paper
+    }
+  })
 }
