@@ -1,5 +1,6 @@
 import shading { black, gray }
 import ./doors { Point }
+import ./read_map { Corridor }
 import ./stops { Leg, Stop }
 
 test "a trail fades from the log's earliest read to its latest, and never vanishes" {
@@ -23,4 +24,116 @@ test "an arrowhead has the shade of the line at its place" {
   lane = Lane { leg, start: vec2(0, 20), end: vec2(59, 20), width: 5, arrow_at: 44.0 / 59.0 }
   draw_trails(edit image, [lane], Map.of_pairs([("vic", Ink.blue)]), Day { start: 0, end: 10 })
   expect image.pixel(40, each(14, 26)) == image.pixel(44, 20)
+}
+
+table Sheet | width: picture.Side | height: picture.Side {
+  small     | 240                 | 240
+  middling  | 500                 | 700
+  ticket    | 1600                | 1000
+  large     | 2000                | 2000
+}
+
+// A door's place, in pixels from the middle of the plan.
+type Offset = Int where -70 <= it <= 70
+data Spot { right: Offset, down: Offset, is_red: Bool }
+
+fn Sheet.point(self, spot: Spot) -> Point {
+  Point { x: @width / 2 + spot.right, y: @height / 2 + spot.down }
+}
+
+data Visit { visitor: Text, ink: Ink, point: Point, is_red: Bool = false }
+
+// Draws these reads on a white plan. They're all at one time, so nothing fades.
+fn Sheet.draw(self, visits: [Visit]) -> Picture {
+  positions = Map.of(visits, visit => ("{visit.point}", some(visit.point)))
+  crossings = visits.map(visit => Crossing {
+    entry: BadgeRead { time: 0, badge: visit.visitor, door: "{visit.point}" },
+    is_escorted: not visit.is_red,
+  })
+
+  plan = Picture(@width, @height, List.filled(@width * @height * 3, u8(255)))
+  site = Doors { positions, plan_width: plan.width, plan_height: plan.height }
+  inks = Map.of(visits, visit => (visit.visitor, visit.ink))
+  draw(plan, crossings, site, inks, Day { start: 0, end: 0 })
+}
+
+fn samples_of(ink: Ink) -> [u8; 3] {
+  [_, red, green, blue] = ink.hex.be_bytes()
+  [red, green, blue]
+}
+
+test "circles 30 pixels apart never touch, and only crowded ones shrink" (
+  sheet: Sheet,
+  spots: [Spot; 4],
+) {
+  points = Set.of(spots.map(spot => sheet.point(spot))).keys()
+  map = sheet.draw(List.filled_by(points.size, at => Visit {
+    visitor: "V{at}",
+    ink: Ink.all[at],
+    point: points[at],
+  }))
+
+  doors = points.map(point => point.center())
+  side = F32(min(sheet.width, sheet.height))
+  var outer_radii = List<F32>()
+  for at, door in doors {
+    radii = read_map
+      .pixels_near(map, door, 80, (x, y) => map.pixel(x, y) == samples_of(Ink.all[at]))
+      .map(pixel => (pixel - door).length())
+    outer_radii.push(radii.max() else 0)  // A door within a pixel or two may cover all of it.
+    expect radii.all(radius => radius > 7.5)
+    if doors.count(other => (other - door).length() < side / 8) == 1 {
+      expect (radii.sum() / F32(radii.size) - max(side / 32, 8)).abs() < 0.5
+    }
+  }
+
+  for at, door in doors {
+    for other_at, other in doors[..at] {
+      apart = (other - door).length()
+      if apart >= 30 { expect outer_radii[at] + outer_radii[other_at] + 4 < apart }
+    }
+  }
+}
+
+fn is_bluish(pixel: [u8; 3]) -> Bool { Int(pixel[2]) - pixel[0] > 45 }
+
+// A blue visitor walks from one spot to the other, and then come the `others`. The walk is what the
+// picture gains over one in which two blue visitors read a door each.
+fn expect_walk_to_show(sheet: Sheet, from: Spot, to: Spot, others: [Visit]) {
+  start = Visit { visitor: "vic", ink: :blue, point: sheet.point(from), is_red: from.is_red }
+  end = Visit { ..start, point: sheet.point(to), is_red: to.is_red }
+  corridor = Corridor { from: start.point.center(), to: end.point.center(), half_width: 0 }
+  length = (corridor.to - corridor.from).length()
+  if length < 30 { return }
+
+  visits = [start, end] + others
+  map = sheet.draw(visits)
+  without = sheet.draw([start, Visit { ..end, visitor: "val" }] + others)
+  walk = read_map.pixels_near(map, corridor.from.mix(corridor.to, 0.5), 100, (x, y) => {
+    is_bluish(map.pixel(x, y)) and not is_bluish(without.pixel(x, y))
+  })
+
+  places = walk.map(pixel => corridor.place_of(pixel))
+  expect F32(places.count(place => place.y <= 0.5)) >= length / 6
+  expect read_map.has_arrowhead(places)
+
+  for visit in visits {
+    [red, green, blue] = map.pixel(visit.point.x, visit.point.y)
+    expect (red > 190 and green < 45 and blue < 45)
+      == visits.any(other => other.point == visit.point and other.is_red)
+  }
+}
+
+test "a walk of 30 pixels or more has its line and arrowhead, on any plan" (
+  sheet: Sheet,
+  from: Spot,
+  to: Spot,
+) {
+  expect_walk_to_show(sheet, from, to, [])
+}
+
+test "a walk of just 30 pixels has its line and arrowhead" {
+  (right, down) = each((30, 0), (0, -30), (18, 24), (-24, 18))
+  to = Spot { right, down, is_red: true }
+  expect_walk_to_show(each(Sheet.all), Spot { ..to, right: 0, down: 0 }, to, [])
 }

@@ -76,3 +76,33 @@ pub fn Corridor.points_ahead(self, map: Picture, edge: F32, outward: F32) -> Boo
   barb = try @ink_along(map, edge + 4 * outward)
   root > barb
 }
+
+// The pixels that pass a test, up to `reach` to each side of the center.
+pub fn pixels_near(map: Picture, center: Vec2, reach: Int, passes: fn(Int, Int) -> Bool) -> List<Vec2> {
+  (column, row) = (center.x.to_int_clamped(0, map.width), center.y.to_int_clamped(0, map.height))
+  var found = List<Vec2>()
+  for y in max(row - reach, 0)..min(row + reach + 1, map.height) {
+    for x in max(column - reach, 0)..min(column + reach + 1, map.width) {
+      if passes(x, y) { found.push(vec2(F32(x), F32(y))) }
+    }
+  }
+
+  found
+}
+
+// A point's place in a corridor: x pixels on from the first door, and y to one side or the other.
+pub fn Corridor.place_of(self, point: Vec2) -> Vec2 {
+  ahead = (@to - @from).normalize_or_zero()
+  vec2((point - @from).dot(ahead), (point - @from).dot(vec2(-ahead.y, ahead.x)).abs())
+}
+
+// Whether these places, of one line down the middle of a corridor, include an arrowhead that points
+// ahead. Its barbs are what's far from the middle, and they trail behind as they spread.
+pub fn has_arrowhead(places: [Vec2]) -> Bool {
+  spread = places.map(place => place.y).max() else return false
+  barbs = places.filter(place => place.y > spread / 2)
+  middle = barbs.sum(place => place.x) / F32(barbs.size)
+  spread > 2
+    and barbs.all(place => (place.x - middle).abs() < 2 * spread)
+    and barbs.sum(place => (place.x - middle) * place.y) < -0.5
+}
