@@ -14,9 +14,6 @@
   read just across midnight doesn't count, and in the hour that the clocks repeat, one that was an
   hour away does.
 - **May one visitor escort another?** Yes, if the pairings say so, even if each escorts the other.
-- **Should circles shrink where doors are close?** They don't. No line is drawn between doors that are
-  closer than a sixteenth of the plan's shorter side, or than 16 pixels, so a walk along a row of
-  them shows only as circles.
 
 ## Rules that must always hold
 1. A crossing is escorted exactly when one of that visitor's own escorts read the same door within
@@ -31,6 +28,7 @@
 8. No report is printed while a visitor with no read has a twin in the log: a badge that differs from
    theirs only in the case of A to Z, in zeros at its very start, or in both.
 9. Wherever quotes stand, no row of an input is silently swallowed by another.
+10. Every walk between doors at least 30 pixels apart is drawn, and their circles don't touch.
 
 ## Other rules
 - A read exactly the allowed seconds away counts. Times are compared to the microsecond.
@@ -51,6 +49,9 @@
   a row on one line is just as wide.
 - A door has no position on the plan if it isn't in the doors file, has a blank x and y, or lies
   outside the picture. Its crossings are still judged, and the trail joins the reads on either side.
+- A circle's radius is a 32nd of the plan's shorter side, or a quarter of the way to the nearest other
+  circle if that's less, and never under 8. A door within 15 pixels doesn't count, since no shrinking
+  would part the two. Lines narrow to match the smallest circle in their row of doors.
 - Doors at the same pixel share a circle. Where circles overlap, the red stops halfway to a door
   with no incident, and no line is drawn between them.
 - Walks between the same two doors, or along the same row of doors, are drawn side by side, each

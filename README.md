@@ -32,6 +32,9 @@ In the picture, each trail has its visitor's color, and pales as the day goes on
 visitor crossed is circled in the colors of those who crossed it, and is filled in red if any of those
 crossings was unescorted. For one visitor's picture, pass a pairings file with only their rows.
 
+Crowded circles shrink, so that a walk between doors at least 30 pixels apart has its line and
+arrowhead. **Doors closer than 30 pixels may have no line between them.**
+
 | Option | What it takes |
 |-|-|
 | `--log` | CSV with the columns `time`, `badge` and `door`, in any order of rows. Times look like `08:15:00`, `2027-01-07 08:15:00` or `2027-01-07T08:15:00+01:00`, the same way in every row. A log that runs past midnight needs dates, and one that spans a clock change needs offsets. |

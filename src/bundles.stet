@@ -1,6 +1,7 @@
 // Finds the legs that run along one another, such as those among the doors of one wall, and gives
 // each of them a track where no other is.
 import shading { Vec2, vec2 }
+import ./circles { Radii }
 import ./stops { Leg }
 
 // A straight line across the plan. `ahead` has a length of 1.
@@ -17,27 +18,38 @@ pub fn Axis.aside(self, point: Vec2) -> F32 { (point - @origin).dot(@across()) }
 // Each track has the positions, in the list of legs, of some legs that don't overlap.
 pub data Bundle { axis: Axis, tracks: List<List<Int>> }
 
-// The leg at position `at`, with its ends in the same order whichever way it was walked.
-data Segment { at: Int, first: Vec2, last: Vec2 }
+// A door, and how far from an axis it may be and still count as on it.
+data End { center: Vec2, slack: F32 }
 
-fn Segment.of(at: Int, leg: Leg) -> Segment {
+// The leg at position `at`, with its ends in the same order whichever way it was walked.
+data Segment { at: Int, first: End, last: End }
+
+fn Segment.of(at: Int, leg: Leg, radii: Radii) -> Segment {
   (start, end) = (leg.start.point, leg.end.point)
-  if (start.x, start.y) < (end.x, end.y) {
-    Segment { at, first: start.center(), last: end.center() }
-  } else {
-    Segment { at, first: end.center(), last: start.center() }
+  (first, last) = if (start.x, start.y) < (end.x, end.y) { (start, end) } else { (end, start) }
+  Segment {
+    at,
+    first: End { center: first.center(), slack: radii[first] / 2 },
+    last: End { center: last.center(), slack: radii[last] / 2 },
   }
 }
+
+fn Segment.course(self) -> Vec2 { @last.center - @first.center }
 
 // The part of an axis that the leg at position `at` takes up.
 data Stretch { at: Int, start: F32, end: F32 }
 
-// Returns none unless both ends are within `slack` of the axis. The stretch stops that much short
-// of each end, so that two legs don't overlap just by meeting at a door.
-fn Segment.stretch_on(self, axis: Axis, slack: F32) -> Stretch? {
-  if axis.aside(@first).abs() > slack or axis.aside(@last).abs() > slack { return none }
-  (first, last) = (axis.along(@first), axis.along(@last))
-  Stretch { at: @at, start: min(first, last) + slack, end: max(first, last) - slack }
+// Returns none unless both ends are within their slack of the axis. The stretch stops that much
+// short of each end, so that two legs don't overlap just by meeting at a door.
+fn Segment.stretch_on(self, axis: Axis) -> Stretch? {
+  if axis.aside(@first.center).abs() > @first.slack { return none }
+  if axis.aside(@last.center).abs() > @last.slack { return none }
+  (first, last) = (axis.along(@first.center), axis.along(@last.center))
+  Stretch {
+    at: @at,
+    start: min(first + @first.slack, last + @last.slack),
+    end: max(first - @first.slack, last - @last.slack),
+  }
 }
 
 // The stretches that are joined to that of the leg at position `at`, by a chain of overlaps.
@@ -72,16 +84,16 @@ fn tracks_for(chain: [Stretch]) -> List<List<Int>> {
   tracks
 }
 
-// Each bundle follows its longest leg, and has its doors within `slack` of that line. Every leg
-// has to be more than four times as long as that.
-pub fn gather(legs: [Leg], slack: F32) -> List<Bundle> {
-  var waiting = List.filled_by(legs.size, at => Segment.of(at, legs[at]))
-  waiting.sort_by(segment => -(segment.last - segment.first).length())
+// Each bundle follows its longest leg, and has its doors within half their radius of that line.
+// No leg's two circles may overlap.
+pub fn gather(legs: [Leg], radii: Radii) -> List<Bundle> {
+  var waiting = List.filled_by(legs.size, at => Segment.of(at, legs[at], radii))
+  waiting.sort_by(segment => -segment.course().length())
 
   var bundles = List<Bundle>(), is_taken = List.filled(legs.size, false)
   while waiting.first() is some(longest) {
-    axis = Axis { origin: longest.first, ahead: (longest.last - longest.first).normalize_or_zero() }
-    chain = chain_of(longest.at, waiting.filter_map(segment => segment.stretch_on(axis, slack)))
+    axis = Axis { origin: longest.first.center, ahead: longest.course().normalize_or_zero() }
+    chain = chain_of(longest.at, waiting.filter_map(segment => segment.stretch_on(axis)))
     for stretch in chain { is_taken[stretch.at] = true }
     if not is_taken[longest.at] { panic("a leg lies along its own axis") }
     waiting.retain(segment => not is_taken[segment.at])

@@ -7,6 +7,10 @@ pub data Point { x: Int, y: Int }
 
 pub fn Point.center(self) -> Vec2 { vec2(F32(@x), F32(@y)) }
 
+pub fn Point.distance_to(self, other: Point) -> F32 {
+  F32((@x - other.x) * (@x - other.x) + (@y - other.y) * (@y - other.y)).sqrt()
+}
+
 // A door that's listed without a position has none.
 pub data Doors { positions: Map<Text, Point?>, plan_width: Int, plan_height: Int }
 

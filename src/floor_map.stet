@@ -1,5 +1,6 @@
 // Draws the day on the floor plan.
 import shading { Rgb, vec2, white }
+import ./circles { Radii }
 import ./doors { Doors }
 import ./escort { BadgeRead, Crossing, Time }
 import ./lanes { Lane }
@@ -20,9 +21,11 @@ const max_fade: F32 = 0.62
 // The sizes of what's drawn, in pixels.
 data Style { radius: F32, line_width: F32 }
 
+fn Style.of(radius: F32) -> Style { Style { radius, line_width: radius / 5 } }
+
+// The sizes where doors aren't crowded.
 fn style_for(plan: Picture) -> Style {
-  radius = max(F32(min(plan.width, plan.height)) / 32, 8)
-  Style { radius, line_width: radius / 5 }
+  Style.of(max(F32(min(plan.width, plan.height)) / 32, circles.min_radius))
 }
 
 // The times that trails fade between.
@@ -67,9 +70,9 @@ fn draw_trails(edit image: Picture, all: [Lane], inks: Map<Text, Ink>, day: Day)
   }
 }
 
-fn draw_marks(edit image: Picture, marks: [Mark], inks: Map<Text, Ink>, style: Style) {
+fn draw_marks(edit image: Picture, marks: [Mark], inks: Map<Text, Ink>, radii: Radii) {
   for mark in marks {
-    center = mark.point.center()
+    (center, style) = (mark.point.center(), Style.of(radii[mark.point]))
     colors = mark.visitors.map(visitor => color_of(visitor, inks))
     shapes.ring(edit image, center, style.radius, style.line_width + 2 * casing, [white])
     shapes.ring(edit image, center, style.radius, style.line_width, colors)
@@ -78,9 +81,10 @@ fn draw_marks(edit image: Picture, marks: [Mark], inks: Map<Text, Ink>, style: S
   // Red goes on last, so that a neighboring door's circle can't hide it. It stops halfway to a
   // door with no incident, which would otherwise look red too.
   clear = marks.filter(mark => not mark.is_red).map(mark => mark.point.center())
-  inner_radius = style.radius - style.line_width / 2 - casing
   for mark in marks {
     if mark.is_red {
+      style = Style.of(radii[mark.point])
+      inner_radius = style.radius - style.line_width / 2 - casing
       shapes.disc(edit image, mark.point.center(), inner_radius, alarm, clear)
     }
   }
@@ -107,8 +111,10 @@ pub fn draw(
 
   style = style_for(plan)
   legs = stops.legs(stops.on_plan(crossings, site))
+  marks = stops.marks(crossings, site)
+  radii = circles.fit(marks.map(mark => mark.point), style.radius)
   plan_size = vec2(F32(plan.width), F32(plan.height))
-  draw_trails(edit plan, lanes.lay_out(legs, style.radius, style.line_width, plan_size), inks, day)
-  draw_marks(edit plan, stops.marks(crossings, site), inks, style)
+  draw_trails(edit plan, lanes.lay_out(legs, radii, style.line_width, plan_size), inks, day)
+  draw_marks(edit plan, marks, inks, radii)
   plan
 }

@@ -77,9 +77,11 @@ test "circles 30 pixels apart never touch, and only crowded ones shrink" (
   side = F32(min(sheet.width, sheet.height))
   var outer_radii = List<F32>()
   for at, door in doors {
-    radii = read_map
-      .pixels_near(map, door, 80, (x, y) => map.pixel(x, y) == samples_of(Ink.all[at]))
-      .map(pixel => (pixel - door).length())
+    radii = read_map.scan(map, door, 80, (x, y) => {
+      is_ring = map.pixel(x, y) == samples_of(Ink.all[at])
+      if is_ring { some((vec2(F32(x), F32(y)) - door).length()) } else { none }
+    })
+
     outer_radii.push(radii.max() else 0)  // A door within a pixel or two may cover all of it.
     expect radii.all(radius => radius > 7.5)
     if doors.count(other => (other - door).length() < side / 8) == 1 {
@@ -95,7 +97,11 @@ test "circles 30 pixels apart never touch, and only crowded ones shrink" (
   }
 }
 
-fn is_bluish(pixel: [u8; 3]) -> Bool { Int(pixel[2]) - pixel[0] > 45 }
+// This is 1 for the blue ink, and 0 for white, red and gold.
+fn blueness(map: Picture, x: Int, y: Int) -> F32 {
+  [red, _, blue] = map.pixel(x, y)
+  F32(max(Int(blue) - red, 0)) / (0xc9 - 0x12)
+}
 
 // A blue visitor walks from one spot to the other, and then come the `others`. The walk is what the
 // picture gains over one in which two blue visitors read a door each.
@@ -109,13 +115,13 @@ fn expect_walk_to_show(sheet: Sheet, from: Spot, to: Spot, others: [Visit]) {
   visits = [start, end] + others
   map = sheet.draw(visits)
   without = sheet.draw([start, Visit { ..end, visitor: "val" }] + others)
-  walk = read_map.pixels_near(map, corridor.from.mix(corridor.to, 0.5), 100, (x, y) => {
-    is_bluish(map.pixel(x, y)) and not is_bluish(without.pixel(x, y))
+  walk = read_map.scan(map, corridor.from.mix(corridor.to, 0.5), 100, (x, y) => {
+    gain = blueness(map, x, y) - blueness(without, x, y)
+    if gain > 0 { some(corridor.speck(vec2(F32(x), F32(y)), gain)) } else { none }
   })
 
-  places = walk.map(pixel => corridor.place_of(pixel))
-  expect F32(places.count(place => place.y <= 0.5)) >= length / 6
-  expect read_map.has_arrowhead(places)
+  expect F32(walk.count(speck => speck.aside <= 0.5 and speck.amount > 0.75)) >= length / 6
+  expect read_map.has_arrowhead(walk)
 
   for visit in visits {
     [red, green, blue] = map.pixel(visit.point.x, visit.point.y)
@@ -132,8 +138,8 @@ test "a walk of 30 pixels or more has its line and arrowhead, on any plan" (
   expect_walk_to_show(sheet, from, to, [])
 }
 
-test "a walk of just 30 pixels has its line and arrowhead" {
-  (right, down) = each((30, 0), (0, -30), (18, 24), (-24, 18))
+test "a walk of just 30 pixels, or a little more, has its line and arrowhead" {
+  (right, down) = each((30, 0), (0, -30), (18, 24), (-12, 28), (-61, 0), (3, 70))
   to = Spot { right, down, is_red: true }
   expect_walk_to_show(each(Sheet.all), Spot { ..to, right: 0, down: 0 }, to, [])
 }

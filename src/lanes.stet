@@ -2,6 +2,8 @@
 // visitor to walk a corridor would hide everyone before them.
 import shading { Vec2, sqrt }
 import ./bundles { Axis, Bundle }
+import ./circles { Radii }
+import ./doors { Point }
 import ./stops { Leg }
 
 const min_width: F32 = 1
@@ -12,12 +14,16 @@ const fill: F32 = 0.6
 // How far to the side of a door a lane may pass, as a part of the circle's radius.
 const max_shift: F32 = 0.85
 
+// How wide a line may be, as a part of a circle's radius, for its arrowhead to fit beside that
+// circle.
+const max_width: F32 = 0.25
+
 // Where a leg is drawn. `arrow_at` says how far along it its arrowhead is, from 0 to 1.
 pub data Lane { leg: Leg, start: Vec2, end: Vec2, width: F32, arrow_at: F32 }
 
 // Whether there's any room for a line between the circles at a leg's two ends.
-fn has_room(leg: Leg, radius: F32) -> Bool {
-  (leg.end.point.center() - leg.start.point.center()).length() > 2 * radius
+fn has_room(leg: Leg, radii: Radii) -> Bool {
+  leg.start.point.distance_to(leg.end.point) > radii[leg.start.point] + radii[leg.end.point]
 }
 
 // The strip that a bundle's lanes have to keep to, in pixels to the right of its axis.
@@ -29,25 +35,21 @@ fn Strip.narrow(edit self, one: F32, other: F32) {
   @right = max(min(@right, max(one, other)), @left)
 }
 
-// Every line in the strip meets all of the bundle's circles. Where it can, it also passes the
+// Every line in the strip meets the circles at all of the `ends`. Where it can, it also passes the
 // middle of each leg inside the plan, whose width and height are `plan_size`.
-fn strip_for(bundle: Bundle, legs: [Leg], radius: F32, plan_size: Vec2) -> Strip {
-  ends = bundle.tracks.flat_map(
-    track => track.map(at => (legs[at].start.point.center(), legs[at].end.point.center()))
-  )
-
-  reach = max_shift * radius
-  var strip = Strip { left: -reach, right: reach }
+fn strip_for(axis: Axis, ends: [(Point, Point)], radii: Radii, plan_size: Vec2) -> Strip {
+  var strip = Strip { left: -F32.infinity(), right: F32.infinity() }
   for (from, to) in ends {
-    for aside in [bundle.axis.aside(from), bundle.axis.aside(to)] {
+    for door in [from, to] {
+      (aside, reach) = (axis.aside(door.center()), max_shift * radii[door])
       strip.narrow(aside - reach, aside + reach)
     }
   }
 
-  across = bundle.axis.across()
+  across = axis.across()
   for (from, to) in ends {
-    middle = from.mix(to, 0.5)
-    aside = bundle.axis.aside(middle)
+    middle = from.center().mix(to.center(), 0.5)
+    aside = axis.aside(middle)
     for (at, step, size) in [(middle.x, across.x, plan_size.x), (middle.y, across.y, plan_size.y)] {
       // The plan's edges are half a pixel past the centers of its outer pixels.
       if step != 0 {
@@ -64,13 +66,20 @@ fn strip_for(bundle: Bundle, legs: [Leg], radius: F32, plan_size: Vec2) -> Strip
 data Slot { axis: Axis, shift: F32, width: F32, stagger: F32 }
 
 // Returns the slot of each leg, by its position in the list.
-fn slots_for(legs: [Leg], radius: F32, line_width: F32, plan_size: Vec2) -> Map<Int, Slot> {
+fn slots_for(legs: [Leg], radii: Radii, line_width: F32, plan_size: Vec2) -> Map<Int, Slot> {
   var slots = Map<Int, Slot>()
-  for bundle in bundles.gather(legs, radius / 2) {
+  for bundle in bundles.gather(legs, radii) {
+    ends =
+      bundle.tracks.flat_map(track => track.map(at => (legs[at].start.point, legs[at].end.point)))
+    var full_width = line_width
+    for (from, to) in ends {
+      full_width = min(full_width, max_width * min(radii[from], radii[to]))
+    }
+
     // The lanes narrow as they multiply, and keep as near to the axis as the strip lets them.
-    strip = strip_for(bundle, legs, radius, plan_size)
+    strip = strip_for(bundle.axis, ends, radii, plan_size)
     count = F32(bundle.tracks.size)
-    spacing = min(line_width / fill, (strip.right - strip.left) / count)
+    spacing = min(full_width / fill, (strip.right - strip.left) / count)
     left = max(strip.left, min(-spacing * count / 2, strip.right - spacing * count))
     for index, track in bundle.tracks {
       // Neighbors' arrowheads are staggered, so that they don't touch.
@@ -95,7 +104,7 @@ fn Slot.meets(self, door: Vec2, radius: F32, side: F32) -> Vec2 {
   door + @axis.across() * shift + @axis.ahead * side * sqrt(radius * radius - shift * shift)
 }
 
-fn lane(leg: Leg, slot: Slot, radius: F32) -> Lane {
+fn lane(leg: Leg, slot: Slot, radii: Radii) -> Lane {
   claim result.leg == leg
 
   (from, to) = (leg.start.point.center(), leg.end.point.center())
@@ -103,26 +112,26 @@ fn lane(leg: Leg, slot: Slot, radius: F32) -> Lane {
   side: F32 = if is_forward { 1 } else { -1 }
   Lane {
     leg,
-    start: slot.meets(from, radius, side),
-    end: slot.meets(to, radius, -side),
+    start: slot.meets(from, radii[leg.start.point], side),
+    end: slot.meets(to, radii[leg.end.point], -side),
     width: slot.width,
     arrow_at: if is_forward { slot.stagger } else { 1 - slot.stagger },
   }
 }
 
-// Each line runs from the edge of one door's circle, which has this radius, to the next one's.
-pub fn lay_out(legs: [Leg], radius: F32, line_width: F32, plan_size: Vec2) -> List<Lane> {
+// Each line runs from the edge of one door's circle to the next one's.
+pub fn lay_out(legs: [Leg], radii: Radii, line_width: F32, plan_size: Vec2) -> List<Lane> {
   // Every leg that there's room for gets one lane, and nothing else does.
-  claim result.map(found => found.leg) == legs.filter(leg => has_room(leg, radius))
+  claim result.map(found => found.leg) == legs.filter(leg => has_room(leg, radii))
   claim every leg in legs {
-    if has_room(leg, radius) {
+    if has_room(leg, radii) {
       any found in result { found.leg == leg }
     }
   }
 
-  claim every found in result { legs.has(found.leg) and has_room(found.leg, radius) }
+  claim every found in result { legs.has(found.leg) and has_room(found.leg, radii) }
 
-  drawn = legs.filter(leg => has_room(leg, radius))
-  slots = slots_for(drawn, radius, line_width, plan_size)
-  List.filled_by(drawn.size, at => lane(drawn[at], slots[at], radius))
+  drawn = legs.filter(leg => has_room(leg, radii))
+  slots = slots_for(drawn, radii, line_width, plan_size)
+  List.filled_by(drawn.size, at => lane(drawn[at], slots[at], radii))
 }

@@ -884,7 +884,7 @@ test "a walk across a corridor has a line, and an arrowhead that shows its way" 
     expect run_command(command).exit_code == 0
     map = saved_map()
     expect is_red(map.pixel(400, 470)) and is_red(map.pixel(400, 520))
-    for y in 485..=505 { expect map.pixel(400, y) == [0x12, 0x57, 0xc9] }
+    for y in 486..=504 { expect map.pixel(400, y) == [0x12, 0x57, 0xc9] }
 
     // The barbs trail behind the middle of the walk.
     (behind, ahead) = if first == "Lab" { (492, 498) } else { (498, 492) }

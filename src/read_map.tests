@@ -77,32 +77,38 @@ pub fn Corridor.points_ahead(self, map: Picture, edge: F32, outward: F32) -> Boo
   root > barb
 }
 
-// The pixels that pass a test, up to `reach` to each side of the center.
-pub fn pixels_near(map: Picture, center: Vec2, reach: Int, passes: fn(Int, Int) -> Bool) -> List<Vec2> {
+// What `look` finds in the pixels up to `reach` to each side of the center.
+pub fn scan<T: Owned>(map: Picture, center: Vec2, reach: Int, look: fn(Int, Int) -> T?) -> List<T> {
   (column, row) = (center.x.to_int_clamped(0, map.width), center.y.to_int_clamped(0, map.height))
-  var found = List<Vec2>()
+  var found = List<T>()
   for y in max(row - reach, 0)..min(row + reach + 1, map.height) {
     for x in max(column - reach, 0)..min(column + reach + 1, map.width) {
-      if passes(x, y) { found.push(vec2(F32(x), F32(y))) }
+      if look(x, y) is some(seen) { found.push(seen) }
     }
   }
 
   found
 }
 
-// A point's place in a corridor: x pixels on from the first door, and y to one side or the other.
-pub fn Corridor.place_of(self, point: Vec2) -> Vec2 {
-  ahead = (@to - @from).normalize_or_zero()
-  vec2((point - @from).dot(ahead), (point - @from).dot(vec2(-ahead.y, ahead.x)).abs())
+// Some ink in a corridor: how many pixels on from the first door, and to either side of the middle.
+pub data Speck { along: F32, aside: F32, amount: F32 }
+
+pub fn Corridor.speck(self, pixel: Vec2, amount: F32) -> Speck {
+  (offset, ahead) = (pixel - @from, (@to - @from).normalize_or_zero())
+  Speck { along: offset.dot(ahead), aside: offset.dot(vec2(-ahead.y, ahead.x)).abs(), amount }
 }
 
-// Whether these places, of one line down the middle of a corridor, include an arrowhead that points
-// ahead. Its barbs are what's far from the middle, and they trail behind as they spread.
-pub fn has_arrowhead(places: [Vec2]) -> Bool {
-  spread = places.map(place => place.y).max() else return false
-  barbs = places.filter(place => place.y > spread / 2)
-  middle = barbs.sum(place => place.x) / F32(barbs.size)
-  spread > 2
-    and barbs.all(place => (place.x - middle).abs() < 2 * spread)
-    and barbs.sum(place => (place.x - middle) * place.y) < -0.5
+// How far along the ink is on average, of that which is more than `edge` from the middle. A small
+// arrowhead is only a few pixels, so each counts by its amount, and by how far it's past the edge.
+fn center_past(specks: [Speck], edge: F32) -> F32 {
+  outer = specks.filter(speck => speck.aside > edge)
+  outer.sum(speck => speck.amount * (speck.aside - edge) * speck.along)
+    / outer.sum(speck => speck.amount * (speck.aside - edge))
+}
+
+// Whether the ink of one line down the middle of a corridor has an arrowhead that points ahead, so
+// that its barbs trail behind as they spread.
+pub fn has_arrowhead(specks: [Speck]) -> Bool {
+  spread = specks.map(speck => speck.aside).max() else return false
+  spread > 2.5 and center_past(specks, 0.4 * spread) > center_past(specks, 0.7 * spread) + 0.1
 }
