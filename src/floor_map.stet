@@ -55,7 +55,7 @@ fn draw_arrowhead(edit image: Picture, lane: Lane, color: Rgb) {
   }
 }
 
-fn draw_trails(edit image: Picture, all: [Lane], inks: Map<Text, Ink>, day: Day) {
+fn draw_layer(edit image: Picture, all: [Lane], inks: Map<Text, Ink>, day: Day) {
   // The white edges go first, so that none of them rubs out a line beside it.
   for lane in all {
     shapes.line(edit image, lane.start, lane.end, lane.width + 2 * casing, white, white)
@@ -67,6 +67,14 @@ fn draw_trails(edit image: Picture, all: [Lane], inks: Map<Text, Ink>, day: Day)
     last = day.faded(color, lane.leg.end.time)
     shapes.line(edit image, lane.start, lane.end, lane.width, first, last)
     draw_arrowhead(edit image, lane, first.mix(last, lane.arrow_at))
+  }
+}
+
+// The narrow lines of crowded doors go on top, or a walk along a corridor could hide one across it.
+fn draw_trails(edit image: Picture, all: [Lane], inks: Map<Text, Ink>, day: Day) {
+  widest_first = all.sorted_by(lane => -lane.full_width)
+  for layer in widest_first.chunks_by(lane => lane.full_width) {
+    draw_layer(edit image, layer, inks, day)
   }
 }
 

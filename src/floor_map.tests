@@ -21,7 +21,15 @@ test "an arrowhead has the shade of the line at its place" {
   var image = Picture(60, 40, List.filled(60 * 40 * 3, u8(255)))
   start = Stop { visitor: "vic", time: 0, point: Point { x: 0, y: 20 }, is_escorted: true }
   leg = Leg { start, end: Stop { ..start, time: 10, point: Point { x: 59, y: 20 } } }
-  lane = Lane { leg, start: vec2(0, 20), end: vec2(59, 20), width: 5, arrow_at: 44.0 / 59.0 }
+  lane = Lane {
+    leg,
+    start: vec2(0, 20),
+    end: vec2(59, 20),
+    width: 5,
+    full_width: 5,
+    arrow_at: 44.0 / 59.0,
+  }
+
   draw_trails(edit image, [lane], Map.of_pairs([("vic", Ink.blue)]), Day { start: 0, end: 10 })
   expect image.pixel(40, each(14, 26)) == image.pixel(44, 20)
 }
@@ -142,4 +150,32 @@ test "a walk of just 30 pixels, or a little more, has its line and arrowhead" {
   (right, down) = each((30, 0), (0, -30), (18, 24), (-12, 28), (-61, 0), (3, 70))
   to = Spot { right, down, is_red: true }
   expect_walk_to_show(each(Sheet.all), Spot { ..to, right: 0, down: 0 }, to, [])
+}
+
+type Passers = Int where 1 <= it <= 8
+
+test "walks along a corridor don't hide a short walk across it" (
+  sheet: Sheet,
+  half_width: Offset,
+  passers: Passers,
+) {
+  others = List.filled_by(2 * passers, at => {
+    x = if at % 2 == 0 { 10 } else { sheet.width - 10 }
+    Visit { visitor: "V{at / 2}", ink: :gold, point: Point { x, y: sheet.height / 2 } }
+  })
+
+  from = Spot { right: 0, down: half_width, is_red: false }
+  expect_walk_to_show(sheet, from, Spot { ..from, down: -half_width }, others)
+}
+
+test "a short walk stands out from a wide line of its own color" {
+  map = Sheet.large.draw(
+    [(1000, 985), (1000, 1015), (100, 1000), (1900, 1000)].map(((x, y)) => Visit {
+      visitor: "vic",
+      ink: :blue,
+      point: Point { x, y },
+    })
+  )
+  expect map.pixel(1000, 996) == samples_of(:blue) and blueness(map, 1002, 996) < 0.6
+  expect map.pixel(1020, 1000) == samples_of(:blue)
 }

@@ -19,7 +19,8 @@ const max_shift: F32 = 0.85
 const max_width: F32 = 0.25
 
 // Where a leg is drawn. `arrow_at` says how far along it its arrowhead is, from 0 to 1.
-pub data Lane { leg: Leg, start: Vec2, end: Vec2, width: F32, arrow_at: F32 }
+// `full_width` is the width that it would have if no other lane ran beside it.
+pub data Lane { leg: Leg, start: Vec2, end: Vec2, width: F32, full_width: F32, arrow_at: F32 }
 
 // Whether there's any room for a line between the circles at a leg's two ends.
 fn has_room(leg: Leg, radii: Radii) -> Bool {
@@ -63,7 +64,7 @@ fn strip_for(axis: Axis, ends: [(Point, Point)], radii: Radii, plan_size: Vec2) 
 
 // Where a track is: `shift` pixels to the right of its axis. Its arrowheads are `stagger` of the
 // way along each leg, counted in the axis's direction.
-data Slot { axis: Axis, shift: F32, width: F32, stagger: F32 }
+data Slot { axis: Axis, shift: F32, width: F32, full_width: F32, stagger: F32 }
 
 // Returns the slot of each leg, by its position in the list.
 fn slots_for(legs: [Leg], radii: Radii, line_width: F32, plan_size: Vec2) -> Map<Int, Slot> {
@@ -88,6 +89,7 @@ fn slots_for(legs: [Leg], radii: Radii, line_width: F32, plan_size: Vec2) -> Map
         axis: bundle.axis,
         shift: left + middle * spacing,
         width: max(spacing * fill, min_width),
+        full_width,
         stagger: 0.15 + 0.7 * middle / count,
       }
 
@@ -115,6 +117,7 @@ fn lane(leg: Leg, slot: Slot, radii: Radii) -> Lane {
     start: slot.meets(from, radii[leg.start.point], side),
     end: slot.meets(to, radii[leg.end.point], -side),
     width: slot.width,
+    full_width: slot.full_width,
     arrow_at: if is_forward { slot.stagger } else { 1 - slot.stagger },
   }
 }
