@@ -9,6 +9,18 @@ pub const min_radius: F32 = 8
 // the middle of a walk could keep a circle that covered it.
 const min_distance: F32 = 15
 
+// How far the white edge reaches that sets a shape off from a dark or a busy plan.
+pub const casing: F32 = 1
+
+// The sizes of what's drawn, in pixels.
+pub data Style { radius: F32, line_width: F32 }
+
+pub fn Style.of(radius: F32) -> Style { Style { radius, line_width: radius / 5 } }
+
+// Where a circle's outline begins and ends, with its white edges.
+pub fn Style.inner_radius(self) -> F32 { @radius - @line_width / 2 - casing }
+pub fn Style.outer_radius(self) -> F32 { @radius + @line_width / 2 + casing }
+
 // The radius of the circle at each position, in pixels.
 pub type Radii = Map<Point, F32>
 

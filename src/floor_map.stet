@@ -1,6 +1,6 @@
 // Draws the day on the floor plan.
 import shading { Rgb, vec2, white }
-import ./circles { Radii }
+import ./circles { Radii, Style, casing }
 import ./doors { Doors }
 import ./escort { BadgeRead, Crossing, Time }
 import ./lanes { Lane }
@@ -12,16 +12,8 @@ import ./stops { Mark }
 // The plan shows through the red a little.
 const alarm = picture.color(0xe60000).with_alpha(0.85)
 
-// How far the white edge reaches that sets a shape off from a dark or a busy plan.
-const casing: F32 = 1
-
 // How near to white a trail is by the end of the day. It has to stay easy to see.
 const max_fade: F32 = 0.62
-
-// The sizes of what's drawn, in pixels.
-data Style { radius: F32, line_width: F32 }
-
-fn Style.of(radius: F32) -> Style { Style { radius, line_width: radius / 5 } }
 
 // The sizes where doors aren't crowded.
 fn style_for(plan: Picture) -> Style {
@@ -91,8 +83,7 @@ fn draw_marks(edit image: Picture, marks: [Mark], inks: Map<Text, Ink>, radii: R
   clear = marks.filter(mark => not mark.is_red).map(mark => mark.point.center())
   for mark in marks {
     if mark.is_red {
-      style = Style.of(radii[mark.point])
-      inner_radius = style.radius - style.line_width / 2 - casing
+      inner_radius = Style.of(radii[mark.point]).inner_radius()
       shapes.disc(edit image, mark.point.center(), inner_radius, alarm, clear)
     }
   }

@@ -179,3 +179,15 @@ test "a short walk stands out from a wide line of its own color" {
   expect map.pixel(1000, 996) == samples_of(:blue) and blueness(map, 1002, 996) < 0.6
   expect map.pixel(1020, 1000) == samples_of(:blue)
 }
+
+fn bystander(sheet: Sheet, spot: Spot) -> Visit {
+  point = sheet.point(spot)
+  Visit { visitor: "{point}", ink: :gold, point, is_red: spot.is_red }
+}
+
+test "the circle of a door that a walk passes doesn't hide its arrowhead" {
+  (sheet, spacing) = (each(Sheet.all), each(30, 70))
+  middle = Spot { right: 0, down: each(0, 6), is_red: each(true, false) }
+  from = Spot { right: -spacing, down: 0, is_red: false }
+  expect_walk_to_show(sheet, from, Spot { ..from, right: spacing }, [bystander(sheet, middle)])
+}

@@ -1,7 +1,8 @@
 // Lays legs that run along one another side by side, as on a metro map. On one line, the last
 // visitor to walk a corridor would hide everyone before them.
 import shading { Vec2, sqrt }
-import ./bundles { Axis, Bundle }
+import ./arrowheads
+import ./bundles { Axis }
 import ./circles { Radii }
 import ./doors { Point }
 import ./stops { Leg }
@@ -112,14 +113,11 @@ fn lane(leg: Leg, slot: Slot, radii: Radii) -> Lane {
   (from, to) = (leg.start.point.center(), leg.end.point.center())
   is_forward = slot.axis.along(from) < slot.axis.along(to)
   side: F32 = if is_forward { 1 } else { -1 }
-  Lane {
-    leg,
-    start: slot.meets(from, radii[leg.start.point], side),
-    end: slot.meets(to, radii[leg.end.point], -side),
-    width: slot.width,
-    full_width: slot.full_width,
-    arrow_at: if is_forward { slot.stagger } else { 1 - slot.stagger },
-  }
+  start = slot.meets(from, radii[leg.start.point], side)
+  end = slot.meets(to, radii[leg.end.point], -side)
+  stagger = if is_forward { slot.stagger } else { 1 - slot.stagger }
+  arrow_at = arrowheads.place(start, end, slot.width, stagger, radii)
+  Lane { leg, start, end, width: slot.width, full_width: slot.full_width, arrow_at }
 }
 
 // Each line runs from the edge of one door's circle to the next one's.
