@@ -58,7 +58,8 @@
 - Walks between the same two doors, or along the same row of doors, are drawn side by side, each
   with an arrowhead. At the plan's edge, they move inward. They narrow as they multiply, and a few
   dozen blur into one band.
-- An arrowhead moves along its line to get out from under a circle.
+- An arrowhead moves along its line to get out from under a circle. If circles cover the whole line,
+  it's drawn over them, and only the middle of a red door is sure to stay red.
 - There are eight trail colors, given out in the order of the pairings, and then repeated.
 - A plan with more or fewer than 8 bits to a color is scaled to 8. A file with more than one picture
   in it is refused.

@@ -1,5 +1,5 @@
 // Finds a place on a line for its arrowhead, where no circle covers it.
-import shading { Vec2 }
+import shading { Vec2, saturate }
 import ./bundles { Axis }
 import ./circles { Radii, Style }
 
@@ -36,13 +36,20 @@ fn gaps_between(spans: [Span]) -> List<Span> {
   gaps
 }
 
-// Returns the clear place that's nearest to the `wanted` one. Both are from 0 to 1 along the line,
-// which has to start and end on a circle.
-pub fn place(start: Vec2, end: Vec2, width: F32, wanted: F32, radii: Radii) -> F32 {
+// `at` is from 0 to 1 along the line. It's buried if circles leave no room anywhere on that line.
+pub data Arrowhead { at: F32, is_buried: Bool = false }
+
+// Takes the clear place that's nearest to the `wanted` one, or else the one where circles overlap
+// the least. The line has to start and end on a circle.
+pub fn place(start: Vec2, end: Vec2, width: F32, wanted: F32, radii: Radii) -> Arrowhead {
   axis = Axis { origin: start, ahead: (end - start).normalize_or_zero() }
   length = (end - start).length()
-  places = gaps_between(covered(axis, length, width, radii))
+  gaps = gaps_between(covered(axis, length, width, radii))
+  clear = gaps
     .filter(gap => gap.start < gap.end)
     .map(gap => wanted.clamp(gap.start / length, gap.end / length))
-  places.min_by(at => (at - wanted).abs()) else wanted
+  if clear.min_by(at => (at - wanted).abs()) is some(at) { return Arrowhead { at } }
+
+  widest = gaps.max_by(gap => gap.end - gap.start) else panic("a line has a circle at each end")
+  Arrowhead { at: saturate((widest.start + widest.end) / 2 / length), is_buried: true }
 }

@@ -1,5 +1,5 @@
 // Draws the day on the floor plan.
-import shading { Rgb, vec2, white }
+import shading { Rgb, Vec2, vec2, white }
 import ./circles { Radii, Style, casing }
 import ./doors { Doors }
 import ./escort { BadgeRead, Crossing, Time }
@@ -11,6 +11,9 @@ import ./stops { Mark }
 
 // The plan shows through the red a little.
 const alarm = picture.color(0xe60000).with_alpha(0.85)
+
+// How much of a red door stays red under a line.
+const core_radius: F32 = 3
 
 // How near to white a trail is by the end of the day. It has to stay easy to see.
 const max_fade: F32 = 0.62
@@ -38,12 +41,12 @@ fn color_of(visitor: Str, inks: Map<Text, Ink>) -> Rgb {
   picture.color(ink.hex)
 }
 
-fn draw_arrowhead(edit image: Picture, lane: Lane, color: Rgb) {
+fn draw_arrowhead(edit image: Picture, lane: Lane, color: Rgb, margin: F32 = 0) {
   back = (lane.start - lane.end).normalize_or_zero() * lane.width * 2.6
   side = vec2(-back.y, back.x) * 0.6
-  tip = lane.start.mix(lane.end, lane.arrow_at) - back / 2
+  tip = lane.start.mix(lane.end, lane.arrow.at) - back / 2
   for barb in [back + side, back - side] {
-    shapes.line(edit image, tip, tip + barb, lane.width * 0.8, color, color)
+    shapes.line(edit image, tip, tip + barb, lane.width * 0.8 + 2 * margin, color, color)
   }
 }
 
@@ -51,6 +54,7 @@ fn draw_layer(edit image: Picture, all: [Lane], inks: Map<Text, Ink>, day: Day) 
   // The white edges go first, so that none of them rubs out a line beside it.
   for lane in all {
     shapes.line(edit image, lane.start, lane.end, lane.width + 2 * casing, white, white)
+    if lane.arrow.is_buried { draw_arrowhead(edit image, lane, white, casing) }
   }
 
   for lane in all {
@@ -58,7 +62,7 @@ fn draw_layer(edit image: Picture, all: [Lane], inks: Map<Text, Ink>, day: Day) 
     first = day.faded(color, lane.leg.start.time)
     last = day.faded(color, lane.leg.end.time)
     shapes.line(edit image, lane.start, lane.end, lane.width, first, last)
-    draw_arrowhead(edit image, lane, first.mix(last, lane.arrow_at))
+    draw_arrowhead(edit image, lane, first.mix(last, lane.arrow.at))
   }
 }
 
@@ -68,6 +72,10 @@ fn draw_trails(edit image: Picture, all: [Lane], inks: Map<Text, Ink>, day: Day)
   for layer in widest_first.chunks_by(lane => lane.full_width) {
     draw_layer(edit image, layer, inks, day)
   }
+}
+
+fn clear_doors(marks: [Mark]) -> List<Vec2> {
+  marks.filter(mark => not mark.is_red).map(mark => mark.point.center())
 }
 
 fn draw_marks(edit image: Picture, marks: [Mark], inks: Map<Text, Ink>, radii: Radii) {
@@ -80,11 +88,28 @@ fn draw_marks(edit image: Picture, marks: [Mark], inks: Map<Text, Ink>, radii: R
 
   // Red goes on last, so that a neighboring door's circle can't hide it. It stops halfway to a
   // door with no incident, which would otherwise look red too.
-  clear = marks.filter(mark => not mark.is_red).map(mark => mark.point.center())
+  clear = clear_doors(marks)
   for mark in marks {
     if mark.is_red {
       inner_radius = Style.of(radii[mark.point]).inner_radius()
       shapes.disc(edit image, mark.point.center(), inner_radius, alarm, clear)
+    }
+  }
+}
+
+// Where circles cover the whole of a line, it's drawn again over them. Then so is the middle of
+// each red door that it may have crossed, since no number of walks may hide an incident.
+fn raise_buried(edit image: Picture, all: [Lane], marks: [Mark], inks: Map<Text, Ink>, day: Day) {
+  buried = all.filter(lane => lane.arrow.is_buried)
+  draw_trails(edit image, buried, inks, day)
+
+  clear = clear_doors(marks)
+  for mark in marks.filter(mark => mark.is_red) {
+    center = mark.point.center()
+    if buried.any(
+      lane => shapes.distance_to_line(center, lane.start, lane.end) < 3 * lane.width + casing
+    ) {
+      shapes.disc(edit image, center, core_radius, white.mix(alarm.rgb(), alarm.a).opaque(), clear)
     }
   }
 }
@@ -113,7 +138,9 @@ pub fn draw(
   marks = stops.marks(crossings, site)
   radii = circles.fit(marks.map(mark => mark.point), style.radius)
   plan_size = vec2(F32(plan.width), F32(plan.height))
-  draw_trails(edit plan, lanes.lay_out(legs, radii, style.line_width, plan_size), inks, day)
+  laid_out = lanes.lay_out(legs, radii, style.line_width, plan_size)
+  draw_trails(edit plan, laid_out, inks, day)
   draw_marks(edit plan, marks, inks, radii)
+  raise_buried(edit plan, laid_out, marks, inks, day)
   plan
 }

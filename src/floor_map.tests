@@ -1,4 +1,5 @@
 import shading { black, gray }
+import ./arrowheads { Arrowhead }
 import ./doors { Point }
 import ./read_map { Corridor }
 import ./stops { Leg, Stop }
@@ -27,7 +28,7 @@ test "an arrowhead has the shade of the line at its place" {
     end: vec2(59, 20),
     width: 5,
     full_width: 5,
-    arrow_at: 44.0 / 59.0,
+    arrow: Arrowhead { at: 44.0 / 59.0 },
   }
 
   draw_trails(edit image, [lane], Map.of_pairs([("vic", Ink.blue)]), Day { start: 0, end: 10 })
@@ -190,4 +191,21 @@ test "the circle of a door that a walk passes doesn't hide its arrowhead" {
   middle = Spot { right: 0, down: each(0, 6), is_red: each(true, false) }
   from = Spot { right: -spacing, down: 0, is_red: false }
   expect_walk_to_show(sheet, from, Spot { ..from, right: spacing }, [bystander(sheet, middle)])
+}
+
+test "a walk shows even where circles cover the whole of it, and their red shows too" {
+  (sheet, spacing) = (each(Sheet.all), each(15, 20))
+  middle = Spot { right: 0, down: each(0, 4), is_red: each(true, false) }
+  from = Spot { right: -spacing, down: 0, is_red: each(true, false) }
+  expect_walk_to_show(sheet, from, Spot { ..from, right: spacing }, [bystander(sheet, middle)])
+}
+
+type Nearby = Int where -25 <= it <= 25
+
+test "a walk of 30 pixels or more shows, wherever the doors around it are" (
+  sheet: Sheet,
+  doors: [(Nearby, Nearby, Bool); 4],
+) {
+  spots = doors.map(((right, down, is_red)) => Spot { right, down, is_red })
+  expect_walk_to_show(sheet, spots[0], spots[1], spots[2..].map(spot => bystander(sheet, spot)))
 }

@@ -1,7 +1,7 @@
 // Lays legs that run along one another side by side, as on a metro map. On one line, the last
 // visitor to walk a corridor would hide everyone before them.
 import shading { Vec2, sqrt }
-import ./arrowheads
+import ./arrowheads { Arrowhead }
 import ./bundles { Axis }
 import ./circles { Radii }
 import ./doors { Point }
@@ -19,9 +19,8 @@ const max_shift: F32 = 0.85
 // circle.
 const max_width: F32 = 0.25
 
-// Where a leg is drawn. `arrow_at` says how far along it its arrowhead is, from 0 to 1.
-// `full_width` is the width that it would have if no other lane ran beside it.
-pub data Lane { leg: Leg, start: Vec2, end: Vec2, width: F32, full_width: F32, arrow_at: F32 }
+// Where a leg is drawn. `full_width` is the width that it would have with no other lane beside it.
+pub data Lane { leg: Leg, start: Vec2, end: Vec2, width: F32, full_width: F32, arrow: Arrowhead }
 
 // Whether there's any room for a line between the circles at a leg's two ends.
 fn has_room(leg: Leg, radii: Radii) -> Bool {
@@ -116,8 +115,8 @@ fn lane(leg: Leg, slot: Slot, radii: Radii) -> Lane {
   start = slot.meets(from, radii[leg.start.point], side)
   end = slot.meets(to, radii[leg.end.point], -side)
   stagger = if is_forward { slot.stagger } else { 1 - slot.stagger }
-  arrow_at = arrowheads.place(start, end, slot.width, stagger, radii)
-  Lane { leg, start, end, width: slot.width, full_width: slot.full_width, arrow_at }
+  arrow = arrowheads.place(start, end, slot.width, stagger, radii)
+  Lane { leg, start, end, width: slot.width, full_width: slot.full_width, arrow }
 }
 
 // Each line runs from the edge of one door's circle to the next one's.

@@ -40,7 +40,7 @@ test "no line is drawn between overlapping circles, however many walk there" {
 
 test "neighbors' arrowheads keep apart, whichever way they were walked" {
   lanes = lay_out_evenly(List.filled_by(4, _ => each(walk(0, 100), walk(100, 0))), 2)
-  arrows = lanes.map(lane => lane.start.mix(lane.end, lane.arrow_at).x)
+  arrows = lanes.map(lane => lane.start.mix(lane.end, lane.arrow.at).x)
   expect arrows[0] > 20 and arrows[3] < 80
   for i in 1..4 { expect arrows[i] - arrows[i - 1] > 10 }
 }

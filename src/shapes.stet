@@ -51,6 +51,10 @@ fn progress(point: Vec2, start: Vec2, course: Vec2) -> F32 {
   saturate((point - start).dot(course) / course.length_squared())
 }
 
+pub fn distance_to_line(point: Vec2, start: Vec2, end: Vec2) -> F32 {
+  (point - start.mix(end, progress(point, start, end - start))).length()
+}
+
 // A straight line with round ends, whose color goes from `first` to `last`.
 pub fn line(edit image: Picture, start: Vec2, end: Vec2, width: F32, first: Rgb, last: Rgb) {
   course = end - start
