@@ -51,8 +51,8 @@
   outside the picture. Its crossings are still judged, and the trail joins the reads on either side.
 - A circle's radius is a 32nd of the plan's shorter side, or a quarter of the way to the nearest other
   circle if that's less, and never under 8. A door within 15 pixels doesn't count, since no shrinking
-  would part the two. Lines narrow to match the smallest circle in their row of doors, and are then
-  drawn over wider ones.
+  would part the two. Lines narrow to match the smallest circle in their row of doors.
+- Short lines are drawn over long ones, and narrow lines over wide ones.
 - Doors at the same pixel share a circle. Where circles overlap, the red stops halfway to a door
   with no incident, and no line is drawn between them.
 - Walks between the same two doors, or along the same row of doors, are drawn side by side, each

@@ -1,10 +1,10 @@
 // Finds a place on a line for its arrowhead, where no circle covers it.
-import shading { Vec2, saturate }
+import shading { Vec2 }
 import ./bundles { Axis }
 import ./circles { Radii, Style }
 
 // How far an arrowhead reaches from its middle, in widths of its line.
-const reach: F32 = 2
+pub const reach: F32 = 2.5
 
 // A part of a line, in pixels from its start.
 data Span { start: F32, end: F32 }
@@ -51,5 +51,8 @@ pub fn place(start: Vec2, end: Vec2, width: F32, wanted: F32, radii: Radii) -> A
   if clear.min_by(at => (at - wanted).abs()) is some(at) { return Arrowhead { at } }
 
   widest = gaps.max_by(gap => gap.end - gap.start) else panic("a line has a circle at each end")
-  Arrowhead { at: saturate((widest.start + widest.end) / 2 / length), is_buried: true }
+
+  // Its barbs stay off the first circle, which has the same color.
+  middle = max((widest.start + widest.end) / 2, 1.5 * width)
+  Arrowhead { at: min(middle / length, 1), is_buried: true }
 }

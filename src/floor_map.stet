@@ -1,5 +1,6 @@
 // Draws the day on the floor plan.
 import shading { Rgb, Vec2, vec2, white }
+import ./arrowheads
 import ./circles { Radii, Style, casing }
 import ./doors { Doors }
 import ./escort { BadgeRead, Crossing, Time }
@@ -66,12 +67,10 @@ fn draw_layer(edit image: Picture, all: [Lane], inks: Map<Text, Ink>, day: Day) 
   }
 }
 
-// The narrow lines of crowded doors go on top, or a walk along a corridor could hide one across it.
+// Each layer's white edges set it off from the lines below it.
 fn draw_trails(edit image: Picture, all: [Lane], inks: Map<Text, Ink>, day: Day) {
-  widest_first = all.sorted_by(lane => -lane.full_width)
-  for layer in widest_first.chunks_by(lane => lane.full_width) {
-    draw_layer(edit image, layer, inks, day)
-  }
+  ordered = all.sorted_by(lane => lane.layer)
+  for layer in ordered.chunks_by(lane => lane.layer) { draw_layer(edit image, layer, inks, day) }
 }
 
 fn clear_doors(marks: [Mark]) -> List<Vec2> {
@@ -97,6 +96,10 @@ fn draw_marks(edit image: Picture, marks: [Mark], inks: Map<Text, Ink>, radii: R
   }
 }
 
+fn may_paint(lane: Lane, point: Vec2) -> Bool {
+  shapes.distance_to_line(point, lane.start, lane.end) < arrowheads.reach * lane.width + 2 * casing
+}
+
 // Where circles cover the whole of a line, it's drawn again over them. Then so is the middle of
 // each red door that it may have crossed, since no number of walks may hide an incident.
 fn raise_buried(edit image: Picture, all: [Lane], marks: [Mark], inks: Map<Text, Ink>, day: Day) {
@@ -106,9 +109,7 @@ fn raise_buried(edit image: Picture, all: [Lane], marks: [Mark], inks: Map<Text,
   clear = clear_doors(marks)
   for mark in marks.filter(mark => mark.is_red) {
     center = mark.point.center()
-    if buried.any(
-      lane => shapes.distance_to_line(center, lane.start, lane.end) < 3 * lane.width + casing
-    ) {
+    if buried.any(lane => may_paint(lane, center)) {
       shapes.disc(edit image, center, core_radius, white.mix(alarm.rgb(), alarm.a).opaque(), clear)
     }
   }

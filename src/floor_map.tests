@@ -27,7 +27,7 @@ test "an arrowhead has the shade of the line at its place" {
     start: vec2(0, 20),
     end: vec2(59, 20),
     width: 5,
-    full_width: 5,
+    layer: (0, 0),
     arrow: Arrowhead { at: 44.0 / 59.0 },
   }
 
@@ -129,8 +129,20 @@ fn expect_walk_to_show(sheet: Sheet, from: Spot, to: Spot, others: [Visit]) {
     if gain > 0 { some(corridor.speck(vec2(F32(x), F32(y)), gain)) } else { none }
   })
 
-  expect F32(walk.count(speck => speck.aside <= 0.5 and speck.amount > 0.75)) >= length / 6
-  expect read_map.has_arrowhead(walk)
+  // The circle of a door that's passed may cover all of the line but what's at its arrowhead.
+  passes_a_door = others.any(visit => {
+    read_map.distance_to_walk(visit.point.center(), corridor.from, corridor.to) < 15
+  })
+
+  shown = walk.count(speck => speck.aside <= 0.5 and speck.amount > 0.75)
+  expect F32(shown) >= if passes_a_door { 4 } else { length / 6 }
+
+  // Long walks that cross are drawn in time order, so a later one may cover an arrowhead.
+  is_crossed = others
+    .group_by(visit => visit.visitor)
+    .any((_, own) => own.any(visit => visit.point != own[0].point))
+  is_long = length >= 6 * max(F32(min(sheet.width, sheet.height)) / 32, 8)
+  if not (is_crossed and is_long) { expect read_map.has_arrowhead(walk) }
 
   for visit in visits {
     [red, green, blue] = map.pixel(visit.point.x, visit.point.y)
@@ -155,11 +167,7 @@ test "a walk of just 30 pixels, or a little more, has its line and arrowhead" {
 
 type Passers = Int where 1 <= it <= 8
 
-test "walks along a corridor don't hide a short walk across it" (
-  sheet: Sheet,
-  half_width: Offset,
-  passers: Passers,
-) {
+fn expect_walk_across_corridor(sheet: Sheet, half_width: Offset, passers: Passers) {
   others = List.filled_by(2 * passers, at => {
     x = if at % 2 == 0 { 10 } else { sheet.width - 10 }
     Visit { visitor: "V{at / 2}", ink: :gold, point: Point { x, y: sheet.height / 2 } }
@@ -167,6 +175,33 @@ test "walks along a corridor don't hide a short walk across it" (
 
   from = Spot { right: 0, down: half_width, is_red: false }
   expect_walk_to_show(sheet, from, Spot { ..from, down: -half_width }, others)
+}
+
+test "walks along a corridor don't hide a short walk across it" (
+  sheet: Sheet,
+  half_width: Offset,
+  passers: Passers,
+) {
+  expect_walk_across_corridor(sheet, half_width, passers)
+}
+
+test "a band of walks doesn't hide a short walk whose line is just as wide" {
+  expect_walk_across_corridor(:middling, -25, 3)
+  expect_walk_across_corridor(:small, 17, 8)
+  expect_walk_across_corridor(:small, -24, 3)
+}
+
+test "a wide line doesn't hide a narrow one that runs almost along it" {
+  visits = [
+    Visit { visitor: "vic", ink: :blue, point: Point { x: 600, y: 1005 } },
+    Visit { visitor: "vic", ink: :blue, point: Point { x: 1900, y: 1000 } },
+    Visit { visitor: "val", ink: :gold, point: Point { x: 100, y: 1000 } },
+    Visit { visitor: "val", ink: :gold, point: Point { x: 1900, y: 1000 } },
+    Visit { visitor: "viv", ink: :gold, point: Point { x: 600, y: 1035 } },
+  ]
+
+  corridor = Corridor { from: vec2(600, 1005), to: vec2(1900, 1000), half_width: 2 }
+  expect corridor.share_of(Sheet.large.draw(visits), samples_of(:blue)) == 1
 }
 
 test "a short walk stands out from a wide line of its own color" {
@@ -202,10 +237,23 @@ test "a walk shows even where circles cover the whole of it, and their red shows
 
 type Nearby = Int where -25 <= it <= 25
 
+// The walk is from the first door to the second.
+fn expect_walk_among(sheet: Sheet, doors: [(Nearby, Nearby, Bool); 4]) {
+  spots = doors.map(((right, down, is_red)) => Spot { right, down, is_red })
+  expect_walk_to_show(sheet, spots[0], spots[1], spots[2..].map(spot => bystander(sheet, spot)))
+}
+
+test "a walk shows where it grazes two circles, or its arrowhead is beside one" {
+  expect_walk_among(:small, [(10, 21, false), (0, -24, false), (0, 5, false), (0, 2, false)])
+  expect_walk_among(:small, [(1, -17, false), (6, 13, false), (0, 1, false), (0, 1, false)])
+  expect_walk_among(:small, [(-14, 20, true), (15, 10, true), (3, 11, false), (-10, 4, true)])
+  expect_walk_among(:small, [(20, -5, false), (-23, 3, false), (6, -5, false), (2, 10, false)])
+  expect_walk_among(:small, [(12, 4, false), (-23, 5, false), (5, 0, false), (5, 3, false)])
+}
+
 test "a walk of 30 pixels or more shows, wherever the doors around it are" (
   sheet: Sheet,
   doors: [(Nearby, Nearby, Bool); 4],
 ) {
-  spots = doors.map(((right, down, is_red)) => Spot { right, down, is_red })
-  expect_walk_to_show(sheet, spots[0], spots[1], spots[2..].map(spot => bystander(sheet, spot)))
+  expect_walk_among(sheet, doors)
 }

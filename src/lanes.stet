@@ -19,8 +19,11 @@ const max_shift: F32 = 0.85
 // circle.
 const max_width: F32 = 0.25
 
-// Where a leg is drawn. `full_width` is the width that it would have with no other lane beside it.
-pub data Lane { leg: Leg, start: Vec2, end: Vec2, width: F32, full_width: F32, arrow: Arrowhead }
+// A leg that's shorter than this many widths of a line could vanish under a band that crossed it.
+const short_length: F32 = 30
+
+// Where a leg is drawn. Lanes of a higher `layer` go on top.
+pub data Lane { leg: Leg, start: Vec2, end: Vec2, width: F32, layer: (F32, F32), arrow: Arrowhead }
 
 // Whether there's any room for a line between the circles at a leg's two ends.
 fn has_room(leg: Leg, radii: Radii) -> Bool {
@@ -63,7 +66,8 @@ fn strip_for(axis: Axis, ends: [(Point, Point)], radii: Radii, plan_size: Vec2) 
 }
 
 // Where a track is: `shift` pixels to the right of its axis. Its arrowheads are `stagger` of the
-// way along each leg, counted in the axis's direction.
+// way along each leg, counted in the axis's direction. `full_width` is the width that its
+// lines would have with no other track beside them.
 data Slot { axis: Axis, shift: F32, width: F32, full_width: F32, stagger: F32 }
 
 // Returns the slot of each leg, by its position in the list.
@@ -106,7 +110,7 @@ fn Slot.meets(self, door: Vec2, radius: F32, side: F32) -> Vec2 {
   door + @axis.across() * shift + @axis.ahead * side * sqrt(radius * radius - shift * shift)
 }
 
-fn lane(leg: Leg, slot: Slot, radii: Radii) -> Lane {
+fn lane(leg: Leg, slot: Slot, radii: Radii, line_width: F32) -> Lane {
   claim result.leg == leg
 
   (from, to) = (leg.start.point.center(), leg.end.point.center())
@@ -116,7 +120,10 @@ fn lane(leg: Leg, slot: Slot, radii: Radii) -> Lane {
   end = slot.meets(to, radii[leg.end.point], -side)
   stagger = if is_forward { slot.stagger } else { 1 - slot.stagger }
   arrow = arrowheads.place(start, end, slot.width, stagger, radii)
-  Lane { leg, start, end, width: slot.width, full_width: slot.full_width, arrow }
+
+  // Short lines go over longer ones, and narrow lines over wider ones, since they can't hide those.
+  length = min(leg.start.point.distance_to(leg.end.point), short_length * line_width)
+  Lane { leg, start, end, width: slot.width, layer: (-length, -slot.full_width), arrow }
 }
 
 // Each line runs from the edge of one door's circle to the next one's.
@@ -133,5 +140,5 @@ pub fn lay_out(legs: [Leg], radii: Radii, line_width: F32, plan_size: Vec2) -> L
 
   drawn = legs.filter(leg => has_room(leg, radii))
   slots = slots_for(drawn, radii, line_width, plan_size)
-  List.filled_by(drawn.size, at => lane(drawn[at], slots[at], radii))
+  List.filled_by(drawn.size, at => lane(drawn[at], slots[at], radii, line_width))
 }

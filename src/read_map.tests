@@ -110,5 +110,8 @@ fn center_past(specks: [Speck], edge: F32) -> F32 {
 // that its barbs trail behind as they spread.
 pub fn has_arrowhead(specks: [Speck]) -> Bool {
   spread = specks.map(speck => speck.aside).max() else return false
-  spread > 2.5 and center_past(specks, 0.4 * spread) > center_past(specks, 0.7 * spread) + 0.1
+  tips = center_past(specks, 0.7 * spread)
+  spread > 2.5
+    and specks.all(speck => speck.aside <= 0.7 * spread or (speck.along - tips).abs() < spread)
+    and center_past(specks, 0.4 * spread) > tips
 }
