@@ -26,15 +26,72 @@ pub type Radii = Map<Point, F32>
 
 // A circle reaches a quarter of the way to its nearest neighbor.
 fn radius_at(point: Point, points: [Point], full_radius: F32) -> F32 {
-  var radius = full_radius
-  for other in points {
-    distance = point.distance_to(other)
-    if distance >= min_distance { radius = min(radius, distance / 4) }
+  proved require full_radius >= min_radius
+  claim result >= 8
+  claim every other in points {
+    if point.distance_to(other) >= 30 { result <= max(point.distance_to(other) / 4, 8) }
   }
 
-  max(radius, min_radius)
+  // A door with no other within four full radii keeps its size.
+  claim if every other in points {
+    point.distance_to(other) == 0 or point.distance_to(other) / 4 >= full_radius
+  } {
+    result == full_radius
+  }
+
+  var radius = full_radius
+  for at, other in points {
+    invariant 8 <= radius <= full_radius
+    invariant every near in points[..at] {
+      if point.distance_to(near) >= 30 { radius <= max(point.distance_to(near) / 4, 8) }
+    }
+
+    invariant radius == full_radius or any near in points[..at] {
+      point.distance_to(near) >= 15 and point.distance_to(near) / 4 < full_radius
+    }
+
+    distance = point.distance_to(other)
+    if distance >= min_distance and distance / 4 < radius { radius = max(distance / 4, min_radius) }
+  }
+
+  radius
+}
+
+proof fn quarters_leave_room(one: F32, other: F32, distance: F32) {
+  require 30 <= distance <= 1e10
+  require 8 <= one <= max(distance / 4, 8), 8 <= other <= max(distance / 4, 8)
+  claim one + other < distance
 }
 
 pub fn fit(points: [Point], full_radius: F32) -> Radii {
-  Map.of(points, point => (point, radius_at(point, points, full_radius)))
+  proved require full_radius >= min_radius
+  claim every point in points { result.has(point) and result[point] >= 8 }
+  claim every one in points {
+    every other in points {
+      if one.distance_to(other) >= 30 { result[one] + result[other] < one.distance_to(other) }
+    }
+  }
+
+  var radii = Radii()
+  for at, point in points {
+    invariant every one in points[..at] { radii.has(one) and radii[one] >= 8 }
+    invariant every one in points[..at] {
+      every other in points {
+        if one.distance_to(other) >= 30 { radii[one] <= max(one.distance_to(other) / 4, 8) }
+      }
+    }
+
+    radii[point] = radius_at(point, points, full_radius)
+  }
+
+  prove every one in points {
+    every other in points {
+      if one.distance_to(other) >= 30 { radii[one] + radii[other] < one.distance_to(other) }
+    }
+  } by {
+    prove one.distance_to(other) == other.distance_to(one)
+    quarters_leave_room(radii[one], radii[other], one.distance_to(other))
+  }
+
+  radii
 }

@@ -7,8 +7,15 @@ pub data Point { x: Int, y: Int }
 
 pub fn Point.center(self) -> Vec2 { vec2(F32(@x), F32(@y)) }
 
+fn square_root(number: Int) -> F32 {
+  require number >= 0
+  claim 0 <= result <= 1e10
+
+  F32(F64(number).sqrt())
+}
+
 pub fn Point.distance_to(self, other: Point) -> F32 {
-  F32((@x - other.x) * (@x - other.x) + (@y - other.y) * (@y - other.y)).sqrt()
+  square_root((@x - other.x) * (@x - other.x) + (@y - other.y) * (@y - other.y))
 }
 
 // A door that's listed without a position has none.

@@ -132,14 +132,38 @@ pub fn draw(
     any draw_trails(_, drawn, _, _) returned _ { identical(drawn, laid_out) }
   }
 
+  // Every walk between doors at least 30 pixels apart has a lane.
+  claim any lanes.lay_out returned laid_out {
+    every leg in stops.legs(stops.on_plan(crossings, site)) {
+      if leg.start.point.distance_to(leg.end.point) >= 30 {
+        any lane in laid_out { lane.leg == leg }
+      }
+    }
+  }
+
   claim any draw_marks(_, drawn, _, _) returned _ { drawn == stops.marks(crossings, site) }
 
   style = style_for(plan)
   legs = stops.legs(stops.on_plan(crossings, site))
   marks = stops.marks(crossings, site)
-  radii = circles.fit(marks.map(mark => mark.point), style.radius)
+  points = marks.map(mark => mark.point)
+  prove every stop in stops.on_plan(crossings, site) { points.has(stop.point) }
+  prove every leg in legs { points.has(leg.start.point) and points.has(leg.end.point) }
+  radii = circles.fit(points, style.radius)
+  prove every leg in legs {
+    if leg.start.point.distance_to(leg.end.point) >= 30 {
+      radii[leg.start.point] + radii[leg.end.point] < leg.start.point.distance_to(leg.end.point)
+    }
+  }
+
   plan_size = vec2(F32(plan.width), F32(plan.height))
   laid_out = lanes.lay_out(legs, radii, style.line_width, plan_size)
+  prove every leg in legs {
+    if leg.start.point.distance_to(leg.end.point) >= 30 {
+      any lane in laid_out { lane.leg == leg }
+    }
+  }
+
   draw_trails(edit plan, laid_out, inks, day)
   draw_marks(edit plan, marks, inks, radii)
   raise_buried(edit plan, laid_out, marks, inks, day)
