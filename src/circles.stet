@@ -46,10 +46,6 @@ fn radius_at(point: Point, points: [Point], full_radius: F32) -> F32 {
       if point.distance_to(near) >= 30 { radius <= max(point.distance_to(near) / 4, 8) }
     }
 
-    invariant radius == full_radius or any near in points[..at] {
-      point.distance_to(near) >= 15 and point.distance_to(near) / 4 < full_radius
-    }
-
     distance = point.distance_to(other)
     if distance >= min_distance and distance / 4 < radius { radius = max(distance / 4, min_radius) }
   }

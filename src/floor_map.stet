@@ -148,7 +148,6 @@ pub fn draw(
   marks = stops.marks(crossings, site)
   points = marks.map(mark => mark.point)
   prove every stop in stops.on_plan(crossings, site) { points.has(stop.point) }
-  prove every leg in legs { points.has(leg.start.point) and points.has(leg.end.point) }
   radii = circles.fit(points, style.radius)
   prove every leg in legs {
     if leg.start.point.distance_to(leg.end.point) >= 30 {

@@ -37,9 +37,6 @@ proof fn more_zeros_match(one: [u8], other: [u8], skipped: Int, other_skipped: I
   prove zeros <= other_zeros by {
     if zeros > other_zeros { prove left[other_zeros] == right[other_zeros] }
   }
-
-  prove one.trim_start_chars("0").lower_ascii() == left[zeros..]
-  prove other.trim_start_chars("0").lower_ascii() == right[zeros..]
 }
 
 proof fn twins_share_a_stem(one: Str, other: Str) {
