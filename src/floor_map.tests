@@ -257,3 +257,33 @@ test "a walk of 30 pixels or more shows, wherever the doors around it are" (
 ) {
   expect_walk_among(sheet, doors)
 }
+
+// Each walker goes between two doors 30 pixels apart, in the middle of the plan, and every other
+// one goes the opposite way.
+fn short_walks(sheet: Sheet, walkers: Int) -> List<Visit> {
+  List.filled_by(2 * walkers, at => {
+    down = if at % 4 is 0 | 3 { -15 } else { 15 }
+    point = Point { x: sheet.width / 2, y: sheet.height / 2 + down }
+    Visit { visitor: "V{at / 2}", ink: Ink.all[at / 2 % 8], point }
+  })
+}
+
+test "each of several walks across one corridor shows in its own color" {
+  (sheet, walkers) = (each(Sheet.all), each(2..=4))
+  map = sheet.draw(short_walks(sheet, walkers))
+  middle = sheet.point(Spot { right: 0, down: 0, is_red: false })
+  between = read_map.scan(map, middle.center(), 7, (x, y) => {
+    if (y - middle.y).abs() <= 4 { some(map.pixel(x, y)) } else { none }
+  })
+
+  for ink in Ink.all[..walkers] { expect between.has(samples_of(ink)) }
+}
+
+test "no number of walks over a door hides its red" {
+  spot = Spot { right: 0, down: 0, is_red: true }
+  map = Sheet.ticket.draw(short_walks(:ticket, 40) + [bystander(:ticket, spot)])
+  for offset in -2..=2 {
+    expect map.pixel(800 + offset, 500) == [234, 38, 38]
+      and map.pixel(800, 500 + offset) == [234, 38, 38]
+  }
+}
