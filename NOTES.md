@@ -1,19 +1,7 @@
 # Notes
 
 ## Open questions
-- **Who is a visitor?** The log doesn't say, so a visitor is a badge in the pairings' `visitor`
-  column. A contractor who was left out of that file is taken for staff, and isn't checked.
-- **Whose unplaced reads are listed?** Only visitors', since nobody else's would have been drawn.
-- **One picture, or one for each visitor?** One, with a color for each visitor. A door has one
-  circle, which is red if any crossing of it was unescorted.
-- **When do the day's start and end fall?** At the log's earliest and latest reads, whoever made
-  them, so that a night shift fades like a day shift.
-- **Does the export list denied swipes?** Every row is taken for a crossing, so an escort's denied
-  swipe would clear a visitor. Leaving those out needs the export's column and wording.
-- **Should times without a date or an offset be refused?** They're taken as written. So an escort's
-  read just across midnight doesn't count, and in the hour that the clocks repeat, one that was an
-  hour away does.
-- **May one visitor escort another?** Yes, if the pairings say so, even if each escorts the other.
+None.
 
 ## Rules that must always hold
 1. A crossing is escorted exactly when one of that visitor's own escorts read the same door within
@@ -33,8 +21,13 @@
 ## Other rules
 - A read exactly the allowed seconds away counts. Times are compared to the microsecond.
 - One escort read can cover several crossings, and several visitors.
-- Every row of the log is a read, and the pairings apply to all of it, whatever its date. Columns
-  other than the named ones are ignored, so a denied swipe has to be left out of the export.
+- Visitors may escort each other, if the pairings say so.
+- The pairings apply to all of the log, whatever its date. Columns other than the named ones are
+  ignored.
+- Times are taken as written. Without dates, an escort's read just across midnight doesn't count.
+  Without offsets, one that was an hour away does, in the hour that the clocks repeat.
+- Only visitors' reads are listed as unplaced.
+- The day has one picture. Its fade spans the log's earliest and latest reads, whoever made them.
 - CSV files are UTF-8. Column names may be in any case and order.
 - Badges and doors are compared exactly, apart from what can't be seen: spaces or control characters
   around them, invisible characters, the kind of a space or a hyphen, and how an accent is encoded.
@@ -50,8 +43,8 @@
 - A door has no position on the plan if it isn't in the doors file, has a blank x and y, or lies
   outside the picture. Its crossings are still judged, and the trail joins the reads on either side.
 - A circle's radius is a 32nd of the plan's shorter side, or a quarter of the way to the nearest other
-  circle if that's less, and never under 8. A door within 15 pixels doesn't count, since no shrinking
-  would part the two. Lines narrow to match the smallest circle in their row of doors.
+  circle if that's less, and never under 8. A door closer than 15 pixels doesn't count, since no
+  shrinking would part the two. Lines narrow to match the smallest circle in their row of doors.
 - Short lines are drawn over long ones, and narrow lines over wide ones.
 - Doors at the same pixel share a circle. Where circles overlap, the red stops halfway to a door
   with no incident, and no line is drawn between them.
