@@ -12,11 +12,17 @@ None.
    of it was unescorted.
 5. A read at a door with no position on the plan is listed as unplaced, and is never drawn.
 6. The picture has the plan's own width and height.
-7. The evidence is never overwritten: the picture isn't saved over an input.
+7. The evidence is never overwritten: no picture is saved over an input, and no sheet over another
+   picture of the same run.
 8. No report is printed while a visitor with no read has a twin in the log: a badge that differs from
    theirs only in the case of A to Z, in zeros at its very start, or in both.
 9. Wherever quotes stand, no row of an input is silently swallowed by another.
 10. Every walk between doors at least 30 pixels apart is drawn, and their circles don't touch.
+11. A sheet never disagrees with the incident table: a row says `yes` exactly when it cites an escort
+    read within the allowed seconds. Every row cites the nearest read by its visitor's escorts at that
+    door, if any.
+12. A sheet lists each of its visitor's reads once, and its picture has their trail alone, with the
+    itinerary's numbers.
 
 ## Other rules
 - A read exactly the allowed seconds away counts. Times are compared to the microsecond.
@@ -27,7 +33,7 @@ None.
 - Times are taken as written. Without dates, an escort's read just across midnight doesn't count.
   Without offsets, one that was an hour away does, in the hour that the clocks repeat.
 - Only visitors' reads are listed as unplaced.
-- The day has one picture. Its fade spans the log's earliest and latest reads, whoever made them.
+- The fade spans the log's earliest and latest reads, whoever made them, on a sheet too.
 - CSV files are UTF-8. Column names may be in any case and order.
 - Badges and doors are compared exactly, apart from what can't be seen: spaces or control characters
   around them, invisible characters, the kind of a space or a hyphen, and how an accent is encoded.
@@ -57,4 +63,11 @@ None.
 - A plan with more or fewer than 8 bits to a color is scaled to 8. A file with more than one picture
   in it is refused.
 - An option that's given twice is refused, so two logs have to be joined under one header.
-- If the picture can't be saved, the old one stays, and no tables are printed.
+- If a picture can't be saved, the old one stays, and no tables are printed. The day's picture is
+  saved first and then the sheets in order, so those before the failure are new.
+- A sheet's circles are sized by that visitor's doors alone.
+- A number is white on red at a red door, and black on white at any other. It's in the middle of its
+  circle, or as near as the plan's edge lets it be. Where doors are closer than 30 pixels it may move
+  beside its circle, and it's cut short before it would hide the middle of another door.
+- In a picture's name, a character is a Unicode code point, once accents are joined to their letters.
+- A symbolic link with a sheet's name is refused with exit code 2, wherever it leads.
