@@ -197,3 +197,84 @@ pub fn unescorted(crossings: [Crossing]) -> List<BadgeRead> {
 
   crossings.filter(crossing => not crossing.is_escorted).map(crossing => crossing.entry)
 }
+
+// A crossing, and the read by one of the visitor's escorts at that door that's nearest in time.
+pub data Citation { crossing: Crossing, nearest: BadgeRead? }
+
+// Whether one of the visitor's own escorts made this other read, at the same door.
+spec fn is_by_escort(other: BadgeRead, entry: BadgeRead, pairings: [Pairing]) -> Bool {
+  is_assigned(pairings, entry.badge, other.badge) and other.door == entry.door
+}
+
+// Whether `one` is nearer to the time than `other` is, or just as near and no later.
+spec fn is_as_near(one: Int, other: Int, time: Int) -> Bool {
+  (one - time).abs() < (other - time).abs()
+    or ((one - time).abs() == (other - time).abs() and one <= other)
+}
+
+// Whether this is the read to cite for a visitor's, or there's rightly none.
+spec fn is_nearest(
+  nearest: BadgeRead?,
+  entry: BadgeRead,
+  log: [BadgeRead],
+  pairings: [Pairing],
+) -> Bool {
+  (if nearest is some(cited) { log.has(cited) and is_by_escort(cited, entry, pairings) })
+    and every other in log {
+      if is_by_escort(other, entry, pairings) {
+        nearest is some(cited) and is_as_near(cited.time, other.time, entry.time)
+      }
+    }
+}
+
+// Of several reads that are equally near, it's the earlier, and then the first in the list.
+fn nearest_in(reads: [BadgeRead], time: Time) -> read BadgeRead? {
+  proved require is_in_time_order(reads)
+  claim if result is some(nearest) { reads.has(nearest) }
+  claim every other in reads {
+    result is some(nearest) and is_as_near(nearest.time, other.time, time)
+  }
+
+  next = reads.partition_point(other => other.time < time)
+  if next == 0 { return reads.first() }
+  earlier = reads[next - 1].time
+  if next < reads.size and reads[next].time - time < time - earlier { return reads[next] }
+  reads[reads.partition_point(other => other.time < earlier)]
+}
+
+fn is_nearer(one: BadgeRead, other: BadgeRead, time: Time) -> Bool {
+  ((one.time - time).abs(), one.time, one.line)
+    < ((other.time - time).abs(), other.time, other.line)
+}
+
+// `own` has the visitor's pairings.
+fn nearest_escort(index: ReadIndex, own: [Pairing], entry: BadgeRead) -> BadgeRead? {
+  proved require every _, reads in index { is_in_time_order(reads) }
+
+  var nearest: BadgeRead? = none
+  for pairing in own {
+    escort = pairing.escort else continue
+    reads = index.get((escort, entry.door)) else continue
+    found = nearest_in(reads, entry.time) else continue
+    if nearest is some(best) and not is_nearer(found, best, entry.time) { continue }
+    nearest = found
+  }
+
+  nearest
+}
+
+// Finds each crossing's nearest escort read, however far off. That means searching the reads of
+// all the visitor's escorts, so it's kept out of `judge`, which can stop at the first that will do.
+pub fn cite(crossings: [Crossing], log: [BadgeRead], pairings: [Pairing]) -> List<Citation> {
+  claim result.map(citation => citation.crossing) == crossings
+  claim every citation in result {
+    is_nearest(citation.nearest, citation.crossing.entry, log, pairings)
+  }
+
+  roster = roster_of(pairings)
+  index = index_reads(in_time_order(log))
+  crossings.map(crossing => {
+    own = roster.get(crossing.entry.badge) else panic("every crossing is a paired visitor's")
+    Citation { crossing, nearest: nearest_escort(index, own, crossing.entry) }
+  })
+}

@@ -48,3 +48,29 @@ test "crossings are in time order, with ties in log order" {
 }
 
 expect verdicts([]).is_empty()
+
+// The log line that's cited for each of the visitors' reads. The first read is on line 1.
+fn cited_lines(reads: [BadgeRead]) -> List<Int?> {
+  log = List.filled_by(reads.size, index => BadgeRead { ..reads[index], line: index + 1 })
+  pairings = [pair("vic", "eve"), pair("vic", "ed"), pair("val", "flo")]
+  cite(judge(log, pairings, 10), log, pairings).map(citation => citation.nearest?.line)
+}
+
+test "the nearest escort's read is cited, however far off it is" {
+  (first, second) = (each("eve", "ed"), each("eve", "ed"))
+  visit = at(500, "vic", "lab")
+  expect cited_lines([visit, at(1, first, "lab"), at(998, second, "lab")]) == [some(3)]
+  expect cited_lines([visit, at(2, first, "lab"), at(999, second, "lab")]) == [some(2)]
+}
+
+test "of equally near reads, the earlier is cited, and then the first in the log" {
+  (first, second) = (each("eve", "ed"), each("eve", "ed"))
+  (visit, tie) = (at(100, "vic", "lab"), each(u16(90), 100, 110))
+  expect cited_lines([visit, at(105, first, "lab"), at(95, second, "lab")]) == [some(3)]
+  expect cited_lines([visit, at(tie, first, "lab"), at(tie, second, "lab")]) == [some(2)]
+}
+
+test "a stranger's read isn't cited, and nor is one at another door" {
+  other = each(at(100, "flo", "lab"), at(100, "eve", "lobby"))
+  expect cited_lines([at(100, "vic", "lab"), other]) == [none]
+}
