@@ -10,19 +10,21 @@ import ./palette
 import ./picture { Picture }
 import ./ppm
 import ./report
+import ./sheets { Sheet }
 import ./twins
 
 // Draws visitors' trails on a floor plan, and lists the doors that they crossed with no escort.
 data Options {
-  log: cli.File,            // the door-reader log: CSV with the columns time, badge and door
-  plan: cli.File,           // the floor plan: a PPM picture
-  doors: cli.File,          // each door's pixel on the plan: CSV with the columns door, x and y
-  pairings: cli.File,       // who escorts whom: CSV with the columns visitor and escort
+  log: cli.File,  // the door-reader log: CSV with the columns time, badge and door
+  plan: cli.File,  // the floor plan: a PPM picture
+  doors: cli.File,  // each door's pixel on the plan: CSV with the columns door, x and y
+  pairings: cli.File,  // who escorts whom: CSV with the columns visitor and escort
   seconds: escort.Seconds,  // how long before or after a visitor's read an escort's may come
-  out: cli.File,            // where to save the picture, as PPM
+  out: cli.File,  // where to save the picture, as PPM
+  sheets: cli.File?,  // also print each visitor's itinerary, and save their picture in this folder
 }
 
-Options is cli.Cli { seconds as "--seconds N" }
+Options is cli.Cli { seconds as "--seconds N", sheets as "--sheets FOLDER" }
 
 // Nothing is saved but the picture, and only where no input is.
 claim before io.save(path, _) { is_an_input(out: path) returned false }
@@ -132,6 +134,12 @@ fn run(options: Options) {
   site = Doors { positions, plan_width: plan.width, plan_height: plan.height }
   crossings = escort.judge(log, pairings, options.seconds)
   inks = palette.assign(pairings)
+  visitor_sheets: List<Sheet> = if options.sheets is none {
+    []
+  } else {
+    sheets.deal(escort.cite(crossings, log, pairings), inks.keys())
+  }
+
   save_picture(floor_map.draw(plan, crossings, site, inks, floor_map.Day.of(log)), options)
 
   tables = [
@@ -139,7 +147,8 @@ fn run(options: Options) {
     report.unplaced_table(crossings, site),
     report.visitor_table(crossings, inks),
   ]
-  io.write_stdout(tables.join("\n")) catch e {
+  itineraries = visitor_sheets.map(sheet => "\n{report.itinerary(sheet, site)}")
+  io.write_stdout(tables.join("\n") + itineraries.join("")) catch e {
     fail Failure.write_failed("the report is incomplete: {e.unquoted()}")
   }
 }

@@ -206,6 +206,15 @@ table Door | x: Int? {
 
 data Row { second: Second, person: Person, door: Door }
 
+fn write_small_world(rows: [Row], pairs: [(Person, Person)]) {
+  write_file(
+    "log",
+    "time,badge,door\n" + rows.map(row => "08:00:0{row.second},{row.person},{row.door}\n").join(""),
+  )
+  write_file("pairings", "visitor,escort\n" + pairs.map(pair => "{pair.0},{pair.1}\n").join(""))
+  write_file("doors", "door,x,y\nwest,20,40\nmiddle,60,40\neast,100,40\n")
+}
+
 // The words on each row of the report's table that starts with this heading.
 fn table_rows(report: Str, heading: Str) -> List<List<Text>> {
   table = report.split_text("\n\n").first_where(part => part.starts_with(heading))
@@ -274,13 +283,7 @@ test "the tables and the circles match a plain reading of the spec" (
   ]
 
   with_sample(() => {
-    write_file(
-      "log",
-      "time,badge,door\n"
-        + rows.map(row => "08:00:0{row.second},{row.person},{row.door}\n").join(""),
-    )
-    write_file("pairings", "visitor,escort\n" + pairs.map(pair => "{pair.0},{pair.1}\n").join(""))
-    write_file("doors", "door,x,y\nwest,20,40\nmiddle,60,40\neast,100,40\n")
+    write_small_world(rows, pairs)
     result = run_command("{inputs_named} --seconds {allowed}")
     expect result.exit_code == 0
     expect listed_reads(result.stdout, "Unescorted") == unescorted
@@ -698,13 +701,19 @@ test "on a dark plan, red fills its circle and white sets off each shape" with s
   })
 }
 
-// Runs the command with 30 allowed seconds, on a plan that has the doors Lab and Store.
-fn run_day(log: Str, pairings: Str) -> CommandResult {
+const lab_and_store = "door,x,y\nLab,0,0\nStore,3,2\n"
+
+fn write_day(log: Str, pairings: Str) {
   write_file("plan", "P3\n4 3\n255\n" + "255 255 255\n".repeat(12))
-  write_file("doors", "door,x,y\nLab,0,0\nStore,3,2\n")
+  write_file("doors", lab_and_store)
   write_file("log", log)
   write_file("pairings", pairings)
   write_file("map", "yesterday's")
+}
+
+// Runs the command with 30 allowed seconds, on a plan that has the doors Lab and Store.
+fn run_day(log: Str, pairings: Str) -> CommandResult {
+  write_day(log, pairings)
   run_command("{inputs_named} --seconds 30")
 }
 
@@ -890,6 +899,197 @@ test "a walk across a corridor has a line, and an arrowhead that shows its way" 
     (behind, ahead) = if first == "Lab" { (492, 498) } else { (498, 492) }
     for x in [396, 404] {
       expect map.pixel(x, behind) == [0x12, 0x57, 0xc9] and map.pixel(x, ahead) == paper
+    }
+  })
+}
+
+const with_sheets = "{inputs_named} --seconds 30 --sheets sheets"
+
+// With sheets, the command prints the report that it does without them, and then the itineraries.
+fn expect_itineraries(log: Str, pairings: Str, doors: Str, itineraries: Str) {
+  with_sample(() => {
+    write_day(log, pairings)
+    write_file("doors", doors)
+    report = run_command("{inputs_named} --seconds 30").stdout
+    map = saved_map()
+    expect run_command(with_sheets) == CommandResult { stdout: "{report}\n{itineraries}" }
+    expect saved_map() == map
+  })
+}
+
+test "an itinerary says who escorted a crossing, or how late they were" with scenarios {
+  log = """
+    time,badge,door
+    08:59:56,E-7,Lab
+    09:00:00,V-1,Lab
+    09:20:00,V-1,Store
+    09:20:35,E-7,Store
+    """
+  expected = """
+    Sheet 1: V-1, 1 unescorted of 2, picture 1-V-1.ppm
+    Time      Door   Circle  Escorted  Log line  Nearest escort  Gap         Escort line
+    09:00:00  Lab    1       yes       3         E-7             4 s before  2
+    09:20:00  Store  2       NO        4         E-7             35 s after  5
+
+    """
+  expect_itineraries(log, "visitor,escort\nV-1,E-7\n", lab_and_store, expected)
+}
+
+test "an itinerary cites the nearest read by the visitor's own escorts at that door"
+    with scenarios {
+  log = """
+    time,badge,door
+    09:00:10,E-7,Lab
+    09:00:00,V-1,Lab
+    08:59:50,E-9,Lab
+    08:59:50,E-7,Lab
+    09:00:01,E-4,Lab
+    12:00:00,V-1,Store
+    12:00:00,E-7,Lab
+    12:00:02,E-4,Store
+    15:00:00,V-1,Lab
+    """
+  expected = """
+    Sheet 1: V-1, 2 unescorted of 3, picture 1-V-1.ppm
+    Time      Door   Circle  Escorted  Log line  Nearest escort  Gap             Escort line
+    09:00:00  Lab    1       yes       3         E-9             10 s before     4
+    12:00:00  Store  2       NO        7         -               -               -
+    15:00:00  Lab    1       NO        10        E-7             10800 s before  8
+
+    """
+  expect_itineraries(log, "visitor,escort\nV-1,E-7\nV-1,E-9\n", lab_and_store, expected)
+}
+
+test "each sheet numbers its circles as they're reached, and skips unplaced reads" with scenarios {
+  log = """
+    time,badge,door
+    10:00:00,V-1,Roof
+    10:00:00,E-7,Roof
+    10:30:00,V-1,Lab out
+    10:05:00,V-1,Store
+    10:10:00,V-1,Lab in
+    10:30:00,V-1,Store
+    10:10:30,E-7,Lab in
+    10:40:00,V-1,Yard
+    10:09:00,V-2,Lab in
+    10:12:00,V-2,Store
+    """
+  expected = """
+    Sheet 1: V-2, 2 unescorted of 2, picture 1-V-2.ppm
+    Time      Door    Circle  Escorted  Log line  Nearest escort  Gap           Escort line
+    10:09:00  Lab in  1       NO        10        V-1             60 s after    6
+    10:12:00  Store   2       NO        11        V-1             420 s before  5
+
+    Sheet 2: V-1, 4 unescorted of 6, picture 2-V-1.ppm
+    Time      Door     Circle  Escorted  Log line  Nearest escort  Gap         Escort line
+    10:00:00  Roof     -       yes       2         E-7             0 s         3
+    10:05:00  Store    1       NO        5         -               -           -
+    10:10:00  Lab in   2       yes       6         E-7             30 s after  8
+    10:30:00  Lab out  2       NO        4         -               -           -
+    10:30:00  Store    1       NO        7         -               -           -
+    10:40:00  Yard     -       NO        9         -               -           -
+
+    """
+  doors = "door,x,y\nLab in,0,0\nLab out,0,0\nStore,3,2\nYard,4,0\n"
+  expect_itineraries(log, "visitor,escort\nV-2,V-1\nV-1,E-7\n", doors, expected)
+}
+
+test "a gap is exact, across midnight and offsets" with scenarios {
+  log = """
+    time,badge,door
+    2027-01-07T23:59:59.5+01:00,E-7,Lab
+    2027-01-07T23:00:00Z,V-1,Lab
+    2027-01-08T00:10:00+01:00,V-1,Store
+    2027-01-08T00:10:30.000001+01:00,E-7,Store
+    """
+  expected = """
+    Sheet 1: V-1, 1 unescorted of 2, picture 1-V-1.ppm
+    Time                       Door   Circle  Escorted  Log line  Nearest escort  Gap                Escort line
+    2027-01-07T23:00:00Z       Lab    1       yes       3         E-7             0.5 s before       2
+    2027-01-08T00:10:00+01:00  Store  2       NO        4         E-7             30.000001 s after  5
+
+    """
+  expect_itineraries(log, "visitor,escort\nV-1,E-7\n", lab_and_store, expected)
+}
+
+test "a visitor with no read gets a heading, and any badge gets a safe name" with scenarios {
+  log = """
+    time,badge,door
+    09:00:00,../Zoë 2,Lab
+    09:00:05,E-7,Lab
+    """
+  expected = """
+    Sheet 1: V-9, 0 unescorted of 0, picture 1-V-9.ppm
+
+    Sheet 2: ../Zoë 2, 1 unescorted of 1, picture 2-___Zo__2.ppm
+    Time      Door  Circle  Escorted  Log line  Nearest escort  Gap  Escort line
+    09:00:00  Lab   1       NO        2         -               -    -
+
+    Sheet 3: Contractor-0123456789-0123456789-0123456789, 0 unescorted of 0, picture 3-Contractor-0123456789-0123456789-0123456.ppm
+
+    """
+  pairings = "visitor,escort\nV-9,E-7\n../Zoë 2,\nContractor-0123456789-0123456789-0123456789,E-7\n"
+  expect_itineraries(log, pairings, lab_and_store, expected)
+}
+
+test "a badge in a sheet's heading can't send the terminal an escape" with scenarios {
+  with_sample(() => {
+    write_file("pairings", "visitor,escort\n\"a\rb\u{1b}[2J\",E1\n")
+    expect run_command(with_sheets).stdout
+      .ends_with("\nSheet 1: a\u{fffd}b\u{fffd}[2J, 0 unescorted of 0, picture 1-a_b__2J.ppm\n")
+  })
+}
+
+// The last three cells for the read at position `at`. The search goes outward in time, tries before
+// ahead of after, and takes the first in the log.
+fn nearest_cells(rows: [Row], at: Int, pairs: [(Person, Person)]) -> (Int?, Text) {
+  row = rows[at]
+  for gap in 0..=9 {
+    for (second, side) in [(row.second - gap, " before"), (row.second + gap, " after")] {
+      found = rows.find_where(other => {
+        other.second == second and other.door == row.door and pairs.has((row.person, other.person))
+      }) else continue
+
+      return (gap, "{rows[found].person} {gap} s{if gap == 0 { "" } else { side }} {found + 2}")
+    }
+  }
+
+  (none, "- - -")
+}
+
+test "the itineraries match a plain reading of the ticket, and the incident table" (
+  rows: List<Row>,
+  drawn_pairs: List<(Person, Person)>,
+  allowed: Second,
+) with scenarios {
+  pairs = drawn_pairs.filter(((visitor, guide)) => visitor != guide)  // The others are refused.
+  with_sample(() => {
+    write_small_world(rows, pairs)
+    report = run_command("{inputs_named} --seconds {allowed} --sheets sheets").stdout
+    visitors = Set.of(pairs.map(pair => pair.0)).keys()
+    headings = report.split_text("\n\n").map(part => "{part.lines()[0]}")
+    expect headings.size == 3 + visitors.size
+    for index, visitor in visitors {
+      var expected = List<Text>(), missed = List<Text>(), reached = List<Door>()
+      for second in 0..=9 {
+        for at, row in rows {
+          if row.second != second or row.person != visitor { continue }
+          if row.door != :roof { reached.push_unique(row.door) }
+          circle = reached.find(row.door).map(place => "{place + 1}") else "-"
+          (gap, cells) = nearest_cells(rows, at, pairs)
+          verdict = if gap is some(seconds) and seconds <= allowed { "yes" } else { "NO" }
+          expected.push("08:00:0{second} {row.door} {circle} {verdict} {at + 2} {cells}")
+          if verdict == "NO" { missed.push("08:00:0{second} {visitor} {row.door} {at + 2}") }
+        }
+      }
+
+      number = index + 1
+      counts = "{missed.size} unescorted of {expected.size}"
+      expect headings[3 + index]
+        == "Sheet {number}: {visitor}, {counts}, picture {number}-{visitor}.ppm"
+      expect table_rows(report, "Sheet {number}:").map(words => words.join(" ")) == expected
+      expect listed_reads(report, "Unescorted").filter(line => line.contains(" {visitor} "))
+        == missed
     }
   })
 }

@@ -1,8 +1,9 @@
 // Writes the tables for the incident report.
 import unicode
 import ./doors { Doors }
-import ./escort { Crossing, Pairing, Seconds }
+import ./escort { Citation, Crossing, Pairing, Seconds, Time }
 import ./palette { Ink }
+import ./sheets { Sheet }
 
 // A heading with its table below it, or by itself if there are no rows.
 fn section<n>(heading: Str, columns: [Text; n], rows: [[Text; n]]) -> Text {
@@ -66,4 +67,43 @@ pub fn visitor_table(crossings: [Crossing], inks: Map<Text, Ink>) -> Text {
   })
 
   section("Visitors: {rows.size}", ["Visitor", "Trail", "Crossings", "Unescorted"], rows)
+}
+
+type ExactSeconds = Decimal(6)
+
+// When the escort read, in exact seconds from the visitor's read.
+fn gap(escort_time: Time, visitor_time: Time) -> Text {
+  if escort_time == visitor_time { return "0 s" }
+  seconds = ExactSeconds.units((escort_time - visitor_time).abs()).text().without_trailing_zeros()
+  "{seconds} s {if escort_time < visitor_time { "before" } else { "after" }}"
+}
+
+fn itinerary_row(citation: Citation, circle: Int?) -> [Text; 8] {
+  entry = citation.crossing.entry
+  nearest = citation.nearest
+  [
+    entry.written_time,
+    entry.door,
+    circle.map(number => "{number}") else "-",
+    if citation.crossing.is_escorted { "yes" } else { "NO" },
+    "{entry.line}",
+    nearest?.badge else "-",
+    nearest.map(cited => gap(cited.time, entry.time)) else "-",
+    nearest.map(cited => "{cited.line}") else "-",
+  ]
+}
+
+pub fn itinerary(sheet: Sheet, site: Doors) -> Text {
+  circles = sheet.circle_numbers(site)
+  rows = List.filled_by(circles.size, at => itinerary_row(sheet.citations[at], circles[at]))
+  misses = escort.unescorted(sheet.crossings()).size
+
+  // The badge is shown as it is in a cell, so that it can't send the terminal an escape.
+  visitor = unicode.format_table([[sheet.visitor]], []).trim_suffix("\n")
+  counts = "{misses} unescorted of {rows.size}"
+  section(
+    "Sheet {sheet.number}: {visitor}, {counts}, picture {sheet.picture_name()}",
+    ["Time", "Door", "Circle", "Escorted", "Log line", "Nearest escort", "Gap", "Escort line"],
+    rows,
+  )
 }
