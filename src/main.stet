@@ -1,5 +1,6 @@
 // The escort-trail command. Only this module touches files.
 import cli
+import file_details
 import io
 import system
 import ./doors { Doors, Point }
@@ -26,11 +27,11 @@ data Options {
 
 Options is cli.Cli { seconds as "--seconds N", sheets as "--sheets FOLDER" }
 
-// Nothing is saved but the picture, and only where no input is.
+// Nothing is saved but pictures, and only where no input is.
 claim before io.save(path, _) { is_an_input(out: path) returned false }
-claim never uses files except [files.read, io.save]
+claim never uses files except [files.read, io.save, io.make_folders]
 
-type Failure = bad_input(Text) | read_failed(Text) | out_is_input | write_failed(Text)
+type Failure = bad_input(Text) | read_failed(Text) | path_is_taken(Text) | write_failed(Text)
 
 fn read_bytes(path: Path) -> List<u8> {
   io.read(path) catch e { fail Failure.read_failed(e.unquoted()) }
@@ -60,14 +61,58 @@ fn is_an_input(out: Path, options: Options) -> Bool {
     or io.is_same_file(out, options.pairings.path())
 }
 
-fn save_picture(image: Picture, options: Options) {
-  out = options.out.path()
-  {
-    if is_an_input(out, options) { fail Failure.out_is_input }
-    io.save(out, ppm.encode(image))
-  } catch io.Error(e) {
-    fail Failure.write_failed(e.unquoted())
+fn check_out_path(options: Options) {
+  if is_an_input(options.out.path(), options) {
+    fail Failure.path_is_taken("--out is one of the input files")
   }
+}
+
+// Neither picture has to exist yet, and --out may be a link to where the sheet is going to be.
+fn is_the_days_picture(path: Path, options: Options) -> Bool {
+  out = file_details.resolve_link(options.out.path())
+  io.is_same_file(path, options.out.path()) or (io.is_within(path, out) and io.is_within(out, path))
+}
+
+fn check_sheet_path(path: Path, options: Options) {
+  // The program's limits don't let it follow a link out of the folder, to see where that leads.
+  if io.stat_no_follow(path) is some(stat) and stat.kind == :link {
+    fail Failure.path_is_taken("{path} is a link, which may lead to an input or another picture")
+  }
+
+  if is_an_input(path, options) {
+    fail Failure.path_is_taken("{path} is one of the input files")
+  }
+
+  if is_the_days_picture(path, options) {
+    fail Failure.path_is_taken("{path} is the --out picture")
+  }
+}
+
+fn sheet_path(folder: Path, sheet: Sheet) -> Path { "{folder}/{sheet.picture_name()}" }
+
+fn check_paths(folder: Path, all: [Sheet], options: Options) {
+  check_out_path(options)
+  for sheet in all { check_sheet_path(sheet_path(folder, sheet), options) }
+}
+
+// Makes the folder, and refuses any picture's path that's taken before the first one is saved.
+fn prepare_folder(folder: Path, all: [Sheet], options: Options) {
+  // Checking first leaves no empty folder behind. But a path that goes through the folder, as
+  // sheets/../map.ppm does, can only be followed once it's there.
+  check_paths(folder, all, options) catch io.Error(_) {}
+  io.make_folders(folder)
+  check_paths(folder, all, options)
+}
+
+fn save_picture(image: Picture, options: Options) {
+  check_out_path(options)
+  io.save(options.out.path(), ppm.encode(image))
+}
+
+fn save_sheet(image: Picture, path: Path, options: Options) {
+  // On a disk that ignores case, two names only turn out to be one file once it's been saved.
+  check_sheet_path(path, options)
+  io.save(path, ppm.encode(image))
 }
 
 fn run(options: Options) {
@@ -140,7 +185,24 @@ fn run(options: Options) {
     sheets.deal(escort.cite(crossings, log, pairings), inks.keys())
   }
 
-  save_picture(floor_map.draw(plan, crossings, site, inks, floor_map.Day.of(log)), options)
+  day = floor_map.Day.of(log)
+  {
+    if options.sheets is some(folder) {
+      prepare_folder(folder.path(), visitor_sheets, options)
+      save_picture(floor_map.draw(plan, crossings, site, inks, day), options)
+
+      // Each is drawn on a copy of the plan, which is dropped before the next is made.
+      for sheet in visitor_sheets {
+        image = floor_map.draw(copy plan, sheet.crossings(), site, inks, day)
+        save_sheet(image, sheet_path(folder.path(), sheet), options)
+      }
+    } else {
+      // With no sheets to follow, the plan needn't be copied.
+      save_picture(floor_map.draw(plan, crossings, site, inks, day), options)
+    }
+  } catch io.Error(e) {
+    fail Failure.write_failed(e.unquoted())
+  }
 
   tables = [
     report.incident_table(crossings, pairings, options.seconds),
@@ -163,7 +225,7 @@ fn main() -> u8 {
     return match failure {
       :bad_input(message) => report_error(1, message)
       :read_failed(message) => report_error(2, message)
-      :out_is_input => report_error(2, "--out is one of the input files")
+      :path_is_taken(message) => report_error(2, message)
       :write_failed(message) => report_error(3, message)
     }
   }

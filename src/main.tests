@@ -1,6 +1,7 @@
 // These tests run the real main on a simulated machine.
 import server/scenarios {
-  CommandResult, check_all_or_nothing, read_file_bytes, run_command, start_command, write_file,
+  CommandResult, check_all_or_nothing, main_host, read_file_bytes, run_command, start_command,
+  write_file,
 }
 import shading { Vec2, vec2 }
 import ./read_map { Corridor, paper }
@@ -65,8 +66,8 @@ test "the report for a sample day" with scenarios {
   })
 }
 
-fn saved_map() -> Picture {
-  ppm.decode(read_file_bytes("map") else panic("the map was saved"))
+fn saved_map(path: Str = "map") -> Picture {
+  ppm.decode(read_file_bytes(path) else panic("the map was saved"))
 }
 
 fn is_red(pixel: [u8; 3]) -> Bool { pixel[0] > 190 and pixel[1] < 45 and pixel[2] < 45 }
@@ -1091,5 +1092,95 @@ test "the itineraries match a plain reading of the ticket, and the incident tabl
       expect listed_reads(report, "Unescorted").filter(line => line.contains(" {visitor} "))
         == missed
     }
+  })
+}
+
+fn sheets_in(folder: Str, out: Str = "map") -> Text {
+  "{command.replace("--out map", "--out {out}")} --sheets {folder}"
+}
+
+fn has_folder(path: Str) -> Bool { main_host().edit_disk(disk => disk.folders.has(path)) }
+
+test "a sheet's picture has one visitor's trail, in their color and the whole log's fade"
+    with scenarios {
+  with_sample(() => {
+    write_file("doors", "door,x,y\nLobby,20,20\nLab,100,20\nRoof,20,60\n")
+    write_file("log", "{sample_log}\n09:30:00,V2,Lobby")
+    write_file("pairings", "visitor,escort\nV1,E1\nV2,\nV3,\n")
+    expect run_command(sheets_in("sheets")).exit_code == 0
+    (day, first) = (saved_map(), saved_map("sheets/1-V1.ppm"))
+    second = saved_map("sheets/2-V2.ppm")
+    expect first.pixel(20, 12) == [0x12, 0x57, 0xc9] and second.pixel(20, 12) == [0x0f, 0x7d, 0x35]
+    expect first.pixel(40, 20) == day.pixel(40, 20) and first.pixel(40, 20) != paper
+    expect second.pixel(20, 33) == day.pixel(20, 33) and second.pixel(20, 33) != paper
+    expect first.pixel(20, each(31..80)) == paper and second.pixel(each(90..120), 20) == paper
+
+    // Only V2 crossed the lobby with no escort.
+    expect first.pixel(20, 15) == paper and is_red(second.pixel(20, 15))
+    expect saved_map("sheets/3-V3.ppm") == ppm.decode(sample_plan)
+  })
+}
+
+test "missing folders are made, and the day's picture may be in one of them" with scenarios {
+  with_sample(() => {
+    out = each("day/sheets/all.ppm", "day/all.ppm")
+    expect run_command(sheets_in("day/sheets", out)).exit_code == 0
+    expect saved_map(out).width == 120 and saved_map("day/sheets/1-V1.ppm").width == 120
+
+    // V2's only read is unplaced.
+    expect saved_map("day/sheets/2-V2.ppm") == ppm.decode(sample_plan)
+  })
+}
+
+test "old sheets are replaced, and other files are left alone" with scenarios {
+  with_sample(() => {
+    for name in ["1-V1.ppm", "3-V3.ppm"] { write_file("sheets/{name}", "yesterday's") }
+    expect run_command(sheets_in("sheets")).exit_code == 0
+    expect saved_map("sheets/1-V1.ppm").width == 120
+    expect read_file_bytes("sheets/3-V3.ppm") == copy "yesterday's".bytes
+  })
+}
+
+test "a sheet is never saved over an input, and nothing is saved before that's known"
+    with scenarios {
+  with_sample(() => {
+    input = each("log", "plan", "doors", "pairings")
+    evidence = read_file_bytes(input) else panic("the sample has that file")
+    write_file("day/sheets/2-V2.ppm", evidence)
+    arguments =
+      sheets_in("./day/sheets/").replace("--{input} {input}", "--{input} day/sheets/2-V2.ppm")
+    expect run_command(arguments) == refusal(2, "./day/sheets//2-V2.ppm is one of the input files")
+    expect read_file_bytes("day/sheets/2-V2.ppm") == evidence
+    expect read_file_bytes(each("map", "day/sheets/1-V1.ppm")) is none
+  })
+}
+
+test "a sheet is never saved over the day's picture, even before either exists" with scenarios {
+  with_sample(() => {
+    out = each("./sheets/2-V2.ppm", "sheets/../sheets/2-V2.ppm")
+    expect run_command(sheets_in("sheets", out))
+      == refusal(2, "sheets/2-V2.ppm is the --out picture")
+    expect read_file_bytes(each("sheets/1-V1.ppm", "sheets/2-V2.ppm")) is none
+  })
+}
+
+test "a refused run makes no folder" with scenarios {
+  with_sample(() => {
+    expect run_command(sheets_in("sheets", each("plan", "sheets/1-V1.ppm"))).exit_code == 2
+    write_file("pairings", each("visitor,escort\nv1,E1\n", "visitor\n"))
+    expect run_command(sheets_in("sheets")).exit_code == 1
+    expect not has_folder("sheets")
+  })
+}
+
+test "nothing is printed if the folder can't be made, or a picture can't be saved" with scenarios {
+  with_sample(() => {
+    write_file("notes.txt", "not a folder\n")
+    expect run_command(sheets_in("notes.txt")) == refusal(3, "notes.txt: it isn't a folder")
+    expect read_file_bytes("map") is none
+    expect run_command(sheets_in("sheets", "gone/map"))
+      == refusal(3, "gone/map: no such file or folder")
+    write_file("sheets/2-V2.ppm/notes.txt", "in a folder\n")
+    expect run_command(sheets_in("sheets")) == refusal(3, "sheets/2-V2.ppm: it's a folder")
   })
 }

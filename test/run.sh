@@ -23,7 +23,7 @@ python3 "$project/example/plan.py" > plan.ppm
 
 run_example() {
   "$PROGRAM" --log "$project/example/log.csv" --plan plan.ppm --doors "$project/example/doors.csv" \
-    --pairings "$project/example/pairings.csv" --seconds 30 --out "$1"
+    --pairings "$project/example/pairings.csv" --seconds 30 --out "$@"
 }
 
 # The example prints what README.md says, and its picture has the plan's header and size.
@@ -36,6 +36,36 @@ sed -n '/^    Unescorted crossings/,/^    V-103/{s/^    //;p;}' "$project/README
 ln -s plan.ppm link.ppm
 expect_exit 2 run_example link.ppm
 expect_text err 'one of the input files'
+
+# Nor does any kind of link get a sheet saved over an input, or over another picture.
+expect_taken() {
+  expect_exit 2 run_example "$1" --sheets taken
+  expect_text err 'taken/2-V-102.ppm'
+  [ ! -s out ]
+  [ ! -e new.ppm ]
+  [ ! -e taken/1-V-101.ppm ]
+  rm -f taken/2-V-102.ppm
+}
+
+mkdir taken
+for target in ../plan.ppm ../new.ppm 1-V-101.ppm; do
+  ln -s "$target" taken/2-V-102.ppm
+  expect_taken new.ppm
+done
+ln plan.ppm taken/2-V-102.ppm
+expect_taken new.ppm
+ln -s taken same
+expect_taken same/2-V-102.ppm
+ln -s taken/2-V-102.ppm ahead.ppm
+ln -s ahead.ppm further.ppm
+expect_taken ahead.ppm
+expect_taken further.ppm
+
+# The folder may be a link, and the day's picture may be reached through a new one, or thrown away.
+expect_exit 0 run_example /dev/null --sheets same
+[ -s taken/3-V-103.ppm ]
+expect_exit 0 run_example fresh/../new.ppm --sheets fresh
+cmp new.ppm map.ppm
 
 rm plan.ppm
 expect_exit 2 run_example map.ppm
