@@ -1,9 +1,10 @@
 // Draws the day on the floor plan.
-import shading { Rgb, Vec2, vec2, white }
+import shading { Rgb, Vec2, black, vec2, white }
 import ./arrowheads
 import ./circles { Radii, Style, casing }
 import ./doors { Doors }
 import ./escort { BadgeRead, Crossing, Time }
+import ./labels { Label }
 import ./lanes { Lane }
 import ./palette { Ink }
 import ./picture { Picture }
@@ -12,6 +13,9 @@ import ./stops { Mark }
 
 // The plan shows through the red a little.
 const alarm = picture.color(0xe60000).with_alpha(0.85)
+
+// The same red, as it looks on a white plan.
+const solid_alarm = white.mix(alarm.rgb(), alarm.a)
 
 // How much of a red door stays red under a line.
 const core_radius: F32 = 3
@@ -110,8 +114,17 @@ fn raise_buried(edit image: Picture, all: [Lane], marks: [Mark], inks: Map<Text,
   for mark in marks.filter(mark => mark.is_red) {
     center = mark.point.center()
     if buried.any(lane => may_paint(lane, center)) {
-      shapes.disc(edit image, center, core_radius, white.mix(alarm.rgb(), alarm.a).opaque(), clear)
+      shapes.disc(edit image, center, core_radius, solid_alarm.opaque(), clear)
     }
+  }
+}
+
+// A red door's number is on a red plate, so the door stays red even if the plate covers all of it.
+fn draw_labels(edit image: Picture, all: [Label], inks: Map<Text, Ink>) {
+  for label in all {
+    (digits, plate) = if label.mark.is_red { (white, solid_alarm) } else { (black, white) }
+    frame = color_of(label.mark.visitors[0], inks)
+    labels.draw(edit image, label, labels.Colors { digits, plate, frame })
   }
 }
 
@@ -121,6 +134,7 @@ pub fn draw(
   site: Doors,
   inks: Map<Text, Ink>,
   day: Day,
+  is_numbered: Bool = false,
 ) -> Picture {
   // Otherwise a door could count as placed, and yet fall outside the picture.
   proved require site.plan_width == plan.width and site.plan_height == plan.height
@@ -166,5 +180,9 @@ pub fn draw(
   draw_trails(edit plan, laid_out, inks, day)
   draw_marks(edit plan, marks, inks, radii)
   raise_buried(edit plan, laid_out, marks, inks, day)
+  if is_numbered {
+    draw_labels(edit plan, labels.place(marks, radii, plan), inks)
+  }
+
   plan
 }

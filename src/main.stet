@@ -193,7 +193,7 @@ fn run(options: Options) {
 
       // Each is drawn on a copy of the plan, which is dropped before the next is made.
       for sheet in visitor_sheets {
-        image = floor_map.draw(copy plan, sheet.crossings(), site, inks, day)
+        image = floor_map.draw(copy plan, sheet.crossings(), site, inks, day, is_numbered: true)
         save_sheet(image, sheet_path(folder.path(), sheet), options)
       }
     } else {

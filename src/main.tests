@@ -1184,3 +1184,25 @@ test "nothing is printed if the folder can't be made, or a picture can't be save
     expect run_command(sheets_in("sheets")) == refusal(3, "sheets/2-V2.ppm: it's a folder")
   })
 }
+
+test "a sheet's picture has the numbers and the verdicts of its itinerary" (rows: List<Row>)
+    with scenarios {
+  with_sample(() => {
+    write_small_world(rows, [(:bo, :ann), (:ann, :cy), (:cy, :di)])
+    report = run_command("{inputs_named} --seconds 2 --sheets sheets").stdout
+    for index, visitor in ["bo", "ann", "cy"] {
+      map = saved_map("sheets/{index + 1}-{visitor}.ppm")
+      itinerary = table_rows(report, "Sheet {index + 1}:")
+      for door in Door.all {
+        x = door.x else continue
+        here = itinerary.filter(words => words[1] == door.name)
+        if here.is_empty() { expect map.pixel(x, 32) == paper }
+        is_missed = here.any(words => words[3] == "NO")
+        for words in here {
+          number = words[2].to_int() else panic("a placed read has a number")
+          expect read_map.find_number(map, vec2(F32(x), 40), 1, number, is_missed) is not none
+        }
+      }
+    }
+  })
+}

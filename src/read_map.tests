@@ -2,6 +2,7 @@
 // picture was drawn, except that the plan was white.
 import math { tau }
 import shading { Vec2, vec2 }
+import ./digits
 import ./picture { Picture }
 
 pub const paper: [u8; 3] = [255, 255, 255]
@@ -114,4 +115,51 @@ pub fn has_arrowhead(specks: [Speck]) -> Bool {
   spread > 2.5
     and specks.all(speck => speck.aside <= 0.7 * spread or (speck.along - tips).abs() < spread)
     and center_past(specks, 0.4 * spread) > tips
+}
+
+// Where a number stands in a picture, with the pixel of blank space that's all around it.
+pub data Reading { left: Int, top: Int, right: Int, bottom: Int, digit_height: Int }
+
+pub fn Reading.touches(self, other: Reading) -> Bool {
+  @left <= other.right and other.left <= @right and @top <= other.bottom and other.top <= @bottom
+}
+
+// Looks for the whole of this number, at any size, with its middle within `reach` of the door. It
+// has to be white on red for a red door, and black on white for any other.
+pub fn find_number(map: Picture, door: Vec2, reach: Int, number: Int, is_red: Bool) -> Reading? {
+  (ink, blank): ([u8; 3], [u8; 3]) = if is_red {
+    (paper, [234, 38, 38])
+  } else {
+    ([0, 0, 0], paper)
+  }
+
+  written = "{number}"
+  for scale in 1..=6 {
+    (width, height) = (digits.width(written) * scale + 2, 7 * scale + 2)
+    found = scan(map, door, reach, (middle_x, middle_y) => {
+      (left, top) = (middle_x - width / 2, middle_y - height / 2)
+      if left < 0 or top < 0 or left + width > map.width or top + height > map.height {
+        return none
+      }
+
+      for y in 0..height {
+        for x in 0..width {
+          is_inked = digits.is_inked(written, (x - 1).floor_div(scale), (y - 1).floor_div(scale))
+          if map.pixel(left + x, top + y) != if is_inked { ink } else { blank } { return none }
+        }
+      }
+
+      some(Reading {
+        left,
+        top,
+        right: left + width,
+        bottom: top + height,
+        digit_height: 7 * scale,
+      })
+    })
+
+    if found.first() is some(reading) { return reading }
+  }
+
+  none
 }

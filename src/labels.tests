@@ -1,0 +1,148 @@
+// These tests read the numbers back from a whole sheet's picture.
+import ./doors { Doors }
+import ./escort { BadgeRead, Crossing }
+import ./floor_map
+import ./palette { Ink }
+import ./read_map { Corridor, Reading }
+
+table Plan | width: picture.Side | height: picture.Side {
+  least    | 100                 | 100
+  small    | 330                 | 250
+  middling | 500                 | 700
+  large    | 1200                | 800
+}
+
+data Door { point: Point, is_red: Bool }
+
+fn door(x: Int, y: Int, is_red: Bool = false) -> Door { Door { point: Point { x, y }, is_red } }
+
+// A blue visitor reads these doors in turn, on a plan of one shade of gray.
+fn Plan.draw(self, route: [Door], shade: u8 = 255, is_numbered: Bool = true) -> Picture {
+  positions = Map.of(route, door => ("{door.point}", some(door.point)))
+  crossings = route.map(door => Crossing {
+    entry: BadgeRead { time: 0, badge: "vic", door: "{door.point}" },
+    is_escorted: not door.is_red,
+  })
+
+  plan = Picture(@width, @height, List.filled(@width * @height * 3, shade))
+  site = Doors { positions, plan_width: plan.width, plan_height: plan.height }
+  inks: Map<Text, Ink> = Map.of_pairs([("vic", Ink.blue)])
+  floor_map.draw(plan, crossings, site, inks, floor_map.Day { start: 0, end: 0 }, is_numbered)
+}
+
+fn Plan.full_radius(self) -> Int { max(min(@width, @height) / 32, 8) }
+
+fn count_red(map: Picture, point: Point, reach: Int) -> Int {
+  read_map.scan(map, point.center(), reach, (x, y) => {
+    [red, green, blue] = map.pixel(x, y)
+    if red > 190 and green < 45 and blue < 45 { some(x) } else { none }
+  }).size
+}
+
+// Each number is whole, in its circle and apart from the others. A red door keeps most of its red,
+// and no other door has any.
+fn expect_numbers(plan: Plan, route: [Door], shade: u8) {
+  (map, bare) = (plan.draw(route, shade), plan.draw(route, shade, is_numbered: false))
+  var readings = List<Reading>()
+  for at, door in route {
+    found = read_map.find_number(
+      map,
+      door.point.center(),
+      plan.full_radius() * 3 / 4,
+      at + 1,
+      door.is_red,
+    )
+    expect found is some(reading) and not readings.any(other => other.touches(reading))
+    readings.push(found else panic("it was found"))
+
+    red = count_red(map, door.point, 8)
+    expect if door.is_red {
+      red >= 30 and 10 * red >= 6 * count_red(bare, door.point, 7)
+    } else {
+      red == 0
+    }
+  }
+}
+
+// Half of all the doors that are drawn end up on an edge of the plan.
+type Percent = Int where -20 <= it <= 120
+
+fn Plan.door_at(self, across: Percent, down: Percent, is_red: Bool) -> Door {
+  door((@width - 1) * across.clamp(0, 100) / 100, (@height - 1) * down.clamp(0, 100) / 100, is_red)
+}
+
+test "numbers are whole and apart, wherever doors 30 pixels apart are and on any shade" (
+  plan: Plan,
+  spots: [(Percent, Percent, Bool); 20],
+  shade: u8,
+) {
+  var route = List<Door>()
+  for (across, down, is_red) in spots {
+    next = plan.door_at(across, down, is_red)
+    if route.all(other => other.point.distance_to(next.point) >= 30) { route.push(next) }
+  }
+
+  expect_numbers(plan, route, shade)
+}
+
+test "99 circles 30 pixels apart each show their number, out to the plan's edges" {
+  (plan, shade, red_every) = (each(Plan.small, :large), each(u8(0), 255), each(1, 2, 100))
+  is_mirrored = each(false, true)
+  route = List.filled_by(99, at => {
+    (row, column) = ((98 - at) / 11, (98 - at) % 11)
+    (x, y) = (30 * column + 15 * (row % 2), 26 * row)
+    is_red = (at + 1) % red_every == 0
+    if is_mirrored {
+      door(plan.width - 1 - x, plan.height - 1 - y, is_red)
+    } else {
+      door(x, y, is_red)
+    }
+  })
+
+  expect_numbers(plan, route, shade)
+}
+
+test "digits are 7 pixels tall in the smallest circles, and taller in larger ones" {
+  heights = Plan.all.map(plan => {
+    only = door(50, 50)
+    read_map.find_number(plan.draw([only]), only.point.center(), 1, 1, false)?.digit_height
+  })
+
+  expect heights == [some(7), some(7), some(14), some(21)]
+}
+
+test "numbers change nothing outside their circles, away from the plan's edge" {
+  (plan, is_red) = (each(Plan.small, :middling, :large), each(false, true))
+  route = List.filled_by(12, at => door(40 + 80 * (at % 4), 40 + 80 * (at / 4), is_red))
+  (map, bare) = (plan.draw(route, 90), plan.draw(route, 90, is_numbered: false))
+  changed = read_map.scan(map, vec2(160, 120), 200, (x, y) => {
+    if map.pixel(x, y) != bare.pixel(x, y) { some(Point { x, y }) } else { none }
+  })
+
+  radius = F32(min(plan.full_radius(), 20))
+  expect changed.all(pixel => route.any(door => door.point.distance_to(pixel) < radius))
+}
+
+// How much of the blue ink that's between two doors the numbers leave in view, from 0 to 1.
+fn share_of_walk(plan: Plan, route: [Door], from: Door, to: Door) -> F32 {
+  (map, bare) = (plan.draw(route), plan.draw(route, is_numbered: false))
+  (start, end) = (from.point.center(), to.point.center())
+  kept = read_map.scan(map, start.mix(end, 0.5), 40, (x, y) => {
+    pixel = vec2(F32(x), F32(y))
+    [red, _, blue] = bare.pixel(x, y)
+    is_walk = Int(blue) - red > 90
+      and read_map.distance_to_walk(pixel, start, end) < 5
+      and route.all(door => (door.point.center() - pixel).length() > 10)
+    if is_walk { some(map.pixel(x, y) == bare.pixel(x, y)) } else { none }
+  })
+
+  F32(kept.count(is_kept => is_kept)) / F32(kept.size)
+}
+
+test "two digits in the plan's corner leave most of a 30-pixel walk in view" {
+  (x, y) = each((30, 0), (29, 8), (26, 15), (24, 18), (22, 21), (15, 26), (0, 30))
+  (corner, near) = (door(0, 0, true), door(x, y))
+  earlier = List.filled_by(9, at => door(60 + 30 * at, 200))
+  route = earlier + each([near, corner], [near, corner, near])
+  expect share_of_walk(:small, route, near, corner) > 0.5
+}
