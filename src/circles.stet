@@ -12,6 +12,9 @@ const min_distance: F32 = 15
 // How far the white edge reaches that sets a shape off from a dark or a busy plan.
 pub const casing: F32 = 1
 
+// How much of a red door stays red under a line, or under another door's number.
+pub const core_radius: F32 = 3
+
 // The sizes of what's drawn, in pixels.
 pub data Style { radius: F32, line_width: F32 }
 

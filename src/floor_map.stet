@@ -1,7 +1,7 @@
 // Draws the day on the floor plan.
 import shading { Rgb, Vec2, black, vec2, white }
 import ./arrowheads
-import ./circles { Radii, Style, casing }
+import ./circles { Radii, Style, casing, core_radius }
 import ./doors { Doors }
 import ./escort { BadgeRead, Crossing, Time }
 import ./labels { Label }
@@ -16,9 +16,6 @@ const alarm = picture.color(0xe60000).with_alpha(0.85)
 
 // The same red, as it looks on a white plan.
 const solid_alarm = white.mix(alarm.rgb(), alarm.a)
-
-// How much of a red door stays red under a line.
-const core_radius: F32 = 3
 
 // How near to white a trail is by the end of the day. It has to stay easy to see.
 const max_fade: F32 = 0.62
@@ -121,10 +118,11 @@ fn raise_buried(edit image: Picture, all: [Lane], marks: [Mark], inks: Map<Text,
 
 // A red door's number is on a red plate, so the door stays red even if the plate covers all of it.
 fn draw_labels(edit image: Picture, all: [Label], inks: Map<Text, Ink>) {
+  points = all.map(label => label.mark.point)
   for label in all {
     (digits, plate) = if label.mark.is_red { (white, solid_alarm) } else { (black, white) }
     frame = color_of(label.mark.visitors[0], inks)
-    labels.draw(edit image, label, labels.Colors { digits, plate, frame })
+    labels.draw(edit image, label, labels.Colors { digits, plate, frame }, points)
   }
 }
 
@@ -181,7 +179,7 @@ pub fn draw(
   draw_marks(edit plan, marks, inks, radii)
   raise_buried(edit plan, laid_out, marks, inks, day)
   if is_numbered {
-    draw_labels(edit plan, labels.place(marks, radii, plan), inks)
+    draw_labels(edit plan, labels.place(marks, radii, laid_out, plan), inks)
   }
 
   plan

@@ -146,3 +146,62 @@ test "two digits in the plan's corner leave most of a 30-pixel walk in view" {
   route = earlier + each([near, corner], [near, corner, near])
   expect share_of_walk(:small, route, near, corner) > 0.5
 }
+
+type Nearby = Int where -25 <= it <= 25
+
+fn Plan.near_middle(self, right: Nearby, down: Nearby, is_red: Bool) -> Door {
+  door(@width / 2 + right, @height / 2 + down, is_red)
+}
+
+fn expect_both_numbers(plan: Plan, route: [Door; 2]) {
+  map = plan.draw(route, 60)
+  for at, door in route {
+    (here, other) = (door.point.center(), route[1 - at].point.center())
+    found = read_map.find_number(map, here, 2 * plan.full_radius() + 4, at + 1, door.is_red)
+    expect found is some(reading) and reading.distance_to(here) < reading.distance_to(other)
+    if door.is_red { expect count_red(map, door.point, 6) >= 20 }
+  }
+}
+
+test "the two readers of one door each show their number, on their own side" (
+  plan: Plan,
+  right: Nearby,
+  down: Nearby,
+  are_red: (Bool, Bool),
+) {
+  route = [plan.near_middle(0, 0, are_red.0), plan.near_middle(right, down, are_red.1)]
+  if route[0].point != route[1].point { expect_both_numbers(plan, route) }
+}
+
+test "a number beside its circle is nearer to it than to the next one" {
+  expect_both_numbers(:small, [door(100, 100), door(87, 111)])
+}
+
+test "a number doesn't hide a walk that has to be drawn over its circle" {
+  (spacing, down, is_red) = (each(15, 20), each(0, 4), each(false, true))
+  (from, to) = (door(100 - spacing, 100), door(100 + spacing, 100))
+  route = [from, to, door(100, 100 + down, is_red)]
+  (map, bare) = (Plan.small.draw(route), Plan.small.draw(route, is_numbered: false))
+  for x in 100 - spacing + 8..=100 + spacing - 8 {
+    if bare.pixel(x, 100) == [0x12, 0x57, 0xc9] { expect map.pixel(x, 100) == bare.pixel(x, 100) }
+  }
+}
+
+test "in any crowd, a door's middle has red exactly if it had an incident" (
+  spots: [(Nearby, Nearby, Bool); 24],
+  is_in_corner: Bool,
+) {
+  var route = List<Door>()
+  for (right, down, is_red) in spots {
+    next = if is_in_corner {
+      door(right.abs() / 2, down.abs() / 2, is_red)
+    } else {
+      Plan.least.near_middle(right, down, is_red)
+    }
+
+    if route.all(other => other.point.distance_to(next.point) >= 3) { route.push(next) }
+  }
+
+  map = Plan.least.draw(route)
+  for door in route { expect (count_red(map, door.point, 1) > 0) == door.is_red }
+}

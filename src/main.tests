@@ -1206,3 +1206,16 @@ test "a sheet's picture has the numbers and the verdicts of its itinerary" (rows
     }
   })
 }
+
+test "on a plan that's too small for the numbers, only the unescorted door is red" with scenarios {
+  with_sample(() => {
+    write_day(
+      "time,badge,door\n09:00:00,V,Lab\n09:00:00,E,Lab\n09:20:00,V,Store\n",
+      "visitor,escort\nV,E\n",
+    )
+    expect run_command(with_sheets).exit_code == 0
+    map = saved_map("sheets/1-V.ppm")
+    expect map.width == 4 and map.height == 3
+    expect not is_red(map.pixel(0, 0)) and is_red(map.pixel(3, 2))
+  })
+}

@@ -124,6 +124,10 @@ pub fn Reading.touches(self, other: Reading) -> Bool {
   @left <= other.right and other.left <= @right and @top <= other.bottom and other.top <= @bottom
 }
 
+pub fn Reading.distance_to(self, point: Vec2) -> F32 {
+  (vec2(F32(@left + @right - 1), F32(@top + @bottom - 1)) / 2 - point).length()
+}
+
 // Looks for the whole of this number, at any size, with its middle within `reach` of the door. It
 // has to be white on red for a red door, and black on white for any other.
 pub fn find_number(map: Picture, door: Vec2, reach: Int, number: Int, is_red: Bool) -> Reading? {
