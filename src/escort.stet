@@ -250,6 +250,21 @@ fn is_nearer(one: BadgeRead, other: BadgeRead, time: Time) -> Bool {
 // `own` has the visitor's pairings.
 fn nearest_escort(index: ReadIndex, own: [Pairing], entry: BadgeRead) -> BadgeRead? {
   proved require every _, reads in index { is_in_time_order(reads) }
+  claim if result is some(cited) {
+    any pairing in own {
+      pairing.escort is some(escort)
+        and index.get((escort, entry.door)) is some(reads)
+        and reads.has(cited)
+    }
+  }
+
+  claim every pairing in own {
+    if pairing.escort is some(escort) and index.get((escort, entry.door)) is some(reads) {
+      every other in reads {
+        result is some(cited) and is_as_near(cited.time, other.time, entry.time)
+      }
+    }
+  }
 
   var nearest: BadgeRead? = none
   for pairing in own {
@@ -269,6 +284,15 @@ pub fn cite(crossings: [Crossing], log: [BadgeRead], pairings: [Pairing]) -> Lis
   claim result.map(citation => citation.crossing) == crossings
   claim every citation in result {
     is_nearest(citation.nearest, citation.crossing.entry, log, pairings)
+  }
+
+  // The read that's cited is within the allowed seconds exactly when the crossing was escorted.
+  claim every allowed: Seconds {
+    every citation in result {
+      was_escorted(citation.crossing.entry, log, pairings, allowed)
+        == (citation.nearest is some(cited)
+          and is_within(cited.time, citation.crossing.entry.time, allowed))
+    }
   }
 
   roster = roster_of(pairings)

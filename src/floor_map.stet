@@ -155,6 +155,16 @@ pub fn draw(
 
   claim any draw_marks(_, drawn, _, _) returned _ { drawn == stops.marks(crossings, site) }
 
+  // Each circle gets its number, which is its place among the marks, as in the itinerary.
+  claim if not is_numbered { draw_labels never called }
+  claim if is_numbered {
+    any draw_labels(_, drawn, _) returned _ {
+      drawn.size == stops.marks(crossings, site).size and every at, label in drawn {
+        label.mark == stops.marks(crossings, site)[at] and label.number == at + 1
+      }
+    }
+  }
+
   style = style_for(plan)
   legs = stops.legs(stops.on_plan(crossings, site))
   marks = stops.marks(crossings, site)

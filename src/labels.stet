@@ -73,6 +73,8 @@ fn inside(mark: Mark, radius: F32, number: Int, plan: Picture) -> Label {
 
 // The label where it is, and then against each side and each corner of its circle.
 fn choices(label: Label, plan: Picture) -> List<Label> {
+  claim every choice in result { choice.mark == label.mark and choice.number == label.number }
+
   (door, plate) = (label.mark.point, label.plate)
   var all: List<Label> = [label]
   for (right, down) in [(0, -1), (0, 1), (1, 0), (-1, 0), (1, -1), (-1, -1), (1, 1), (-1, 1)] {
@@ -123,9 +125,14 @@ fn is_crowded(door: Point, marks: [Mark]) -> Bool {
 
 // Returns a label for each mark. They count from 1. A crowded door's goes where it does least harm.
 pub fn place(marks: [Mark], radii: Radii, walks: [Lane], plan: Picture) -> List<Label> {
+  claim result.size == marks.size
+  claim every at, label in result { label.mark == marks[at] and label.number == at + 1 }
+
   var all =
     List.filled_by(marks.size, at => inside(marks[at], radii[marks[at].point], at + 1, plan))
   for at, mark in marks {
+    invariant every index, label in all { label.mark == marks[index] and label.number == index + 1 }
+
     if is_crowded(mark.point, marks) {
       options = choices(all[at], plan)
       all[at] = options.min_by(option => harm(option, all, walks)) else panic("there are choices")

@@ -5,9 +5,9 @@ import io
 import system
 import ./doors { Doors, Point }
 import ./escort { BadgeRead, Pairing }
-import ./floor_map
+import ./floor_map { Day }
 import ./inputs
-import ./palette
+import ./palette { Ink }
 import ./picture { Picture }
 import ./ppm
 import ./report
@@ -30,6 +30,7 @@ Options is cli.Cli { seconds as "--seconds N", sheets as "--sheets FOLDER" }
 // Nothing is saved but pictures, and only where no input is.
 claim before io.save(path, _) { is_an_input(out: path) returned false }
 claim never uses files except [files.read, io.save, io.make_folders]
+claim never uses io.save except [save_picture, save_sheet]
 
 type Failure = bad_input(Text) | read_failed(Text) | path_is_taken(Text) | write_failed(Text)
 
@@ -69,6 +70,8 @@ fn check_out_path(options: Options) {
 
 // Neither picture has to exist yet, and --out may be a link to where the sheet is going to be.
 fn is_the_days_picture(path: Path, options: Options) -> Bool {
+  claim if succeeds and not result { io.is_same_file(path, options.out.path()) returned false }
+
   out = file_details.resolve_link(options.out.path())
   io.is_same_file(path, options.out.path()) or (io.is_within(path, out) and io.is_within(out, path))
 }
@@ -105,14 +108,55 @@ fn prepare_folder(folder: Path, all: [Sheet], options: Options) {
 }
 
 fn save_picture(image: Picture, options: Options) {
+  claim before io.save(path, bytes) {
+    path == options.out.path() and ppm.encode(image) returned bytes
+  }
+
   check_out_path(options)
   io.save(options.out.path(), ppm.encode(image))
 }
 
 fn save_sheet(image: Picture, path: Path, options: Options) {
+  claim before io.save(saved, bytes) {
+    saved == path and is_the_days_picture(path) returned false and ppm.encode(image) returned bytes
+  }
+
   // On a disk that ignores case, two names only turn out to be one file once it's been saved.
   check_sheet_path(path, options)
   io.save(path, ppm.encode(image))
+}
+
+// The sheet's picture has been drawn from its own crossings, with numbers, and saved by its name.
+spec fn is_saved(sheet: Sheet, folder: Path) -> Bool {
+  any floor_map.draw(_, crossings, _, _, _, is_numbered) returned image {
+    is_numbered
+      and crossings == sheet.crossings()
+      and save_sheet(image, sheet_path(folder, sheet)) returned _
+  }
+}
+
+// Each is drawn on a copy of the plan, which is dropped before the next is made.
+fn save_sheets(
+  all: [Sheet],
+  plan: Picture,
+  site: Doors,
+  inks: Map<Text, Ink>,
+  day: Day,
+  folder: Path,
+  options: Options,
+) {
+  proved require site.plan_width == plan.width and site.plan_height == plan.height
+  claim if succeeds { save_sheet.calls.size == all.size }
+  claim if succeeds {
+    every sheet in all { is_saved(sheet, folder) }
+  }
+
+  for at, sheet in all {
+    invariant every earlier in all[..at] { is_saved(earlier, folder) }
+
+    image = floor_map.draw(copy plan, sheet.crossings(), site, inks, day, is_numbered: true)
+    save_sheet(image, sheet_path(folder, sheet), options)
+  }
 }
 
 fn run(options: Options) {
@@ -130,11 +174,34 @@ fn run(options: Options) {
     }
   }
 
-  // The picture and the tables are all made from those verdicts.
-  claim before floor_map.draw(_, crossings, _, _, _) { escort.judge returned crossings }
+  // Nor is a folder made.
+  claim before io.make_folders(_, _) { twins.find returned none }
+
+  // The day's picture and the tables are all made from those verdicts.
+  claim before floor_map.draw(_, crossings, _, _, _, is_numbered) {
+    is_numbered or escort.judge returned crossings
+  }
+
   claim before report.incident_table(crossings, _, _) { escort.judge returned crossings }
   claim before report.unplaced_table(crossings, _) { escort.judge returned crossings }
   claim before report.visitor_table(crossings, _) { escort.judge returned crossings }
+
+  // So are the sheets, which cite the same log and pairings.
+  claim before escort.cite(crossings, log, pairings) {
+    escort.judge(log, pairings) returned crossings
+  }
+
+  claim before sheets.deal(citations, visitors) {
+    escort.cite returned citations and any palette.assign returned inks { visitors == inks.keys() }
+  }
+
+  claim before floor_map.draw(_, crossings, _, _, _, is_numbered) {
+    if is_numbered {
+      any sheets.deal returned all {
+        any sheet in all { crossings == sheet.crossings() }
+      }
+    }
+  }
 
   // Doors are placed by the file of positions, and on the plan that was read.
   claim before floor_map.draw(plan, _, site, _, _) {
@@ -143,16 +210,27 @@ fn run(options: Options) {
   }
 
   claim before report.unplaced_table(_, site) { floor_map.draw(site: site) returned _ }
+  claim before report.itineraries(_, site) { floor_map.draw(site: site) returned _ }
 
-  // What's saved is the picture that was drawn, and what's printed is all three tables.
+  // What's saved is the picture that was drawn, and what's printed is all three tables, followed by
+  // each sheet's itinerary.
   claim before ppm.encode(image) { floor_map.draw returned image }
+  claim before save_picture(image, _) { floor_map.draw(is_numbered: false) returned image }
   claim if succeeds { io.write_stdout returned _ }
   claim before io.write_stdout(printed) {
-    any report.incident_table returned incidents {
-      any report.unplaced_table returned unplaced {
-        any report.visitor_table returned key { printed == "{incidents}\n{unplaced}\n{key}".bytes }
+    any report.incident_table returned first {
+      any report.unplaced_table returned second {
+        any report.visitor_table returned third {
+          any report.itineraries returned rest {
+            printed == "{first}\n{second}\n{third}{rest}".bytes
+          }
+        }
       }
     }
+  }
+
+  claim before report.itineraries(all, _) {
+    if options.sheets is none { all.is_empty() } else { sheets.deal returned all }
   }
 
   // The picture that's saved has the plan's own size.
@@ -164,8 +242,16 @@ fn run(options: Options) {
     }
   }
 
-  // No report is printed without its picture.
-  claim before io.write_stdout(_) { io.save returned _ }
+  // The day's picture exists by the time that a sheet's path is last compared with it.
+  claim before save_sheet(_, _, _) { save_picture returned _ }
+
+  // No report is printed without its pictures.
+  claim before io.write_stdout(_) { io.save returned _ and save_picture returned _ }
+  claim before io.write_stdout(_) {
+    if options.sheets is some(folder) {
+      any sheets.deal returned all { save_sheets(all, folder: folder.path()) returned _ }
+    }
+  }
 
   log = read_csv(options.log.path(), inputs.parse_log)
   plan = read_plan(options.plan.path())
@@ -185,17 +271,12 @@ fn run(options: Options) {
     sheets.deal(escort.cite(crossings, log, pairings), inks.keys())
   }
 
-  day = floor_map.Day.of(log)
+  day = Day.of(log)
   {
     if options.sheets is some(folder) {
       prepare_folder(folder.path(), visitor_sheets, options)
       save_picture(floor_map.draw(plan, crossings, site, inks, day), options)
-
-      // Each is drawn on a copy of the plan, which is dropped before the next is made.
-      for sheet in visitor_sheets {
-        image = floor_map.draw(copy plan, sheet.crossings(), site, inks, day, is_numbered: true)
-        save_sheet(image, sheet_path(folder.path(), sheet), options)
-      }
+      save_sheets(visitor_sheets, plan, site, inks, day, folder.path(), options)
     } else {
       // With no sheets to follow, the plan needn't be copied.
       save_picture(floor_map.draw(plan, crossings, site, inks, day), options)
@@ -204,13 +285,11 @@ fn run(options: Options) {
     fail Failure.write_failed(e.unquoted())
   }
 
-  tables = [
-    report.incident_table(crossings, pairings, options.seconds),
-    report.unplaced_table(crossings, site),
-    report.visitor_table(crossings, inks),
-  ]
-  itineraries = visitor_sheets.map(sheet => "\n{report.itinerary(sheet, site)}")
-  io.write_stdout(tables.join("\n") + itineraries.join("")) catch e {
+  incidents = report.incident_table(crossings, pairings, options.seconds)
+  unplaced = report.unplaced_table(crossings, site)
+  key = report.visitor_table(crossings, inks)
+  itineraries = report.itineraries(visitor_sheets, site)
+  io.write_stdout("{incidents}\n{unplaced}\n{key}{itineraries}") catch e {
     fail Failure.write_failed("the report is incomplete: {e.unquoted()}")
   }
 }

@@ -93,7 +93,7 @@ fn itinerary_row(citation: Citation, circle: Int?) -> [Text; 8] {
   ]
 }
 
-pub fn itinerary(sheet: Sheet, site: Doors) -> Text {
+fn itinerary(sheet: Sheet, site: Doors) -> Text {
   circles = sheet.circle_numbers(site)
   rows = List.filled_by(circles.size, at => itinerary_row(sheet.citations[at], circles[at]))
   misses = escort.unescorted(sheet.crossings()).size
@@ -106,4 +106,11 @@ pub fn itinerary(sheet: Sheet, site: Doors) -> Text {
     ["Time", "Door", "Circle", "Escorted", "Log line", "Nearest escort", "Gap", "Escort line"],
     rows,
   )
+}
+
+// Each comes after a blank line.
+pub fn itineraries(all: [Sheet], site: Doors) -> Text {
+  claim if all.is_empty() { result == "" }
+
+  all.map(sheet => "\n{itinerary(sheet, site)}").join("")
 }

@@ -40,8 +40,28 @@ pub fn Sheet.picture_name(self) -> Text {
 
 // The number of each read's circle, or none if it's unplaced. The sheet's marks count from 1.
 pub fn Sheet.circle_numbers(self, site: Doors) -> List<Int?> {
+  spec circles = stops.marks(@crossings(), site)
+  claim result.size == @citations.size
+  claim every at, citation in @citations {
+    match site.place(citation.crossing.entry.door) {
+      some(point) => result[at] is some(number)
+        and 1 <= number <= circles.size
+        and circles[number - 1].point == point
+      none => result[at] is none
+    }
+  }
+
   marks = stops.marks(@crossings(), site)
   var numbers = Map<Point, Int>()
-  for at, mark in marks { numbers[mark.point] = at + 1 }
+  for at, mark in marks {
+    invariant every point, number in numbers {
+      1 <= number <= at and marks[number - 1].point == point
+    }
+
+    invariant every earlier in marks[..at] { numbers.has(earlier.point) }
+
+    numbers[mark.point] = at + 1
+  }
+
   @citations.map(citation => site.place(citation.crossing.entry.door).map(point => numbers[point]))
 }
