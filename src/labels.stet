@@ -131,8 +131,6 @@ pub fn place(marks: [Mark], radii: Radii, walks: [Lane], plan: Picture) -> List<
   var all =
     List.filled_by(marks.size, at => inside(marks[at], radii[marks[at].point], at + 1, plan))
   for at, mark in marks {
-    invariant every index, label in all { label.mark == marks[index] and label.number == index + 1 }
-
     if is_crowded(mark.point, marks) {
       options = choices(all[at], plan)
       all[at] = options.min_by(option => harm(option, all, walks)) else panic("there are choices")

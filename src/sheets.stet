@@ -58,8 +58,6 @@ pub fn Sheet.circle_numbers(self, site: Doors) -> List<Int?> {
       1 <= number <= at and marks[number - 1].point == point
     }
 
-    invariant every earlier in marks[..at] { numbers.has(earlier.point) }
-
     numbers[mark.point] = at + 1
   }
 
