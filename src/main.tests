@@ -1219,3 +1219,14 @@ test "on a plan that's too small for the numbers, only the unescorted door is re
     expect not is_red(map.pixel(0, 0)) and is_red(map.pixel(3, 2))
   })
 }
+
+test "two badges that come out alike in a name still get a picture each" with scenarios {
+  with_sample(() => {
+    write_file("log", "time,badge,door\n08:00:00,a/b,Lobby\n08:00:00,a.b,Lab\n")
+    write_file("pairings", "visitor,escort\na/b,\na.b,\n")
+    expect run_command(with_sheets).exit_code == 0
+    (first, second) = (saved_map("sheets/1-a_b.ppm"), saved_map("sheets/2-a_b.ppm"))
+    expect is_red(first.pixel(20, 15)) and first.pixel(100, 15) == paper
+    expect is_red(second.pixel(100, 15)) and second.pixel(20, 15) == paper
+  })
+}

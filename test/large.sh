@@ -39,3 +39,21 @@ grep -qx "Unplaced reads: $(grep -c ',V.*,D100$' log.csv)" report
 # With this allowance, every read in the log is near enough in time to every other.
 run 86400
 grep -q '^Unescorted crossings: 0 of 10000 ' report
+
+# Three visitors get sheets on the large plan, and then all 200 do on one a tenth as wide.
+run_sheets() {
+  "$PROGRAM" --log log.csv --plan "$1" --doors "$2" --pairings "$3" --seconds 30 --out map.ppm \
+    --sheets sheets > report
+}
+
+head -n 4 pairings.csv > three.csv
+run_sheets plan.ppm doors.csv three.csv
+[ "$(cat sheets/* | wc -c)" -eq $((3 * 36000017)) ]
+
+{ printf 'P6 400 300 255\n'; head -c 360000 /dev/zero; } > small.ppm
+awk -F, 'NR == 1 { print; next } { print $1 "," $2 / 10 "," $3 / 10 }' doors.csv > near.csv
+run_sheets small.ppm near.csv pairings.csv
+[ "$(cat sheets/* | wc -c)" -eq $((200 * 360015)) ]
+[ "$(grep -c '^Sheet .* unescorted of 50,' report)" -eq 200 ]
+[ "$(grep -c ' yes .* 30 s after ' report)" -eq 9990 ]
+[ "$(grep -c ' NO .* 31 s after ' report)" -eq 10 ]
