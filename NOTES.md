@@ -1,7 +1,9 @@
 # Notes
 
 ## Open questions
-None.
+- Should a symbolic link with a sheet's name be replaced, if it leads to neither an input nor another
+  picture? For now every such link is refused with exit code 2. To see where one leads outside the
+  folder, the program would need leave to read any file.
 
 ## Rules that must always hold
 1. A crossing is escorted exactly when one of that visitor's own escorts read the same door within
@@ -70,4 +72,4 @@ None.
   circle, or as near as the plan's edge lets it be. Where doors are closer than 30 pixels it may move
   beside its circle, and it's cut short before it would hide the middle of another door.
 - In a picture's name, a character is a Unicode code point, once accents are joined to their letters.
-- A symbolic link with a sheet's name is refused with exit code 2, wherever it leads.
+- An input or `--out` that's inside the sheets' folder can't be a link to somewhere outside it.

@@ -30,7 +30,7 @@ That saves the picture in tmp/map.ppm, and prints:
 
 In the picture, each trail has its visitor's color, and pales as the day goes on. Every door that a
 visitor crossed is circled in the colors of those who crossed it, and is filled in red if any of those
-crossings was unescorted. For one visitor's picture, pass a pairings file with only their rows.
+crossings was unescorted. For a picture and an itinerary of each visitor, add `--sheets`.
 
 Crowded circles shrink, so that a walk between doors at least 30 pixels apart has its line and
 arrowhead. **Doors closer than 30 pixels may have no line between them.**
@@ -43,6 +43,7 @@ arrowhead. **Doors closer than 30 pixels may have no line between them.**
 | `--pairings` | CSV with the columns `visitor` and `escort`, a row for each pair of badges. Leave `escort` blank for a visitor who had none. **A badge that isn't listed as a visitor isn't checked.** |
 | `--seconds` | The allowed seconds, a whole number. |
 | `--out` | Where to save the picture, as P6. |
+| `--sheets` | A folder for the visitors' sheets, which are described below. It's the only option that may be left out. |
 
 Badges match exactly. If a visitor has no read, and the log has a badge that differs from theirs only
 in the case of A to Z or in zeros at its very start (`v-101` and `V-101`, or `123` and `00123`), the
@@ -55,7 +56,42 @@ several lines is refused too.** A quoted note on one line is fine, with commas o
 
 It exits with 0 once it has made the report, whatever that found. It exits with 1 for a mistake in
 an input, 2 for a wrong option or a file that can't be read, and 3 if output can't be written. A
-refused input prints no table, and leaves any old picture as it was.
+refused input prints no table, makes no folder, and leaves any old picture as it was.
+
+## Sheets for the incident file
+
+With `--sheets tmp/sheets`, each visitor also gets a picture in that folder, and an itinerary after
+the tables. Sheets are numbered in the order of the Visitors table. The example's first is:
+
+    Sheet 1: V-101, 1 unescorted of 6, picture 1-V-101.ppm
+    Time      Door         Circle  Escorted  Log line  Nearest escort  Gap         Escort line
+    08:02:14  Entrance     1       yes       3         E-7             4 s before  2
+    08:10:43  Reception    2       yes       5         E-7             3 s before  4
+    08:31:02  Lab          3       yes       6         E-7             7 s after   7
+    11:47:20  Server room  4       NO        13        -               -           -
+    16:40:03  Reception    2       yes       30        E-9             3 s before  29
+    16:55:12  Entrance     1       yes       33        E-9             2 s before  32
+
+The nearest escort is the read by one of the visitor's own escorts, at that door, that's nearest in
+time, however far off. Of several, it's the earlier, and then the first in the log. A `-` there means
+that none of them ever read that door. A `-` for the circle means that the read is unplaced.
+
+The picture has only that visitor's trail and circles, in the same color and fade as the day's. A door
+is red only if they crossed it unescorted. Circles are numbered in the order that the visitor first
+reached them, and doors at one pixel share a number. Digits are at least 7 pixels tall, and larger in
+larger circles.
+
+**For up to 99 circles at least 30 pixels apart, on a plan of at least 100 by 100,** each number is
+whole, even at the plan's edge, and touches no other. Red doors are still plainly red, and walks still
+show, though a number at the plan's edge may cover part of an arrowhead. **Beyond those limits, numbers
+may overlap, be cut short or cover a walk.** Those of closer doors move beside their circles if that
+helps.
+
+A picture's name is the sheet's number, a hyphen and the badge's first 40 characters, with `_` for
+each that isn't an ASCII letter, a digit or a hyphen. Missing folders are made, and `--out` may be in
+one. Old pictures of the same names are replaced. Other files are left alone, **including an earlier
+day's sheets under other names.** If a sheet's path leads to an input or to the `--out` picture, or is
+a symbolic link, it's named and the command exits with 2 before it saves any picture.
 
 ## How it's checked
 
@@ -78,18 +114,27 @@ Proved, for any reads, pairings and positions:
 - Every circle is passed on to be drawn, and so is every piece between doors at least 30 pixels
   apart. The radii chosen for two such doors add up to less than that distance, and none is under 8.
   Measuring the distance is only tested.
+- Each visitor is dealt one sheet, with each of their reads once, in that same order, and nobody
+  else's. Each read cites the nearest by the visitor's escorts at that door, or the earlier of two, and
+  cites none only if there's none. It's within the allowed seconds exactly when the crossing was
+  escorted. That a tie in time goes to the first in the log is only tested.
+- A sheet's picture is drawn from that sheet's reads alone, and saved under its name. Each circle is
+  given the number that's chosen for its reads in the itinerary. That the numbers go in the order of
+  first arrival, and that no two sheets have one name, are only tested.
 - Every visitor has a color, and with up to eight visitors no two have the same one.
-- The saved picture has the width and height of the plan that was read.
-- No file is changed but the picture, which is saved only after the system has said that its path
-  leads to none of the four inputs. No table is printed until it's saved.
+- Every saved picture has the width and height of the plan that was read.
+- No file is changed but the pictures. Each is saved only after the system has said that its path
+  leads to none of the four inputs, and for a sheet, that it isn't the day's picture, which has been
+  saved by then. Nothing is printed until they're all saved. That a clash is found before any picture
+  is saved is only tested.
 
 The proofs start from the values that were read, and stop where those choices become text and pixels.
 The rest is only tested:
 - Reading CSV, times and PPM, matching names that look the same, and passing the colors and the
   day's span along. Two stray quotes are tried in every pair of cells of small files, headers
   included, and must never swallow a row.
-- The printed text. The tables' reads, escorts and counts are compared with a plain model on
-  generated days.
+- The printed text. The tables' reads, escorts and counts, and every cell of the itineraries, are
+  compared with a plain model on generated days.
 - The pixels. On generated days, the lines are read back from the saved picture and compared with
   the log: their number, order, color and fade, the direction of each corridor's outer arrowheads,
   and each circle's colors. That covers up to eight walks between two doors. Up to five walks along
@@ -98,13 +143,18 @@ The rest is only tested:
 - Crowded doors, on plans of four sizes. Circles 30 pixels apart mustn't touch, and a door with no
   other within an eighth of the plan's shorter side keeps its size. A short walk's line and arrowhead
   are read back with two other doors anywhere around it, or with up to eight walks crossing it.
+- The numbers. They're read back from sheets of any shade of gray, with up to 20 doors anywhere that
+  are 30 pixels apart, with 99 packed against the edges, and with two that are closer. In any crowd of
+  doors at least 3 pixels apart, a door's middle has red exactly if it had an incident.
 - The rest of the plan. With doors anywhere on a dark plan, only incidents may be red, and the pixels
   away from the trails and circles must be unchanged.
-- That a crash or a failing disk leaves the old picture or the new one.
+- That a crash or a failing disk leaves the day's old picture or the new one. Sheets are saved in the
+  same way, one at a time.
 - Size. A script runs half a million reads, 10,000 of them by visitors, on a 4000 by 3000 plan. That
   takes about 5 seconds and 300 MB. Drawing takes most of the time, so 50,000 long walks take about
-  half a minute.
+  half a minute. Each sheet on that plan adds about 0.2 seconds and a file of 36 MB. By hand, 200
+  sheets were measured to take the same memory as one.
 
 Checked as it runs, and not proved: that indexes and arithmetic stay in range, and that each lookup of
-a visitor's color, their escorts, a circle's size or a line's place finds it. A slip there would stop
-the run with exit code 101.
+a visitor's color, their escorts, a circle's size or number, or a line's place finds it. A slip there
+would stop the run with exit code 101.

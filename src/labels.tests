@@ -64,7 +64,7 @@ fn expect_numbers(plan: Plan, route: [Door], shade: u8) {
   }
 }
 
-// Half of all the doors that are drawn end up on an edge of the plan.
+// About half of the doors that are generated end up on an edge of the plan.
 type Percent = Int where -20 <= it <= 120
 
 fn Plan.door_at(self, across: Percent, down: Percent, is_red: Bool) -> Door {

@@ -32,6 +32,15 @@ sed -n '/^    Unescorted crossings/,/^    V-103/{s/^    //;p;}' "$project/README
 [ "$(head -n 3 map.ppm)" = "$(head -n 3 plan.ppm)" ]
 [ "$(wc -c < map.ppm)" -eq "$(wc -c < plan.ppm)" ]
 
+# Sheets leave that report and that picture as they are, and the first is the one in README.md.
+mv out report
+expect_exit 0 run_example with-sheets.ppm --sheets sheets
+head -n "$(wc -l < report)" out | diff report -
+cmp map.ppm with-sheets.ppm
+sed -n '/^Sheet 1:/,/^$/p' out > first
+sed -n '/^    Sheet 1:/,/^$/{s/^    //;p;}' "$project/README.md" | diff - first
+[ "$(echo sheets/*)" = 'sheets/1-V-101.ppm sheets/2-V-102.ppm sheets/3-V-103.ppm' ]
+
 # A link doesn't get the picture saved over an input.
 ln -s plan.ppm link.ppm
 expect_exit 2 run_example link.ppm
