@@ -1143,6 +1143,7 @@ test "old sheets are replaced, and other files are left alone" with scenarios {
 
 test "a sheet is never saved over an input, and nothing is saved before that's known"
     with scenarios {
+  run_as_written()  // Other tests damage these same files, in a fraction of the time.
   with_sample(() => {
     input = each("log", "plan", "doors", "pairings")
     evidence = read_file_bytes(input) else panic("the sample has that file")
