@@ -1,30 +1,36 @@
 # Notes
 
 ## Open questions
-- Should a symbolic link with a sheet's name be replaced, if it leads to neither an input nor another
-  picture? For now every such link is refused with exit code 2. To see where one leads outside the
-  folder, the program would need leave to read any file.
+None.
 
 ## Rules that must always hold
 1. A crossing is escorted exactly when one of that visitor's own escorts read the same door within
-   the allowed seconds, before or after. Other doors and other people never count.
-2. No unescorted crossing is left out of the table, even at a door that isn't on the plan.
+   the allowed seconds, before or after. Other doors and other people never count. The escort's
+   read may be outside the period.
+2. No unescorted crossing in the period is left out of the table, even at a door that isn't on the
+   plan.
 3. A trail never jumps back: reads are in time order, and ties are in log order.
-4. Every door on the plan that a visitor crossed is circled, and it's red exactly when a crossing
-   of it was unescorted.
-5. A read at a door with no position on the plan is listed as unplaced, and is never drawn.
+4. Every door on the plan that a visitor crossed in the period is circled, and it's red exactly when
+   one of those crossings was unescorted.
+5. A read in the period at a door with no position on the plan is listed as unplaced, and is never
+   drawn.
 6. The picture has the plan's own width and height.
 7. The evidence is never overwritten: no picture is saved over an input, and no sheet over another
    picture of the same run.
 8. No report is printed while a visitor with no read has a twin in the log: a badge that differs from
    theirs only in the case of A to Z, in zeros at its very start, or in both.
 9. Wherever quotes stand, no row of an input is silently swallowed by another.
-10. Every walk between doors at least 30 pixels apart is drawn, and their circles don't touch.
+10. Every walk within the period between doors at least 30 pixels apart is drawn, and their circles
+    don't touch.
 11. A sheet never disagrees with the incident table: a row says `yes` exactly when it cites an escort
     read within the allowed seconds. Every row cites the nearest read by its visitor's escorts at that
-    door, if any.
-12. A sheet lists each of its visitor's reads once, and its picture has their trail alone, with the
-    itinerary's numbers.
+    door, if any, wherever it is in the log.
+12. A sheet lists each of its visitor's reads in the period once, and its picture has their trail
+    alone, with the itinerary's numbers.
+13. Every crossing in the period is in the report, and no other is listed or drawn. The period
+    includes the moment of `--from`, and stops just short of `--until`. With neither, it's the whole log.
+14. When one period ends where the next begins, their reports share no crossing and lose none between
+    them.
 
 ## Other rules
 - A read exactly the allowed seconds away counts. Times are compared to the microsecond.
@@ -35,13 +41,21 @@
 - Times are taken as written. Without dates, an escort's read just across midnight doesn't count.
   Without offsets, one that was an hour away does, in the hour that the clocks repeat.
 - Only visitors' reads are listed as unplaced.
-- The fade spans the log's earliest and latest reads, whoever made them, on a sheet too.
+- The fade spans the period's earliest and latest reads, whoever made them, on a sheet too.
+- A walk that crosses the edge of a period is drawn on neither side, since one of its reads is outside.
+- Where visitors escort each other, a sheet may cite a visitor's read from outside the period as the
+  nearest escort's. It's never listed as a crossing.
+- Spaces around `--from` and `--until` are dropped, as they are around the log's times.
+- An unreadable `--from` or `--until`, or two that are out of order, are refused before any file is
+  read. Their form is checked once all of the log has been read. If both are at fault in the same way,
+  both are named.
 - CSV files are UTF-8. Column names may be in any case and order.
 - Badges and doors are compared exactly, apart from what can't be seen: spaces or control characters
   around them, invisible characters, the kind of a space or a hyphen, and how an accent is encoded.
 - The refusal for a twin names the first such visitor in the pairings, the line of their first row,
   and the first of their twins in the log's own order. The twin may be another visitor or an escort.
   A visitor with a read of their own is never refused, and nor is a badge that's only an escort.
+  That goes by the whole log, whatever the period.
 - A row that can't be read stops the run, with its line number, and nothing is saved or reported.
   So does a second header, a line break inside any cell, a visitor paired with themselves, or a door
   with two different positions. Blank rows are skipped.
@@ -72,4 +86,5 @@
   circle, or as near as the plan's edge lets it be. Where doors are closer than 30 pixels it may move
   beside its circle, and it's cut short before it would hide the middle of another door.
 - In a picture's name, a character is a Unicode code point, once accents are joined to their letters.
+- A symbolic link with a sheet's name is refused, wherever it leads.
 - An input or `--out` that's inside the sheets' folder can't be a link to somewhere outside it.
