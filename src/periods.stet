@@ -1,0 +1,62 @@
+// The part of the log that a report covers, such as one officer's shift.
+import unicode
+import ./escort { BadgeRead, Time }
+import ./log_time { Form }
+
+// One end of a period. `written` is the time as it was given, for the report.
+pub data Edge { time: Time, form: Form, written: Text }
+
+// With neither edge, it's the whole log.
+pub data Period { from: Edge? = none, until: Edge? = none }
+
+// The problem names each option that's at fault.
+pub data BadPeriod { problem: Text }
+
+fn parse_edge(text: Str) -> Edge? {
+  written = unicode.trim(text)
+  parsed = try log_time.parse(written)
+  Edge { time: parsed.time, form: parsed.form, written }
+}
+
+fn blame(is_from_bad: Bool, is_until_bad: Bool, expected: Str) {
+  if is_from_bad and is_until_bad {
+    fail BadPeriod { problem: "--from and --until: expected {expected}" }
+  }
+
+  if is_from_bad { fail BadPeriod { problem: "--from: expected {expected}" } }
+  if is_until_bad { fail BadPeriod { problem: "--until: expected {expected}" } }
+}
+
+// Edges in different forms are left to `check_form`, since only the log can say which is wrong.
+pub fn parse(from: Text?, until: Text?) -> Period {
+  start = if from is some(text) { parse_edge(text) } else { none }
+  end = if until is some(text) { parse_edge(text) } else { none }
+  blame(
+    from is not none and start is none,
+    until is not none and end is none,
+    "a time such as 08:15:00 or 2027-01-07 08:15:00",
+  )
+
+  if (start, end) is (some(first), some(last))
+      and first.form == last.form
+      and last.time <= first.time {
+    fail BadPeriod { problem: "--until has to be later than --from" }
+  }
+
+  Period { from: start, until: end }
+}
+
+// Refuses edges that can't be compared with the log's times, or with each other.
+pub fn Period.check_form(self, log: [BadgeRead]) {
+  if log.first() is some(entry) {
+    // Every row has the form of the first.
+    form = log_time.parse(entry.written_time)?.form else panic("the log's times have been read")
+    blame(
+      @from is some(start) and start.form != form,
+      @until is some(end) and end.form != form,
+      "{form.description}, as in the log",
+    )
+  } else if @from is some(start) and @until is some(end) and start.form != end.form {
+    fail BadPeriod { problem: "--until: expected {start.form.description}, like --from" }
+  }
+}
