@@ -8,6 +8,7 @@ import ./escort { BadgeRead, Pairing }
 import ./floor_map { Day }
 import ./inputs
 import ./palette { Ink }
+import ./periods
 import ./picture { Picture }
 import ./ppm
 import ./report
@@ -23,16 +24,28 @@ data Options {
   seconds: escort.Seconds,  // how long before or after a visitor's read an escort's may come
   out: cli.File,  // where to save the picture, as PPM
   sheets: cli.File?,  // also print each visitor's itinerary, and save their picture in this folder
+  from: Text?,  // report only on crossings at this time or later, written as in the log
+  until: Text?,  // report only on crossings before this time
 }
 
-Options is cli.Cli { seconds as "--seconds N", sheets as "--sheets FOLDER" }
+Options is cli.Cli {
+  seconds as "--seconds N",
+  sheets as "--sheets FOLDER",
+  from as "--from TIME",
+  until as "--until TIME"
+}
 
 // Nothing is saved but pictures, and only where no input is.
 claim before io.save(path, _) { is_an_input(out: path) returned false }
 claim never uses files except [files.read, io.save, io.make_folders]
 claim never uses io.save except [save_picture, save_sheet]
 
-type Failure = bad_input(Text) | read_failed(Text) | path_is_taken(Text) | write_failed(Text)
+type Failure =
+  | bad_input(Text)
+  | bad_period(Text)
+  | read_failed(Text)
+  | path_is_taken(Text)
+  | write_failed(Text)
 
 fn read_bytes(path: Path) -> List<u8> {
   io.read(path) catch e { fail Failure.read_failed(e.unquoted()) }
@@ -177,18 +190,23 @@ fn run(options: Options) {
   // Nor is a folder made.
   claim before io.make_folders(_, _) { twins.find returned none }
 
-  // The day's picture and the tables are all made from those verdicts.
-  claim before floor_map.draw(_, crossings, _, _, _, is_numbered) {
-    is_numbered or escort.judge returned crossings
+  // Those verdicts are narrowed to the period that was asked for.
+  claim before periods.Period.select(period, judged) {
+    periods.parse(options.from, options.until) returned period and escort.judge returned judged
   }
 
-  claim before report.incident_table(crossings, _, _) { escort.judge returned crossings }
-  claim before report.unplaced_table(crossings, _) { escort.judge returned crossings }
-  claim before report.visitor_table(crossings, _) { escort.judge returned crossings }
+  // The day's picture and the tables are all made from what that leaves.
+  claim before floor_map.draw(_, crossings, _, _, _, is_numbered) {
+    is_numbered or periods.Period.select returned crossings
+  }
 
-  // So are the sheets, which cite the same log and pairings.
+  claim before report.incident_table(crossings, _, _) { periods.Period.select returned crossings }
+  claim before report.unplaced_table(crossings, _) { periods.Period.select returned crossings }
+  claim before report.visitor_table(crossings, _) { periods.Period.select returned crossings }
+
+  // So are the sheets, which cite the same whole log and pairings.
   claim before escort.cite(crossings, log, pairings) {
-    escort.judge(log, pairings) returned crossings
+    escort.judge(log, pairings) returned _ and periods.Period.select returned crossings
   }
 
   claim before sheets.deal(citations, visitors) {
@@ -212,8 +230,8 @@ fn run(options: Options) {
   claim before report.unplaced_table(_, site) { floor_map.draw(site: site) returned _ }
   claim before report.itineraries(_, site) { floor_map.draw(site: site) returned _ }
 
-  // What's saved is the picture that was drawn, and what's printed is all three tables, followed by
-  // each sheet's itinerary.
+  // What's saved is the picture that was drawn, and what's printed is any heading, all three tables
+  // and each sheet's itinerary.
   claim before ppm.encode(image) { floor_map.draw returned image }
   claim before save_picture(image, _) { floor_map.draw(is_numbered: false) returned image }
   claim if succeeds { io.write_stdout returned _ }
@@ -222,7 +240,9 @@ fn run(options: Options) {
       any report.unplaced_table returned second {
         any report.visitor_table returned third {
           any report.itineraries returned rest {
-            printed == "{first}\n{second}\n{third}{rest}".bytes
+            any report.period_heading returned heading {
+              printed == "{heading}{first}\n{second}\n{third}{rest}".bytes
+            }
           }
         }
       }
@@ -253,7 +273,9 @@ fn run(options: Options) {
     }
   }
 
+  period = periods.parse(options.from, options.until) catch e { fail Failure.bad_period(e.problem) }
   log = read_csv(options.log.path(), inputs.parse_log)
+  period.check_form(log) catch e { fail Failure.bad_period(e.problem) }
   plan = read_plan(options.plan.path())
   positions = read_csv(options.doors.path(), inputs.parse_positions)
   pairings = read_csv(options.pairings.path(), inputs.parse_pairings)
@@ -263,7 +285,9 @@ fn run(options: Options) {
   }
 
   site = Doors { positions, plan_width: plan.width, plan_height: plan.height }
-  crossings = escort.judge(log, pairings, options.seconds)
+  judged = escort.judge(log, pairings, options.seconds)
+  total = judged.size
+  crossings = period.select(judged)
   inks = palette.assign(pairings)
   visitor_sheets: List<Sheet> = if options.sheets is none {
     []
@@ -285,11 +309,12 @@ fn run(options: Options) {
     fail Failure.write_failed(e.unquoted())
   }
 
+  heading = report.period_heading(period, total - crossings.size)
   incidents = report.incident_table(crossings, pairings, options.seconds)
   unplaced = report.unplaced_table(crossings, site)
   key = report.visitor_table(crossings, inks)
   itineraries = report.itineraries(visitor_sheets, site)
-  io.write_stdout("{incidents}\n{unplaced}\n{key}{itineraries}") catch e {
+  io.write_stdout("{heading}{incidents}\n{unplaced}\n{key}{itineraries}") catch e {
     fail Failure.write_failed("the report is incomplete: {e.unquoted()}")
   }
 }
@@ -303,6 +328,7 @@ fn main() -> u8 {
   run(options) catch failure {
     return match failure {
       :bad_input(message) => report_error(1, message)
+      :bad_period(message) => report_error(2, message)
       :read_failed(message) => report_error(2, message)
       :path_is_taken(message) => report_error(2, message)
       :write_failed(message) => report_error(3, message)

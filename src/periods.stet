@@ -1,6 +1,6 @@
 // The part of the log that a report covers, such as one officer's shift.
 import unicode
-import ./escort { BadgeRead, Time }
+import ./escort { BadgeRead, Crossing, Time }
 import ./log_time { Form }
 
 // One end of a period. `written` is the time as it was given, for the report.
@@ -59,4 +59,16 @@ pub fn Period.check_form(self, log: [BadgeRead]) {
   } else if @from is some(start) and @until is some(end) and start.form != end.form {
     fail BadPeriod { problem: "--until: expected {start.form.description}, like --from" }
   }
+}
+
+pub fn Period.has(self, time: Time) -> Bool {
+  not (@from is some(start) and time < start.time)
+    and not (@until is some(end) and time >= end.time)
+}
+
+// Keeps the crossings that are in the period. They've been judged by the whole log, since an escort
+// may have read the door just outside it.
+pub fn Period.select(self, take crossings: List<Crossing>) -> List<Crossing> {
+  crossings.retain(crossing => @has(crossing.entry.time))
+  crossings
 }

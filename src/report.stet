@@ -3,6 +3,7 @@ import unicode
 import ./doors { Doors }
 import ./escort { Citation, Crossing, Pairing, Seconds, Time }
 import ./palette { Ink }
+import ./periods { Period }
 import ./sheets { Sheet }
 
 // A heading with its table below it, or by itself if there are no rows.
@@ -11,6 +12,13 @@ fn section<n>(heading: Str, columns: [Text; n], rows: [[Text; n]]) -> Text {
   var cells: List<List<Text>> = [copy columns[..]]
   for row in rows { cells.push(copy row[..]) }
   "{heading}\n{unicode.format_table(cells, [])}"
+}
+
+// What comes before the tables. `outside` is how many crossings they leave out.
+pub fn period_heading(period: Period, outside: Int) -> Text {
+  if period.from is none and period.until is none { return "" }
+  (from, until) = (period.from?.written else "start", period.until?.written else "end")
+  "Period: {from} until {until}, crossings outside it: {outside}\n\n"
 }
 
 // Each visitor's escorts, as they're shown in a cell.
