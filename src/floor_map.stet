@@ -7,6 +7,7 @@ import ./escort { BadgeRead, Crossing, Time }
 import ./labels { Label }
 import ./lanes { Lane }
 import ./palette { Ink }
+import ./periods { Period }
 import ./picture { Picture }
 import ./shapes
 import ./stops { Mark }
@@ -28,8 +29,8 @@ fn style_for(plan: Picture) -> Style {
 // The times that trails fade between.
 pub data Day { start: Time, end: Time }
 
-pub fn Day.of(log: [BadgeRead]) -> Day {
-  times = log.map(entry => entry.time)
+pub fn Day.of(log: [BadgeRead], period: Period) -> Day {
+  times = log.map(entry => entry.time).filter(time => period.has(time))
   Day { start: times.min() else 0, end: times.max() else 0 }
 }
 

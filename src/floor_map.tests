@@ -5,11 +5,14 @@ import ./read_map { Corridor }
 import ./stops { Leg, Stop }
 
 test "a trail fades from the log's earliest read to its latest, and never vanishes" {
-  day = Day.of([30, 50, 10].map(time => BadgeRead {
-    time: Time.of(time) else panic("it's small"),
-    badge: "vic",
-    door: "lab",
-  }))
+  day = Day.of(
+    [30, 50, 10].map(time => BadgeRead {
+      time: Time.of(time) else panic("it's small"),
+      badge: "vic",
+      door: "lab",
+    }),
+    Period {},
+  )
 
   expect day.faded(black, 10) == black
   expect day.faded(black, 30) == gray(0.31)

@@ -295,7 +295,7 @@ fn run(options: Options) {
     sheets.deal(escort.cite(crossings, log, pairings), inks.keys())
   }
 
-  day = Day.of(log)
+  day = Day.of(log, period)
   {
     if options.sheets is some(folder) {
       prepare_folder(folder.path(), visitor_sheets, options)

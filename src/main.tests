@@ -207,6 +207,26 @@ table Door | x: Int? {
 
 data Row { second: Second, person: Person, door: Door }
 
+// A period of the small world. Either end may be left out.
+data Shift { from: Second? = none, until: Second? = none }
+
+fn Shift.seconds(self) -> List<Int> {
+  var seconds = List<Int>()
+  for second in (@from else 0)..(@until else 10) { seconds.push(second) }
+  seconds
+}
+
+fn Shift.options(self) -> Text {
+  (@from.map(second => " --from 08:00:0{second}") else "")
+    + (@until.map(second => " --until 08:00:0{second}") else "")
+}
+
+// Puts two ends in order. A period that's out of order is refused, as other tests show.
+fn shift_between(one: Second?, other: Second?) -> Shift {
+  (some(a), some(b)) = (one, other) else return Shift { from: one, until: other }
+  if a == b { Shift { from: a } } else { Shift { from: min(a, b), until: max(a, b) } }
+}
+
 fn write_small_world(rows: [Row], pairs: [(Person, Person)]) {
   write_file(
     "log",
@@ -401,7 +421,7 @@ fn white_plan(width: Int, height: Int) -> List<u8> {
 }
 
 // Runs the command on these reads, and returns each visitor's color as the printed key gives it.
-fn run_in_hall(swipes: [Swipe]) -> Map<Person, [u8; 3]> {
+fn run_in_hall(swipes: [Swipe], shift: Shift) -> Map<Person, [u8; 3]> {
   var doors = "door,x,y\n", log = "time,badge,door\n"
   for door in HallDoor.all {
     if door.corner is some(at) { doors.add("{door},{corners[at].0},{corners[at].1}\n") }
@@ -415,7 +435,7 @@ fn run_in_hall(swipes: [Swipe]) -> Map<Person, [u8; 3]> {
   write_file("doors", doors)
   write_file("log", log)
   write_file("pairings", hall_pairings)
-  result = run_command("{inputs_named} --seconds 2")
+  result = run_command("{inputs_named} --seconds 2{shift.options()}")
   expect result.exit_code == 0
 
   Map.of(table_rows(result.stdout, "Visitors"), words => {
@@ -506,12 +526,13 @@ fn expect_circles(map: Picture, swipes: [Swipe], key: Map<Person, [u8; 3]>) {
   }
 }
 
-fn expect_picture_of(swipes: [Swipe]) {
+fn expect_picture_of(swipes: [Swipe], shift: Shift = Shift {}) {
+  shown = swipes.filter(swipe => shift.seconds().has(swipe.second))
   with_sample(() => {
-    key = run_in_hall(swipes)
+    key = run_in_hall(swipes, shift)
     map = saved_map()
-    expect_trails(map, swipes, key)
-    expect_circles(map, swipes, key)
+    expect_trails(map, shown, key)
+    expect_circles(map, shown, key)
   })
 }
 
@@ -543,6 +564,28 @@ test "the saved picture shows each of eight walks along one corridor" with scena
 
 test "the saved picture shows the walks and circles of any day" (swipes: Swipes) with scenarios {
   expect_picture_of(swipes)
+}
+
+test "a period's trails fade between its own reads, and none crosses its edge" with scenarios {
+  swipes = [
+    swipe(0, :ann, :east),
+    swipe(2, :di, :roof),  // The period's first and last reads are neither a visitor's nor placed.
+    swipe(3, :ann, :west_in),
+    swipe(5, :ann, :north),
+    swipe(6, :di, :roof),
+    swipe(8, :ann, :east),
+    swipe(9, :bo, :north),
+  ]
+
+  expect_picture_of(swipes, Shift { from: 1, until: 8 })
+}
+
+test "the saved picture shows the walks and circles of any period" (
+  swipes: Swipes,
+  from: Second?,
+  until: Second?,
+) with scenarios {
+  expect_picture_of(swipes, shift_between(from, until))
 }
 
 // Runs a day on a white plan, in which each walk is by an escorted visitor of its own. All the
@@ -1468,4 +1511,26 @@ test "an escort's read just outside the period still counts, and is cited" with 
     """
   options = "--from 06:00:00 --until 14:00:00 --sheets sheets"
   expect_period_report(log, one_visitor, options, expected)
+}
+
+test "a period's pictures, even on sheets, are those of a log that's cut down by hand" (
+  rows: List<Row>,
+  from: Second?,
+  until: Second?,
+) with scenarios {
+  // With no seconds allowed, cutting the log changes no verdict.
+  arguments = "{inputs_named} --seconds 0 --sheets"
+  shift = shift_between(from, until)
+  pairs: List<(Person, Person)> = [(:bo, :ann), (:ann, :cy)]
+  with_sample(() => {
+    write_small_world(rows.filter(row => shift.seconds().has(row.second)), pairs)
+    expect run_command("{arguments} cut").exit_code == 0
+    by_hand = saved_map()
+    write_small_world(rows, pairs)
+    expect run_command("{arguments} sheets{shift.options()}").exit_code == 0
+    expect saved_map() == by_hand
+    for name in ["1-bo.ppm", "2-ann.ppm"] {
+      expect saved_map("sheets/{name}") == saved_map("cut/{name}")
+    }
+  })
 }
