@@ -261,15 +261,19 @@ fn escort_words(visitor: Person, pairs: [(Person, Person)]) -> Text {
   escorts.join(", ")
 }
 
-test "the tables and the circles match a plain reading of the spec" (
-  rows: List<Row>,
-  drawn_pairs: List<(Person, Person)>,
-  allowed: Second,
-) with scenarios {
+// The line that a period's report begins with. A report of the whole log has none.
+fn Shift.headings(self, outside: Int) -> List<Text> {
+  if self == Shift {} { return [] }
+  from = @from.map(second => "08:00:0{second}") else "start"
+  until = @until.map(second => "08:00:0{second}") else "end"
+  ["Period: {from} until {until}, crossings outside it: {outside}"]
+}
+
+fn expect_tables(rows: [Row], drawn_pairs: [(Person, Person)], allowed: Second, shift: Shift) {
   pairs = drawn_pairs.filter(((visitor, guide)) => visitor != guide)  // The others are refused.
   var unescorted = List<Text>(), unplaced = List<Text>(), crossed = Set<Door>(), red = Set<Door>()
   var escort_cells = List<Text>(), crossers = List<Person>(), strays = List<Person>()
-  for second in 0..=9 {
+  for second in shift.seconds() {
     for index, row in rows {
       if row.second != second or not pairs.any(pair => pair.0 == row.person) { continue }
       listed = "08:00:0{second} {row.person} {row.door} {index + 2}"
@@ -297,7 +301,8 @@ test "the tables and the circles match a plain reading of the spec" (
     key.push("{visitor} {ink} {crossings} {strays.count(person => person == visitor)}")
   }
 
-  headings = [
+  outside = rows.count(row => visitors.has(row.person) and not shift.seconds().has(row.second))
+  headings = shift.headings(outside) + [
     "Unescorted crossings: {strays.size} of {crossers.size} (no escort read within {allowed} s)",
     "Unplaced reads: {unplaced.size}",
     "Visitors: {visitors.size}",
@@ -305,7 +310,7 @@ test "the tables and the circles match a plain reading of the spec" (
 
   with_sample(() => {
     write_small_world(rows, pairs)
-    result = run_command("{inputs_named} --seconds {allowed}")
+    result = run_command("{inputs_named} --seconds {allowed}{shift.options()}")
     expect result.exit_code == 0
     expect listed_reads(result.stdout, "Unescorted") == unescorted
     expect listed_reads(result.stdout, "Unplaced") == unplaced
@@ -323,6 +328,24 @@ test "the tables and the circles match a plain reading of the spec" (
 
     if crossed.all(door => door.x is none) { expect map == ppm.decode(sample_plan) }
   })
+}
+
+test "the tables and the circles match a plain reading of the spec" (
+  rows: List<Row>,
+  drawn_pairs: List<(Person, Person)>,
+  allowed: Second,
+) with scenarios {
+  expect_tables(rows, drawn_pairs, allowed, Shift {})
+}
+
+test "a period's tables and circles match a plain reading of the ticket" (
+  rows: List<Row>,
+  drawn_pairs: List<(Person, Person)>,
+  allowed: Second,
+  from: Second?,
+  until: Second?,
+) with scenarios {
+  expect_tables(rows, drawn_pairs, allowed, shift_between(from, until))
 }
 
 test "a night shift is judged across midnight, a clock change and a long allowance" with scenarios {
@@ -1101,21 +1124,19 @@ fn nearest_cells(rows: [Row], at: Int, pairs: [(Person, Person)]) -> (Int?, Text
   (none, "- - -")
 }
 
-test "the itineraries match a plain reading of the ticket, and the incident table" (
-  rows: List<Row>,
-  drawn_pairs: List<(Person, Person)>,
-  allowed: Second,
-) with scenarios {
+fn expect_sheets(rows: [Row], drawn_pairs: [(Person, Person)], allowed: Second, shift: Shift) {
   pairs = drawn_pairs.filter(((visitor, guide)) => visitor != guide)  // The others are refused.
   with_sample(() => {
     write_small_world(rows, pairs)
-    report = run_command("{inputs_named} --seconds {allowed} --sheets sheets").stdout
+    report =
+      run_command("{inputs_named} --seconds {allowed} --sheets sheets{shift.options()}").stdout
     visitors = Set.of(pairs.map(pair => pair.0)).keys()
     headings = report.split_text("\n\n").map(part => "{part.lines()[0]}")
-    expect headings.size == 3 + visitors.size
+    first_sheet = if shift == Shift {} { 3 } else { 4 }
+    expect headings.size == first_sheet + visitors.size
     for index, visitor in visitors {
       var expected = List<Text>(), missed = List<Text>(), reached = List<Door>()
-      for second in 0..=9 {
+      for second in shift.seconds() {
         for at, row in rows {
           if row.second != second or row.person != visitor { continue }
           if row.door != :roof { reached.push_unique(row.door) }
@@ -1129,13 +1150,31 @@ test "the itineraries match a plain reading of the ticket, and the incident tabl
 
       number = index + 1
       counts = "{missed.size} unescorted of {expected.size}"
-      expect headings[3 + index]
+      expect headings[first_sheet + index]
         == "Sheet {number}: {visitor}, {counts}, picture {number}-{visitor}.ppm"
       expect table_rows(report, "Sheet {number}:").map(words => words.join(" ")) == expected
       expect listed_reads(report, "Unescorted").filter(line => line.contains(" {visitor} "))
         == missed
     }
   })
+}
+
+test "the itineraries match a plain reading of the ticket, and the incident table" (
+  rows: List<Row>,
+  drawn_pairs: List<(Person, Person)>,
+  allowed: Second,
+) with scenarios {
+  expect_sheets(rows, drawn_pairs, allowed, Shift {})
+}
+
+test "a period's itineraries list only its crossings, and cite the whole log" (
+  rows: List<Row>,
+  drawn_pairs: List<(Person, Person)>,
+  allowed: Second,
+  from: Second?,
+  until: Second?,
+) with scenarios {
+  expect_sheets(rows, drawn_pairs, allowed, shift_between(from, until))
 }
 
 fn sheets_in(folder: Str, out: Str = "map") -> Text {
@@ -1531,6 +1570,22 @@ test "a period's pictures, even on sheets, are those of a log that's cut down by
     expect saved_map() == by_hand
     for name in ["1-bo.ppm", "2-ann.ppm"] {
       expect saved_map("sheets/{name}") == saved_map("cut/{name}")
+    }
+  })
+}
+
+test "the reports before and after a change of shift add up to the whole log's" (
+  rows: List<Row>,
+  change: Second,
+) with scenarios {
+  with_sample(() => {
+    write_small_world(rows, [(:bo, :ann), (:ann, :cy)])
+    arguments = "{inputs_named} --seconds 2"
+    whole = run_command(arguments).stdout
+    early = run_command("{arguments} --until 08:00:0{change}").stdout
+    late = run_command("{arguments} --from 08:00:0{change}.000").stdout
+    for heading in ["Unescorted", "Unplaced"] {
+      expect table_rows(early, heading) + table_rows(late, heading) == table_rows(whole, heading)
     }
   })
 }
