@@ -30,6 +30,17 @@ fn style_for(plan: Picture) -> Style {
 pub data Day { start: Time, end: Time }
 
 pub fn Day.of(log: [BadgeRead], period: Period) -> Day {
+  // It runs from the period's earliest read to its latest, whoever made them.
+  claim every entry in log {
+    if periods.is_during(entry.time, period) {
+      result.start <= entry.time <= result.end
+        and (any first in log { first.time == result.start })
+        and (any last in log { last.time == result.end })
+        and periods.is_during(result.start, period)
+        and periods.is_during(result.end, period)
+    }
+  }
+
   times = log.map(entry => entry.time).filter(time => period.has(time))
   Day { start: times.min() else 0, end: times.max() else 0 }
 }

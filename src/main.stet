@@ -195,7 +195,26 @@ fn run(options: Options) {
     periods.parse(options.from, options.until) returned period and escort.judge returned judged
   }
 
-  // The day's picture and the tables are all made from what that leaves.
+  // Nothing is saved, and no folder is made, until that period has been checked against the log.
+  claim before io.save(_, _) { periods.Period.check_form returned _ }
+  claim before io.make_folders(_, _) { periods.Period.check_form returned _ }
+  claim before periods.Period.check_form(period, log) {
+    periods.parse returned period
+      and read_csv<List<BadgeRead>>(path: options.log.path()) returned log
+  }
+
+  // The heading counts the crossings that were left out.
+  claim before report.period_heading(period, outside) {
+    any periods.Period.select(selected, judged) returned kept {
+      selected == period and outside == judged.size - kept.size
+    }
+  }
+
+  // Every picture fades over the period's reads.
+  claim before floor_map.draw(_, _, _, _, day, _) { Day.of returned day }
+  claim before Day.of(log, period) { periods.Period.check_form(period, log) returned _ }
+
+  // The day's picture and the tables are all made from the period's verdicts.
   claim before floor_map.draw(_, crossings, _, _, _, is_numbered) {
     is_numbered or periods.Period.select returned crossings
   }

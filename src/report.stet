@@ -16,6 +16,8 @@ fn section<n>(heading: Str, columns: [Text; n], rows: [[Text; n]]) -> Text {
 
 // What comes before the tables. `outside` is how many crossings they leave out.
 pub fn period_heading(period: Period, outside: Int) -> Text {
+  claim (result == "") == (period.from is none and period.until is none)
+
   if period.from is none and period.until is none { return "" }
   (from, until) = (period.from?.written else "start", period.until?.written else "end")
   "Period: {from} until {until}, crossings outside it: {outside}\n\n"
