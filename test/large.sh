@@ -27,7 +27,7 @@ function row(second, badge, door) {
 
 run() {
   "$PROGRAM" --log log.csv --plan plan.ppm --doors doors.csv --pairings pairings.csv \
-    --seconds "$1" --out map.ppm > report
+    --out map.ppm --seconds "$@" > report
 }
 
 run 30
@@ -35,6 +35,21 @@ grep -q '^Unescorted crossings: 10 of 10000 ' report
 grep -qx "Unplaced reads: $(grep -c ',V.*,D100$' log.csv)" report
 [ "$(head -n 2 map.ppm | tail -n 1)" = '4000 3000' ]
 [ "$(wc -c < map.ppm)" -eq 36000017 ]
+
+# Two shifts split the day's incidents between them. V100 reads a door at the very moment of the
+# change, and the escorts of those just before it read theirs after it.
+incidents() { grep '^[0-9:]*  V[0-9]* *D[0-9]* *E' report | tr -s ' '; }
+incidents > whole
+run 30 --until 12:11:40
+grep -qx 'Period: start until 12:11:40, crossings outside it: 4900' report
+grep -q '^Unescorted crossings: 5 of 5100 ' report
+incidents > shifts
+run 30 --from 12:11:40
+grep -qx 'Period: 12:11:40 until end, crossings outside it: 5100' report
+grep -q '^Unescorted crossings: 5 of 4900 ' report
+incidents >> shifts
+[ "$(wc -l < whole)" -eq 10 ]
+diff whole shifts
 
 # With this allowance, every read in the log is near enough in time to every other.
 run 86400
