@@ -43,7 +43,8 @@ arrowhead. **Doors closer than 30 pixels may have no line between them.**
 | `--pairings` | CSV with the columns `visitor` and `escort`, a row for each pair of badges. Leave `escort` blank for a visitor who had none. **A badge that isn't listed as a visitor isn't checked.** |
 | `--seconds` | The allowed seconds, a whole number. |
 | `--out` | Where to save the picture, as P6. |
-| `--sheets` | A folder for the visitors' sheets, which are described below. It's the only option that may be left out. |
+| `--sheets` | A folder for the visitors' sheets, which are described below. It may be left out. |
+| `--from`, `--until` | The period to report on, which is described below. Either or both may be left out. |
 
 Badges match exactly. If a visitor has no read, and the log has a badge that differs from theirs only
 in the case of A to Z or in zeros at its very start (`v-101` and `V-101`, or `123` and `00123`), the
@@ -57,6 +58,27 @@ several lines is refused too.** A quoted note on one line is fine, with commas o
 It exits with 0 once it has made the report, whatever that found. It exits with 1 for a mistake in
 an input, 2 for a wrong option or a file that can't be read, and 3 if output can't be written. A
 refused input prints no table, makes no folder, and leaves any old picture as it was.
+
+## One shift of a longer log
+
+With `--from 06:00:00 --until 14:00:00`, only the crossings from 06:00:00 until just short of 14:00:00
+are listed, counted and drawn, in the tables, the picture and the sheets. The example's report then
+begins with this line, which counts the visitors' other reads, placed or not:
+
+    Period: 06:00:00 until 14:00:00, crossings outside it: 7
+
+A time that's left out is shown as `start` or `end`. Log lines are still those of the file, and every
+visitor keeps their row, color and sheet. Trails fade from the period's earliest read to its latest.
+
+All of the log is still read. **An escort's read just outside the period counts,** and a sheet cites
+the nearest one wherever it is, so a crossing has the same verdict in any report. A row that can't be
+read stops the run, wherever it is.
+
+The times must have the log's own form, or if it has no reads, the same form as each other. `--until`
+must be later than `--from`, so **a shift that runs past midnight needs a log with dates.** Otherwise
+the command names the option and exits with 2, and makes no report, picture or folder.
+
+Sheets have the same names in every period, so **give each shift its own `--out` and `--sheets`.**
 
 ## Sheets for the incident file
 
@@ -98,8 +120,17 @@ a symbolic link, it's named and the command exits with 2 before it saves any pic
 Proved, for any reads, pairings and positions:
 - Every visitor's read is judged once, in time order with ties in log order, and is escorted exactly
   when the rule above says so. The command judges all that it read, by the seconds that were asked
-  for, and hands those verdicts to the picture and to each table. It saves that picture, and prints
-  all three tables.
+  for, and hands the period's verdicts to the picture and to each table. It saves that picture, and
+  prints all three tables.
+- The verdicts that are handed on are exactly those from `--from` until just short of `--until`, once
+  each and in order, or all of them if neither is given. The heading is given the number of the rest.
+  When one period ends where the next begins, they share no crossing, and together have those of the
+  period that spans both. The points below about tables, circles, trails and sheets are about the
+  period's crossings.
+- Every picture is given the period's earliest and latest reads to fade between, whoever made them.
+- No picture is saved and no folder is made unless the period's times can be read, share a form and
+  are in order. That they have the log's form, that nothing else is refused this way, and which
+  options the message names, are only tested.
 - No picture is saved and no table is printed while a visitor has no read, and the log has their
   badge in another case or with other leading zeros. That nothing else is refused this way, and which
   badges the message names, are only tested.
@@ -130,12 +161,12 @@ Proved, for any reads, pairings and positions:
 
 The proofs start from the values that were read, and stop where those choices become text and pixels.
 The rest is only tested:
-- Reading CSV, times and PPM, matching names that look the same, and passing the colors and the
-  day's span along. Two stray quotes are tried in every pair of cells of small files, headers
-  included, and must never swallow a row.
+- Reading CSV, times and PPM, matching names that look the same, and passing the colors along. Two
+  stray quotes are tried in every pair of cells of small files, headers included, and must never
+  swallow a row.
 - The printed text. The tables' reads, escorts and counts, and every cell of the itineraries, are
-  compared with a plain model on generated days.
-- The pixels. On generated days, the lines are read back from the saved picture and compared with
+  compared with a plain model on generated days and periods. So is the period's heading.
+- The pixels. On generated days and periods, the saved picture's lines are read back and compared with
   the log: their number, order, color and fade, the direction of each corridor's outer arrowheads,
   and each circle's colors. That covers up to eight walks between two doors. Up to five walks along
   a row of doors, or along the plan's edge, are checked not to hide one another. On a busier day,
@@ -156,5 +187,5 @@ The rest is only tested:
   sheets were measured to take the same memory as one.
 
 Checked as it runs, and not proved: that indexes and arithmetic stay in range, and that each lookup of
-a visitor's color, their escorts, a circle's size or number, or a line's place finds it. A slip there
-would stop the run with exit code 101.
+a visitor's color, their escorts, a circle's size or number, a line's place or the log's form finds it.
+A slip there would stop the run with exit code 101.

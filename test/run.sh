@@ -41,6 +41,10 @@ sed -n '/^Sheet 1:/,/^$/p' out > first
 sed -n '/^    Sheet 1:/,/^$/{s/^    //;p;}' "$project/README.md" | diff - first
 [ "$(echo sheets/*)" = 'sheets/1-V-101.ppm sheets/2-V-102.ppm sheets/3-V-103.ppm' ]
 
+# A shift's report begins with the line in README.md.
+expect_exit 0 run_example shift.ppm --from 06:00:00 --until 14:00:00
+[ "$(head -n 1 out)" = "$(sed -n 's/^    Period:/Period:/p' "$project/README.md")" ]
+
 # A link doesn't get the picture saved over an input.
 ln -s plan.ppm link.ppm
 expect_exit 2 run_example link.ppm
