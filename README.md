@@ -117,53 +117,57 @@ a symbolic link, it's named and the command exits with 2 before it saves any pic
 
 ## How it's checked
 
-Proved, for any reads, pairings and positions:
-- Every visitor's read is judged once, in time order with ties in log order, and is escorted exactly
-  when the rule above says so. The command judges all that it read, by the seconds that were asked
-  for, and hands the period's verdicts to the picture and to each table. It saves that picture, and
-  prints all three tables.
-- The verdicts that are handed on are exactly those from `--from` until just short of `--until`, once
-  each and in order, or all of them if neither is given. The heading is given the number of the rest.
-  When one period ends where the next begins, they share no crossing, and together have those of the
-  period that spans both. The points below about tables, circles, trails and sheets are about the
-  period's crossings.
-- Every picture is given the period's earliest and latest reads to fade between, whoever made them.
-- No picture is saved and no folder is made unless the period's times can be read, share a form and
-  are in order. That they have the log's form, that nothing else is refused this way, and which
-  options the message names, are only tested.
-- No picture is saved and no table is printed while a visitor has no read, and the log has their
-  badge in another case or with other leading zeros. That nothing else is refused this way, and which
-  badges the message names, are only tested.
-- The reads chosen for the incident table are exactly the unescorted ones. Those chosen as unplaced
-  are exactly the visitors' reads whose door has no position inside the plan. Both lists have each
-  read once, in that same order.
-- The doors chosen for a circle are exactly the placed ones that a visitor crossed, with one circle
-  to a position. It's given the visitors who crossed there and nobody else, and is chosen for red
-  exactly when a crossing there was unescorted.
-- A visitor's trail has a piece from each of their placed reads to their next, in that same order,
-  unless both are at one position. It has no other piece, so it never skips a read or jumps back.
-- Every circle is passed on to be drawn, and so is every piece between doors at least 30 pixels
-  apart. The radii chosen for two such doors add up to less than that distance, and none is under 8.
-  Measuring the distance is only tested.
-- Each visitor is dealt one sheet, with each of their reads once, in that same order, and nobody
-  else's. Each read cites the nearest by the visitor's escorts at that door, or the earlier of two, and
-  cites none only if there's none. It's within the allowed seconds exactly when the crossing was
-  escorted. That a tie in time goes to the first in the log is only tested.
-- A sheet's picture is drawn from that sheet's reads alone, and saved under its name. Each circle is
-  given the number that's chosen for its reads in the itinerary. That the numbers go in the order of
-  first arrival, and that no two sheets have one name, are only tested.
-- Every visitor has a color, and with up to eight visitors no two have the same one.
-- Every saved picture has the width and height of the plan that was read.
-- No file is changed but the pictures. Each is saved only after the system has said that its path
-  leads to none of the four inputs, and for a sheet, that it isn't the day's picture, which has been
-  saved by then. Nothing is printed until they're all saved. That a clash is found before any picture
-  is saved is only tested.
+The proofs cover what the command decides, for any reads, pairings and positions. **Reading the files,
+and turning those decisions into text and pixels, are only tested.** So is accepting good input: the
+proofs say what a report has in it, and not that one is always made.
 
-The proofs start from the values that were read, and stop where those choices become text and pixels.
-The rest is only tested:
+Proved about the crossings:
+- Every visitor's read in the log is judged once, by the seconds that were asked for. It's escorted
+  exactly when the rule at the top of this page says so.
+- A report is made from exactly the crossings from `--from` until just short of `--until`, or all of
+  them if neither is given. The rest are counted for its first line.
+- When one period ends where the next begins, they share no crossing and lose none.
+- Crossings stay in time order, with ties in log order.
+
+Proved about the tables and pictures, for the period's crossings:
+- The incidents are exactly the unescorted crossings. The unplaced reads are exactly the crossings
+  whose door has no position inside the plan. Neither list has a read twice.
+- Each position on the plan that a visitor crossed gets one circle, and no other does. It belongs to
+  just the visitors who crossed there, and is red exactly when one of those crossings was unescorted.
+- A trail joins each of a visitor's placed reads to their next, and never skips one or jumps back.
+- Every walk between doors at least 30 pixels apart is passed on to be drawn. The two circles' radii
+  are at least 8, and add up to less than that distance. Measuring the distance, and that the
+  circles' outlines don't touch, are only tested.
+- Trails fade between the period's earliest and latest reads, whoever made them.
+- With up to eight visitors, no two have the same color.
+- Every saved picture has the plan's width and height.
+
+Proved about the sheets:
+- A sheet has each of its visitor's crossings in the period once, in order, and nobody else's. Its
+  picture is drawn from those alone.
+- Each row cites the nearest read by the visitor's escorts at that door, or the earlier of two, and
+  cites none only if there's none. That read is within the allowed seconds exactly when the crossing
+  was escorted. That a tie in time goes to the first in the log is only tested.
+- A circle has the same number in the picture as in the itinerary. That the numbers go in the order
+  of first arrival is only tested.
+
+Proved about saving and refusing:
+- A run that succeeds has saved the day's picture and any sheets, and only then printed the tables.
+- No file is changed but the pictures. None is saved until the system has said that its path doesn't
+  lead to an input or, for a sheet, to the day's picture. That a clash is found before any picture is
+  saved, and that no two sheets have one name, are only tested.
+- Nothing is saved or reported, and no folder is made, unless `--from` and `--until` can be read, share
+  a form and are in order. That they have the log's form is only tested.
+- Nothing is saved or reported if a visitor has no read anywhere in the log, and the log has their
+  badge in another case of A to Z, or with other leading zeros.
+
+Only tested:
+- That every visitor in the pairings gets a color, a row in the Visitors table and a sheet, and which
+  options or badges a refusal names.
 - Reading CSV, times and PPM, matching names that look the same, and passing the colors along. Two
   stray quotes are tried in every pair of cells of small files, headers included, and must never
-  swallow a row.
+  swallow a row. **More than two still can:** ditto marks in several columns of the pairings can hide
+  visitors, as REVIEWS.md shows.
 - The printed text. The tables' reads, escorts and counts, and every cell of the itineraries, are
   compared with a plain model on generated days and periods. So is the period's heading.
 - The pixels. On generated days and periods, the saved picture's lines are read back and compared with
