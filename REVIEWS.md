@@ -84,4 +84,4 @@ visitor, two visitors can clear each other, and times without dates or offsets a
   visitor, and a plan of 10,000 by 7,000. Each took 7 seconds or less.
 - Two slips in a scratch copy, which left every claim proved: giving out colors, and so sheets, only
   to visitors who have an escort, and dropping a row as the incident table is written. README.md
-  should say that those steps are only tested.
+  now says that those steps are only tested.
