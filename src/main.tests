@@ -1589,3 +1589,66 @@ test "the reports before and after a change of shift add up to the whole log's" 
     }
   })
 }
+
+fn second_date(line: Int) -> CommandResult {
+  problem = "this row's date differs from an earlier one, so put the dates in the time column"
+  refusal(1, "log: line {line}: {problem}")
+}
+
+test "yesterday's escort doesn't clear today's visitor" with scenarios {
+  log = "date,time,badge,door\n2027-01-06,09:00:00,E-7,Lab\n2027-01-07,09:00:05,V-1,Lab\n"
+  expect_period_refusal(log, "", second_date(3))
+}
+
+test "a second date is refused even outside the period, at the first row that has it"
+    with scenarios {
+  log = """
+    time,badge,door,DATE
+    08:00:00,V-1,Store,
+    09:00:00,V-1,Lab,7 Jan
+    09:00:05,E-7,Lab,7 Jan
+    15:00:00,S-1,Lab,8 Jan
+    16:00:00,S-1,Lab,9 Jan
+    """
+  expect_period_refusal(log, "--until 12:00:00", second_date(5))
+}
+
+test "a log's one date is ignored, and so are the dates in the pairings" with scenarios {
+  log = "Date,time,badge,door\r\n07/01/2027,09:00:00,E-7,\"Lab\"\r\n,09:00:05,V-1,\"Lab\"\r\n"
+    + " 07/01/2027 ,10:00:00,V-1,\"Store\"\r\n"
+  expected = """
+    Unescorted crossings: 1 of 2 (no escort read within 30 s)
+    Time      Visitor  Door   Assigned escorts  Log line
+    10:00:00  V-1      Store  E-7               4
+
+    Unplaced reads: 0
+
+    Visitors: 2
+    Visitor  Trail  Crossings  Unescorted
+    V-1      blue   2          1
+    V-2      green  0          0
+
+    """
+  expect_report(log, "date,visitor,escort\n2027-01-06,V-1,E-7\n2027-01-07,V-2,E-7\n", expected)
+}
+
+test "the date column is ignored where the times have dates" with scenarios {
+  log = """
+    date,time,badge,door
+    2027-01-06,2027-01-06 09:00:00,E-7,Lab
+    2027-01-07,2027-01-07 09:00:05,V-1,Lab
+    """
+  expected = """
+    Unescorted crossings: 1 of 1 (no escort read within 30 s)
+    Time                 Visitor  Door  Assigned escorts  Log line
+    2027-01-07 09:00:05  V-1      Lab   E-7               3
+
+    Unplaced reads: 0
+
+    Visitors: 1
+    Visitor  Trail  Crossings  Unescorted
+    V-1      blue   1          1
+
+    """
+  expect_report(log, one_visitor, expected)
+}
