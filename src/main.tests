@@ -1652,3 +1652,61 @@ test "the date column is ignored where the times have dates" with scenarios {
     """
   expect_report(log, one_visitor, expected)
 }
+
+// What's in a date column, and the day that it stands for. Dates are only compared as text.
+table DateCell | written: Str       | day: Int? {
+  sixth        | "2027-01-06"       | 6
+  padded       | " 2027-01-06\t"    | 6
+  pasted       | "\u{a0}2027-01-06" | 6
+  quoted       | "\"2027-01-06\""   | 6
+  seventh      | "2027-01-07"       | 7
+  worded       | "6 Jan"            | 8
+  shouted      | "6 JAN"            | 9
+  empty        | ""                 | none
+  spaces       | " \u{a0}"          | none
+}
+
+table Title | written: Str | is_date: Bool {
+  lower     | "date"       | true
+  upper     | " DATE "     | true
+  other     | "date due"   | false
+}
+
+table TimeForm | before: Str   | after: Str {
+  clock        | ""            | ""
+  local        | "2027-01-07 " | ""
+  zoned        | "2027-01-07T" | "+01:00"
+}
+
+test "a log is refused exactly when its times have no dates, and a date column has two" (
+  titles: [Title; 2],
+  rows: List<(Row, [DateCell; 2])>,
+  form: TimeForm,
+  until: Second?,
+) with scenarios {
+  var log = "{titles[0].written},time,badge,{titles[1].written},door\n"
+  var days = [Set<Int>(), Set<Int>()], refused_line: Int? = none
+  for at, (row, dates) in rows {
+    time = "{form.before}08:00:0{row.second}{form.after}"
+    log.add("{dates[0].written},{time},{row.person},{dates[1].written},{row.door}\n")
+    for column in 0..2 {
+      if titles[column].is_date and dates[column].day is some(day) { days[column].add(day) }
+    }
+
+    if form == :clock and days.any(seen => seen.size > 1) {
+      refused_line = refused_line else at + 2
+    }
+  }
+
+  period = until.map(second => "--until '{form.before}08:00:0{second}{form.after}'") else ""
+  if refused_line is some(line) {
+    expect_period_refusal(log, period, second_date(line))
+  } else {
+    with_sample(() => {
+      pairings = "visitor,escort\nann,bo\n"
+      result = run_period(log, pairings, period)
+      without_dates = log.replace("date", "note").replace("DATE", "note")
+      expect result.exit_code == 0 and result == run_period(without_dates, pairings, period)
+    })
+  }
+}
