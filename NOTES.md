@@ -31,13 +31,13 @@ None.
     includes the moment of `--from`, and stops just short of `--until`. With neither, it's the whole log.
 14. When one period ends where the next begins, their reports share no crossing and lose none between
     them.
+15. No report is printed from a log whose times have no dates and whose `date` column has two values.
 
 ## Other rules
 - A read exactly the allowed seconds away counts. Times are compared to the microsecond.
 - One escort read can cover several crossings, and several visitors.
 - Visitors may escort each other, if the pairings say so.
-- The pairings apply to all of the log, whatever its date. Columns other than the named ones are
-  ignored.
+- If a log has several columns named `date`, each is checked by itself.
 - Times are taken as written. Without dates, an escort's read just across midnight doesn't count.
   Without offsets, one that was an hour away does, in the hour that the clocks repeat.
 - Only visitors' reads are listed as unplaced.

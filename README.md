@@ -46,6 +46,16 @@ arrowhead. **Doors closer than 30 pixels may have no line between them.**
 | `--sheets` | A folder for the visitors' sheets, which are described below. It may be left out. |
 | `--from`, `--until` | The period to report on, which is described below. Either or both may be left out. |
 
+If the log's times have no dates, and a column named `date`, in any case, has two different values,
+the log is refused at the first row that differs, whatever the period. Put the dates in the `time`
+column. The values are compared as text, without the spaces around them, and blank ones are passed over.
+
+**Other columns, such as `building` or `direction`, are ignored.** So an escort at a door of the same
+name in another building, or going the other way, clears a visitor.
+
+**The pairings apply to the whole log,** even if they have dates. So each day, or each loan of a badge,
+needs its own run and its own pairings. Otherwise the morning's escort clears the afternoon's guest.
+
 Badges match exactly. If a visitor has no read, and the log has a badge that differs from theirs only
 in the case of A to Z or in zeros at its very start (`v-101` and `V-101`, or `123` and `00123`), the
 pairings are refused. **Other typing slips go unnoticed:** the visitor is listed with 0 crossings, so
@@ -168,6 +178,7 @@ Only tested:
   stray quotes are tried in every pair of cells of small files, headers included, and must never
   swallow a row. **More than two still can:** ditto marks in several columns of the pairings can hide
   visitors, as REVIEWS.md shows.
+- That a second value in a `date` column is refused, and that the column changes nothing otherwise.
 - The printed text. The tables' reads, escorts and counts, and every cell of the itineraries, are
   compared with a plain model on generated days and periods. So is the period's heading.
 - The pixels. On generated days and periods, the saved picture's lines are read back and compared with

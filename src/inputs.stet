@@ -54,13 +54,19 @@ fn may_hold_a_row(header: [Text], used: [Int]) -> Bool {
 }
 
 // Calls `handle` with each row's line number, and its trimmed cells in the order of `columns`.
-fn each_row(text: Str, columns: [Str], handle: fn(Int, [Str]) fails BadRow) {
+// After those come its cells in any columns that have the `optional` title.
+fn each_row(text: Str, columns: [Str], handle: fn(Int, [Str]) fails BadRow, optional: Str? = none) {
   {
     // csv.named_reader would refuse a short blank row, and a name that two unused columns share.
     var reader = csv.reader(text, ',')
     header: List<Text> = if next_row(edit reader) { copy reader.row } else { [] }
     refuse_line_breaks(reader, columns, [])
     positions = columns.map(column => find_column(header, column, reader.line))
+    var wanted = copy positions
+    for at, title in header {
+      if optional is some(column) and is_title(title, column) { wanted.push(at) }
+    }
+
     var doubtful_line = if may_hold_a_row(header, positions) { some(reader.line) } else { none }
     while next_row(edit reader) {
       refuse_line_breaks(reader, columns, positions)
@@ -74,7 +80,7 @@ fn each_row(text: Str, columns: [Str], handle: fn(Int, [Str]) fails BadRow) {
 
       // A row on one line shows that the header really is that wide.
       if not reader.row.any(cell => cell.has('\n')) { doubtful_line = none }
-      handle(reader.line, positions.map(position => unicode.trim(reader.row[position])))
+      handle(reader.line, wanted.map(position => unicode.trim(reader.row[position])))
     }
 
     if doubtful_line is some(line) {
@@ -94,9 +100,20 @@ fn required_name(cell: Str, column: Str, line: Int) -> Text {
   optional_name(cell) else fail BadRow { line, problem: "the {column} is blank" }
 }
 
+// Times of day are all taken for one day's, so one day's escort could clear another day's visitor.
+// `first_dates` has the first value in each date column so far.
+fn refuse_second_date(edit first_dates: Map<Int, Text>, dates: [Str], line: Int) {
+  for column, date in dates {
+    if not date.is_empty() and first_dates.get_or_insert(column, date) != date {
+      problem = "this row's date differs from an earlier one, so put the dates in the time column"
+      fail BadRow { line, problem }
+    }
+  }
+}
+
 pub fn parse_log(text: Str) -> List<BadgeRead> {
-  var log = List<BadgeRead>(), first_form: log_time.Form? = none
-  each_row(text, ["time", "badge", "door"], (line, cells) => {
+  var log = List<BadgeRead>(), first_form: log_time.Form? = none, first_dates = Map<Int, Text>()
+  each_row(text, ["time", "badge", "door"], optional: "date", (line, cells) => {
     parsed = log_time.parse(cells[0])
       else fail BadRow { line, problem: "expected a time such as 08:15:00 or 2027-01-07 08:15:00" }
 
@@ -106,6 +123,7 @@ pub fn parse_log(text: Str) -> List<BadgeRead> {
     }
 
     first_form = form
+    if form == :clock { refuse_second_date(edit first_dates, cells[3..], line) }
     log.push(BadgeRead {
       time: parsed.time,
       badge: required_name(cells[1], "badge", line),
