@@ -1710,3 +1710,45 @@ test "a log is refused exactly when its times have no dates, and a date column h
     })
   }
 }
+
+const has_break = "has a line break in it, or a stray quote"
+
+test "ditto marks in several columns don't hide rows of the pairings" with scenarios {
+  pairings = """
+    date,company,visitor,name,escort,host
+    2027-01-07,Acme,V-1,Al,E-7,Kim
+    ",",V-2,Bo,E-7,"
+    ",",V-3,Cy,E-7,"
+
+    """
+  log =
+    "time,badge,door\n09:00:00,V-1,Lab\n09:00:02,E-7,Lab\n10:00:00,V-2,Store\n11:00:00,V-3,Store\n"
+  expect_refusal(log, pairings, "pairings: line 3: the escort {has_break}")
+}
+
+test "ditto marks in several columns don't hide rows of the log" with scenarios {
+  log = """
+    site,area,time,received,badge,name,door,reader,result
+    N,A,09:00:00,09:00:01,E-7,Kim,Lab,R1,ok
+    ",",10:00:00,10:00:01,V-1,Al,Store,R2,"
+    ",",11:00:00,11:00:01,V-2,Bo,Store,R2,"
+
+    """
+  expect_refusal(log, "visitor,escort\nV-1,E-7\nV-2,E-7\n", "log: line 3: cell 8 {has_break}")
+}
+
+test "two stray quotes around a lone carriage return don't hide a visitor" with scenarios {
+  expect_refusal(
+    "time,badge,door\n09:00:00,V-1,Lab\n09:00:02,E-7,Lab\n10:00:00,V-2,Store\n",
+    "visitor,escort,note\nV-1,E-7,\"\rV-2,E-7,\"\n",
+    "pairings: line 2: cell 3 {has_break}",
+  )
+}
+
+test "a line break at a cell's edge is refused, and nothing is saved" with scenarios {
+  expect_period_refusal(
+    "time,badge,door\n09:00:00,E-7,Lab\n09:00:02,\"V-1\n\",Lab\n",
+    "",
+    refusal(1, "log: line 3: the badge {has_break}"),
+  )
+}
