@@ -206,6 +206,34 @@ test "wherever two quotes stand, in any column or in the header, no row is swall
   }
 }
 
+test "however many ditto marks there are, and whatever ends a line, no row is swallowed" {
+  header = each("a,b,c", "c,a,b", "c,a,d,b", "c,d,a,b,e")
+  (first_end, second_end) = (each("\n", "\r\n", "\r"), each("\n", "\r\n", "\r"))
+  width = header.split(',').count()
+  for pattern in 0..1 << (2 * width) {
+    rows = List
+      .filled_by(2 * width, at => if (pattern >> at) & 1 == 1 { "\"" } else { "1" })
+      .chunks(width)
+      .map(row => row.join(","))
+    file = "{header}{first_end}{rows[0]}{second_end}{rows[1]}\n"
+    var lines = List<Int>()
+    each_row(file, ["a", "b"], (line, _) => lines.push(line)) catch _ { continue }
+    expect (file, lines) == (file, [2, 3])
+  }
+}
+
+test "any cell with a line break anywhere in it is refused, even in a header or a blank row" {
+  var rows: List<List<Text>> = [["", "", ""], ["a", "note", "b"], ["1", "2", "3"], ["", "", ""]]
+  (row, column) = (each(0..4), each(0..3))
+  (cell, gap, line_end) = (copy rows[row][column], each("\n", "\r\n", "\r"), each("\n", "\r\n"))
+  rows[row][column] =
+    each("\"{gap}{cell}\"", "\"{cell}{gap}\"", "\" {cell}{gap} \"", "\"{cell}{gap}{cell}\"")
+  file = rows.map(cells => cells.join(",") + line_end).join("")
+  name = if row <= 1 { "cell {column + 1}" } else { ["the a", "cell 2", "the b"][column] }
+  problem = "{name} has a line break in it, or a stray quote"
+  expect each_row(file, ["a", "b"], (_, _) => {}) fails BadRow { line: row + 1, problem }
+}
+
 test "a line break is harmless at the edge of a name, a note or a title" {
   log = parse_log("time,badge,door,note\n08:00:00,\"V1\n\",Lab,\"\na b\"\n08:00:01,V2,Lab,")
   expect log.map(entry => (entry.badge, entry.line)) == [("V1", 2), ("V2", 5)]
