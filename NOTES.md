@@ -19,7 +19,7 @@ None.
    picture of the same run.
 8. No report is printed while a visitor with no read has a twin in the log: a badge that differs from
    theirs only in the case of A to Z, in zeros at its very start, or in both.
-9. Wherever quotes stand, no row of an input is silently swallowed by another.
+9. However many quotes there are, no row of an input is silently swallowed by another.
 10. Every walk within the period between doors at least 30 pixels apart is drawn, and their circles
     don't touch.
 11. A sheet never disagrees with the incident table: a row says `yes` exactly when it cites an escort
@@ -57,11 +57,10 @@ None.
   A visitor with a read of their own is never refused, and nor is a badge that's only an escort.
   That goes by the whole log, whatever the period.
 - A row that can't be read stops the run, with its line number, and nothing is saved or reported.
-  So does a second header, a line break inside any cell, a visitor paired with themselves, or a door
-  with two different positions. Blank rows are skipped.
-- A line break at a cell's edge counts as a space, unless the cell has a comma. But a header that's
-  complete at such a break, and has more cells after it, may have swallowed a row. It's refused unless
-  a row on one line is just as wide.
+  So does a second header, a visitor paired with themselves, or a door with two different positions.
+  Blank rows are skipped, unless a cell of theirs has a line break.
+- A row that isn't valid CSV, such as one with a carriage return outside quotes, is refused as that,
+  even if it also has a line break in a cell.
 - A door has no position on the plan if it isn't in the doors file, has a blank x and y, or lies
   outside the picture. Its crossings are still judged, and the trail joins the reads on either side.
 - A circle's radius is a 32nd of the plan's shorter side, or a quarter of the way to the nearest other

@@ -61,9 +61,10 @@ in the case of A to Z or in zeros at its very start (`v-101` and `V-101`, or `12
 pairings are refused. **Other typing slips go unnoticed:** the visitor is listed with 0 crossings, so
 check each of those in the key.
 
-In all three CSV files, no cell may have a line break inside it, even in the header or in a column
-that isn't used, since that's how two stray quotes hide the rows between them. **So a real note of
-several lines is refused too.** A quoted note on one line is fine, with commas or doubled quotes.
+In all three CSV files, no cell may have a line feed or a carriage return anywhere in it, even in the
+header or in a column that isn't used, since that's how stray quotes hide the rows between them. **So
+a real note of several lines is refused too.** A quoted note on one line is fine, with commas or
+doubled quotes, and rows may end in CR LF.
 
 It exits with 0 once it has made the report, whatever that found. It exits with 1 for a mistake in
 an input, 2 for a wrong option or a file that can't be read, and 3 if output can't be written. A
@@ -176,8 +177,7 @@ Only tested:
   options or badges a refusal names.
 - Reading CSV, times and PPM, matching names that look the same, and passing the colors along. Two
   stray quotes are tried in every pair of cells of small files, headers included, and must never
-  swallow a row. **More than two still can:** ditto marks in several columns of the pairings can hide
-  visitors, as REVIEWS.md shows.
+  swallow a row. Nor may any pattern of ditto marks in two rows of up to five columns.
 - That a second value in a `date` column is refused, and that the column changes nothing otherwise.
 - The printed text. The tables' reads, escorts and counts, and every cell of the itineraries, are
   compared with a plain model on generated days and periods. So is the period's heading.

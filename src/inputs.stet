@@ -10,8 +10,15 @@ import ./names
 pub data BadRow { line: Int, problem: Text }
 
 // Moves to the next row that isn't blank. A spreadsheet saves an empty row as a line of commas.
-fn next_row(edit reader: csv.Reader) -> Bool {
+// `used` has the position of each of the `columns` that's been found, to name a cell by.
+fn next_row(edit reader: csv.Reader, columns: [Str], used: [Int]) -> Bool {
   while reader.next() {
+    // Stray quotes can only join two rows by putting the line's end inside a cell.
+    if reader.row.find_where(cell => cell.has('\n') or cell.has('\r')) is some(at) {
+      cell = if used.find(at) is some(column) { "the {columns[column]}" } else { "cell {at + 1}" }
+      fail BadRow { line: reader.line, problem: "{cell} has a line break in it, or a stray quote" }
+    }
+
     if not reader.row.all(cell => cell.is_blank()) { return true }
   }
 
@@ -32,44 +39,20 @@ fn find_column(header: [Text], column: Str, line: Int) -> Int {
     else fail BadRow { line, problem: "the header has no column named {column}" }
 }
 
-// Two stray quotes make one cell of all the rows between them. A line break at a cell's edge is
-// only a space, unless a comma shows that the next row has come with it.
-fn spans_rows(cell: Str) -> Bool {
-  cell.has('\n') and (cell.has(',') or unicode.trim(cell).has('\n'))
-}
-
-// `used` has the position of each of the `columns` that's been found, to name a cell by.
-fn refuse_line_breaks(reader: csv.Reader, columns: [Str], used: [Int]) {
-  at = reader.row.find_where(cell => spans_rows(cell)) else return
-  cell = if used.find(at) is some(column) { "the {columns[column]}" } else { "cell {at + 1}" }
-  fail BadRow { line: reader.line, problem: "{cell} has a line break in it, or a stray quote" }
-}
-
-// Quotes around just a line's end join two rows with no break inside a cell. The joined row is too
-// wide, unless it's the header, which sets the width. That may be so of a header that has named all
-// of its `used` columns by a line break, and goes on to more cells.
-fn may_hold_a_row(header: [Text], used: [Int]) -> Bool {
-  header[..header.size - 1].find_last_where(title => title.has('\n')) is some(joint)
-    and used.all(position => position <= joint)
-}
-
 // Calls `handle` with each row's line number, and its trimmed cells in the order of `columns`.
 // After those come its cells in any columns that have the `optional` title.
 fn each_row(text: Str, columns: [Str], handle: fn(Int, [Str]) fails BadRow, optional: Str? = none) {
   {
     // csv.named_reader would refuse a short blank row, and a name that two unused columns share.
     var reader = csv.reader(text, ',')
-    header: List<Text> = if next_row(edit reader) { copy reader.row } else { [] }
-    refuse_line_breaks(reader, columns, [])
+    header: List<Text> = if next_row(edit reader, columns, []) { copy reader.row } else { [] }
     positions = columns.map(column => find_column(header, column, reader.line))
     var wanted = copy positions
     for at, title in header {
       if optional is some(column) and is_title(title, column) { wanted.push(at) }
     }
 
-    var doubtful_line = if may_hold_a_row(header, positions) { some(reader.line) } else { none }
-    while next_row(edit reader) {
-      refuse_line_breaks(reader, columns, positions)
+    while next_row(edit reader, columns, positions) {
       if columns.all(column => reader.row.any(cell => is_title(cell, column))) {
         fail BadRow { line: reader.line, problem: "this row is a second header" }
       }
@@ -78,13 +61,7 @@ fn each_row(text: Str, columns: [Str], handle: fn(Int, [Str]) fails BadRow, opti
         fail csv.ParseError { line: reader.line, kind: :wrong_cell_count }
       }
 
-      // A row on one line shows that the header really is that wide.
-      if not reader.row.any(cell => cell.has('\n')) { doubtful_line = none }
       handle(reader.line, wanted.map(position => unicode.trim(reader.row[position])))
-    }
-
-    if doubtful_line is some(line) {
-      fail BadRow { line, problem: "the header has a line break in it, or a stray quote" }
     }
   } catch csv.ParseError(e) {
     fail BadRow { line: e.line, problem: e.kind.message().text() }

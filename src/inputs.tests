@@ -234,26 +234,26 @@ test "any cell with a line break anywhere in it is refused, even in a header or 
   expect each_row(file, ["a", "b"], (_, _) => {}) fails BadRow { line: row + 1, problem }
 }
 
-test "a line break is harmless at the edge of a name, a note or a title" {
-  log = parse_log("time,badge,door,note\n08:00:00,\"V1\n\",Lab,\"\na b\"\n08:00:01,V2,Lab,")
-  expect log.map(entry => (entry.badge, entry.line)) == [("V1", 2), ("V2", 5)]
+test "a line break at the edge of a name, a note or a title is refused" {
+  row = each("08:00:00,\"V1\n\",Lab,", "08:00:00,V1,Lab,\"\na b\"")
+  expect parse_log("time,badge,door,note\n{row}\n08:00:01,V2,Lab,") fails BadRow { line: 2, .. }
 
-  header =
-    each("\"visitor\n\",escort,firm", "visitor,\"escort\r\n\",firm", "visitor,escort,\"\nfirm\"")
-  expect parse_pairings("{header}\nV1,E1,Acme")
-    == [Pairing { visitor: "V1", escort: "E1", line: 3 }]
+  header = each(
+    "\"visitor\n\",escort,firm",
+    "visitor,\"escort\r\n\",firm",
+    "visitor,escort,\"\nfirm\"",
+    "visitor,escort,\"firm\n\"",
+  )
+  expect parse_pairings(header + each("", "\nV1,E1,Acme")) fails BadRow { line: 1, .. }
 }
 
 test "a header can't swallow a row by quotes around its line's end" {
   rest = each("", "V2,E2,\"\nV3\",E3,Acme\n")
   expect parse_pairings("visitor,escort,\"\nV1\",E1,Acme\n{rest}") fails BadRow {
     line: 1,
-    problem: "the header has a line break in it, or a stray quote",
+    problem: "cell 3 has a line break in it, or a stray quote",
   }
 }
-
-// These headers have no room for a row after the break, or aren't complete without what follows it.
-expect parse_pairings(each("visitor,escort,\"firm\n\"", "\"visitor\n\",escort")).is_empty()
 
 test "a line break inside an unused cell is refused, in each file" {
   note = each("\"a\nb\"", "\"a\r\nb\"", "\"a, b\n\"")

@@ -137,9 +137,9 @@ test "a day with no reads" with scenarios {
 
 test "a name can't forge a row or send the terminal an escape" with scenarios {
   with_sample(() => {
-    write_file("log", "time,badge,door\n08:00:00,V1,\"a\rb\u{1b}[2J\"\n")
+    write_file("log", "time,badge,door\n08:00:00,V1,\"a\u{b}b\u{1b}[2J\"\n")
     expect run_command(command).stdout.contains("a\u{fffd}b\u{fffd}[2J")
-    write_file("log", "time,badge,door\n08:00:00,V1,\"a\nb\u{1b}[2J\"\n")
+    write_file("log", "time,badge,door\n08:00:00,V1,\"a{each("\n", "\r")}b\u{1b}[2J\"\n")
     expect run_command(command)
       == refusal(1, "log: line 2: the door has a line break in it, or a stray quote")
   })
@@ -1101,7 +1101,7 @@ test "a visitor with no read gets a heading, and any badge gets a safe name" wit
 
 test "a badge in a sheet's heading can't send the terminal an escape" with scenarios {
   with_sample(() => {
-    write_file("pairings", "visitor,escort\n\"a\rb\u{1b}[2J\",E1\n")
+    write_file("pairings", "visitor,escort\n\"a\u{b}b\u{1b}[2J\",E1\n")
     expect run_command(with_sheets).stdout
       .ends_with("\nSheet 1: a\u{fffd}b\u{fffd}[2J, 0 unescorted of 0, picture 1-a_b__2J.ppm\n")
   })
