@@ -1752,3 +1752,43 @@ test "a line break at a cell's edge is refused, and nothing is saved" with scena
     refusal(1, "log: line 3: the badge {has_break}"),
   )
 }
+
+const blue_ink: [u8; 3] = [0x12, 0x57, 0xc9]
+const green_ink: [u8; 3] = [0x0f, 0x7d, 0x35]
+
+// Runs a day of V-1, who's blue, and V-2, who's green, on a white plan of 1000 by 700.
+fn draw_day(doors: Str, reads: Str) -> Picture {
+  write_day("time,badge,door\n{reads}", "visitor,escort\nV-1,E-7\nV-2,E-7\n")
+  write_file("plan", white_plan(1000, 700))
+  write_file("doors", "door,x,y\n{doors}")
+  expect run_command("{inputs_named} --seconds 30").exit_code == 0
+  saved_map()
+}
+
+test "of two readers a pixel apart, the red one has its own visitor's color around it"
+    with scenarios {
+  with_sample(() => {
+    map = draw_day(
+      "Lab in,500,300\nLab out,501,300\n",
+      "09:00:00,V-1,Lab in\n09:10:00,V-2,Lab out\n09:10:01,E-7,Lab out\n",
+    )
+    blue = read_map.find_ink(map, vec2(500, 300), 30, blue_ink)
+    green = read_map.find_ink(map, vec2(500, 300), 30, green_ink)
+    expect blue.size > 200 and blue.all(pixel => pixel.x <= 500)
+    expect green.size > 200 and green.all(pixel => pixel.x >= 501)
+    for step in 0..=16 {
+      expect is_red(map.pixel(500 - step, 300)) and map.pixel(501 + step, 300) == paper
+    }
+  })
+}
+
+test "a circle that the plan's edge cuts in half shows both of its visitors" with scenarios {
+  with_sample(() => {
+    map = draw_day("Lab,0,300\n", "09:00:00,V-1,Lab\n09:10:00,V-2,Lab\n09:10:01,E-7,Lab\n")
+    for ink in [blue_ink, green_ink] {
+      expect read_map.find_ink(map, vec2(0, 300), 30, ink).size > 100
+    }
+
+    expect is_red(map.pixel(0, 300)) and is_red(map.pixel(16, 300))
+  })
+}

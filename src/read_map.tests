@@ -91,6 +91,18 @@ pub fn scan<T: Owned>(map: Picture, center: Vec2, reach: Int, look: fn(Int, Int)
   found
 }
 
+// Whether a pixel would be taken for this ink, though it may be on a shape's smooth edge.
+pub fn is_like(pixel: [u8; 3], ink: [u8; 3]) -> Bool {
+  [0, 1, 2].all(channel => (Int(pixel[channel]) - ink[channel]).abs() <= 40)
+}
+
+// The pixels that have this ink, up to `reach` to each side of the center.
+pub fn find_ink(map: Picture, center: Vec2, reach: Int, ink: [u8; 3]) -> List<Vec2> {
+  scan(map, center, reach, (x, y) => {
+    if is_like(map.pixel(x, y), ink) { some(vec2(F32(x), F32(y))) } else { none }
+  })
+}
+
 // Some ink in a corridor: how many pixels on from the first door, and to either side of the middle.
 pub data Speck { along: F32, aside: F32, amount: F32 }
 
