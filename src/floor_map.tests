@@ -56,18 +56,20 @@ fn Sheet.point(self, spot: Spot) -> Point {
 data Visit { visitor: Text, ink: Ink, point: Point, is_red: Bool = false }
 
 // Draws these reads on a white plan. They're all at one time, so nothing fades.
-fn Sheet.draw(self, visits: [Visit]) -> Picture {
+fn draw_visits(width: picture.Side, height: picture.Side, visits: [Visit]) -> Picture {
   positions = Map.of(visits, visit => ("{visit.point}", some(visit.point)))
   crossings = visits.map(visit => Crossing {
     entry: BadgeRead { time: 0, badge: visit.visitor, door: "{visit.point}" },
     is_escorted: not visit.is_red,
   })
 
-  plan = Picture(@width, @height, List.filled(@width * @height * 3, u8(255)))
+  plan = Picture(width, height, List.filled(width * height * 3, u8(255)))
   site = Doors { positions, plan_width: plan.width, plan_height: plan.height }
   inks = Map.of(visits, visit => (visit.visitor, visit.ink))
   draw(plan, crossings, site, inks, Day { start: 0, end: 0 })
 }
+
+fn Sheet.draw(self, visits: [Visit]) -> Picture { draw_visits(@width, @height, visits) }
 
 fn samples_of(ink: Ink) -> [u8; 3] {
   [_, red, green, blue] = ink.hex.be_bytes()
@@ -288,5 +290,140 @@ test "no number of walks over a door hides its red" {
   for offset in -2..=2 {
     expect map.pixel(800 + offset, 500) == [234, 38, 38]
       and map.pixel(800, 500 + offset) == [234, 38, 38]
+  }
+}
+
+table Paper | width: picture.Side | height: picture.Side {
+  least     | 100                 | 100
+  narrow    | 600                 | 270
+  middling  | 400                 | 400
+  ticket    | 1000                | 700
+}
+
+fn Paper.draw(self, visits: [Visit]) -> Picture { draw_visits(@width, @height, visits) }
+fn Paper.radius(self) -> Int { max(min(@width, @height) / 32, 8) }
+
+// Where a door is, across the plan or down it. It's measured from an edge, in quarters of a radius.
+type Inset = Int where 0 <= it <= 5
+type Place = middle | from_start(Inset) | from_end(Inset)
+
+fn Paper.point(self, across: Place, down: Place) -> Point {
+  [x, y] = [(across, @width), (down, @height)].map(((place, size)) => match place {
+    :middle => size / 2
+    :from_start(inset) => inset * @radius() / 4
+    :from_end(inset) => size - 1 - inset * @radius() / 4
+  }) else panic("a point has two coordinates")
+
+  Point { x, y }
+}
+
+type Crowd = Int where 1 <= it <= 4
+
+// A read at this door by the owner of each ink.
+fn crowd_at(point: Point, inks: [Ink], is_red: Bool) -> List<Visit> {
+  inks.map(ink => Visit { visitor: ink.name, ink, point, is_red })
+}
+
+// A color is plain if it has a patch, which is larger in a larger circle.
+fn Paper.is_plain(self, pixels: [Vec2]) -> Bool {
+  pixels.size >= max(@radius() * @radius() / 20, 8)
+}
+
+fn Paper.find_ink(self, map: Picture, door: Point, ink: Ink) -> List<Vec2> {
+  read_map.find_ink(map, door.center(), @radius() * 5 / 4 + 1, samples_of(ink))
+}
+
+fn is_red_at(map: Picture, point: Point) -> Bool {
+  read_map.is_like(map.pixel(point.x, point.y), [234, 38, 38])
+}
+
+test "a lone door shows the color of each of four visitors, even at an edge or a corner" {
+  (paper, visitors) = (each(Paper.least, :middling, :ticket), each(1..=4))
+  for across in [Place.middle, :from_start(0), :from_start(3), :from_end(0), :from_end(2)] {
+    for down in [Place.from_start(0), :from_start(3), :from_end(0)] {
+      (door, is_red) = (paper.point(across, down), visitors % 2 == 0)
+      map = paper.draw(crowd_at(door, Ink.all[..visitors], is_red))
+      expect Ink.all[..visitors].all(ink => paper.is_plain(paper.find_ink(map, door, ink)))
+      expect is_red_at(map, door) == is_red
+    }
+  }
+}
+
+// How far a second door is from the first, one way.
+type Gap = Int where -30 <= it <= 30
+
+data Neighbors { right: Gap, down: Gap, crowds: [Crowd; 2], are_red: [Bool; 2] }
+
+fn Neighbors.inks(self, door: Int) -> List<Ink> { copy Ink.all[4 * door..][..@crowds[door]] }
+
+// Draws the two doors' reads, and then the `others`.
+fn Neighbors.draw(self, paper: Paper, doors: [Point; 2], others: [Visit] = []) -> Picture {
+  reads = [0, 1].flat_map(at => crowd_at(doors[at], @inks(at), @are_red[at]))
+  map = paper.draw(reads + others)
+  for at, door in doors { expect is_red_at(map, door) == @are_red[at] }
+  map
+}
+
+// The first door's last `walkers` visitors go on to the second, while that has room for them.
+fn expect_own_sides(paper: Paper, pair: Neighbors, walkers: Int) {
+  first = paper.point(:middle, :middle)
+  doors = [first, Point { x: first.x + pair.right, y: first.y + pair.down }]
+  if doors[0] == doors[1] { return }
+
+  walking = copy pair.inks(0).last_items(min(walkers, 4 - pair.crowds[1]))
+  map = pair.draw(paper, doors, crowd_at(doors[1], walking, false))
+  for at, door in doors {
+    (here, there) = (door.center(), doors[1 - at].center())
+    for ink in pair.inks(at) + if at == 1 { walking } else { [] } {
+      found = paper.find_ink(map, door, ink)
+      own = found.filter(pixel => (pixel - here).length() < (pixel - there).length())
+      expect paper.is_plain(own) and (own == found or walking.has(ink))
+    }
+  }
+}
+
+test "two doors each show their visitors' colors on their own side, however close they are" (
+  paper: Paper,
+  pair: Neighbors,
+  walkers: Crowd?,
+) {
+  expect_own_sides(paper, pair, walkers else 0)
+}
+
+test "two readers side by side show four visitors each" {
+  (right, down) = each((1, 0), (0, -1), (-1, 1), (2, 1), (-5, 3), (14, 0))
+  pair = Neighbors { right, down, crowds: [4, 4], are_red: [true, each(false, true)] }
+  expect_own_sides(each(Paper.least, :ticket), pair, 0)
+}
+
+test "walks that are drawn over two close circles don't hide anyone's color" {
+  (right, down) = each((17, 0), (12, 12), (-14, 16), (0, 25))
+  pair = Neighbors { right, down, crowds: [4, 1], are_red: [true, false] }
+  expect_own_sides(each(Paper.least, :ticket), pair, 3)
+}
+
+test "walks that are drawn over a circle in the corner don't hide a visitor who stayed there" {
+  (corner, (x, y)) = (Point { x: 0, y: 0 }, each((17, 0), (15, 15), (4, 22)))
+  stayer = Ink.all[each(0..4)]
+  walks = crowd_at(Point { x, y }, Ink.all[..4].filter(ink => ink != stayer), false)
+  map = Paper.least.draw(crowd_at(corner, Ink.all[..4], true) + walks)
+  expect Paper.least.is_plain(Paper.least.find_ink(map, corner, stayer))
+}
+
+// The outer door may have no side of its own inside the plan.
+test "two doors at the plan's edge both show their visitors' colors" (
+  paper: Paper,
+  place: Place,
+  is_upright: Bool,
+  pair: Neighbors,
+) {
+  first = if is_upright { paper.point(place, :middle) } else { paper.point(:middle, place) }
+  x = (first.x + pair.right).clamp(0, paper.width - 1)
+  doors = [first, Point { x, y: (first.y + pair.down).clamp(0, paper.height - 1) }]
+  if doors[0] == doors[1] { return }
+
+  map = pair.draw(paper, doors)
+  for at, door in doors {
+    for ink in pair.inks(at) { expect paper.is_plain(paper.find_ink(map, door, ink)) }
   }
 }
