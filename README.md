@@ -35,6 +35,12 @@ crossings was unescorted. For a picture and an itinerary of each visitor, add `-
 Crowded circles shrink, so that a walk between doors at least 30 pixels apart has its line and
 arrowhead. **Doors closer than 30 pixels may have no line between them.**
 
+**On a plan of at least 100 by 100, a circle plainly shows the colors of up to four visitors.** That
+holds for a lone door anywhere, even at an edge or a corner. It holds for two doors however close, and
+each has its colors on its own side. At an edge, those two have less room, so the outer one's colors
+may reach past halfway. **Colors may be thin or hidden where three or more circles overlap, where two
+overlap in a corner, or where a door has more than four visitors.**
+
 | Option | What it takes |
 |-|-|
 | `--log` | CSV with the columns `time`, `badge` and `door`, in any order of rows. Times look like `08:15:00`, `2027-01-07 08:15:00` or `2027-01-07T08:15:00+01:00`, the same way in every row. A log that runs past midnight needs dates, and one that spans a clock change needs offsets. **Leave denied swipes out of the export.** Every row is taken for a read, so an escort's denied swipe would clear a visitor. |
@@ -189,6 +195,8 @@ Only tested:
 - Crowded doors, on plans of four sizes. Circles 30 pixels apart mustn't touch, and a door with no
   other within an eighth of the plan's shorter side keeps its size. A short walk's line and arrowhead
   are read back with two other doors anywhere around it, or with up to eight walks crossing it.
+- Circles' colors. Each of up to four must have a patch of pixels: at a lone door along the edges and
+  in the corners, and at two doors up to 30 pixels apart, in mid-plan or at an edge.
 - The numbers. They're read back from sheets of any shade of gray, with up to 20 doors anywhere that
   are 30 pixels apart, with 99 packed against the edges, and with two that are closer. In any crowd of
   doors at least 3 pixels apart, a door's middle has red exactly if it had an incident.

@@ -6,6 +6,7 @@ import ./doors { Doors }
 import ./escort { BadgeRead, Crossing, Time }
 import ./labels { Label }
 import ./lanes { Lane }
+import ./outlines { Outline }
 import ./palette { Ink }
 import ./periods { Period }
 import ./picture { Picture }
@@ -90,13 +91,19 @@ fn clear_doors(marks: [Mark]) -> List<Vec2> {
   marks.filter(mark => not mark.is_red).map(mark => mark.point.center())
 }
 
-fn draw_marks(edit image: Picture, marks: [Mark], inks: Map<Text, Ink>, radii: Radii) {
-  for mark in marks {
-    (center, style) = (mark.point.center(), Style.of(radii[mark.point]))
-    colors = mark.visitors.map(visitor => color_of(visitor, inks))
-    shapes.ring(edit image, center, style.radius, style.line_width + 2 * casing, [white])
-    shapes.ring(edit image, center, style.radius, style.line_width, colors)
-  }
+fn draw_marks(
+  edit image: Picture,
+  marks: [Mark],
+  inks: Map<Text, Ink>,
+  radii: Radii,
+) -> List<Outline> {
+  rings = marks.map(mark => {
+    Outline(mark.point, mark.visitors.map(visitor => color_of(visitor, inks)), radii, image)
+  })
+
+  // The white edges go first, so that none of them rubs out a neighbor's colors.
+  for ring in rings { ring.draw_casing(edit image) }
+  for ring in rings { ring.draw(edit image) }
 
   // Red goes on last, so that a neighboring door's circle can't hide it. It stops halfway to a
   // door with no incident, which would otherwise look red too.
@@ -107,22 +114,40 @@ fn draw_marks(edit image: Picture, marks: [Mark], inks: Map<Text, Ink>, radii: R
       shapes.disc(edit image, mark.point.center(), inner_radius, alarm, clear)
     }
   }
+
+  rings
 }
 
 fn may_paint(lane: Lane, point: Vec2) -> Bool {
   shapes.distance_to_line(point, lane.start, lane.end) < arrowheads.reach * lane.width + 2 * casing
 }
 
-// Where circles cover the whole of a line, it's drawn again over them. Then so is the middle of
-// each red door that it may have crossed, since no number of walks may hide an incident.
-fn raise_buried(edit image: Picture, all: [Lane], marks: [Mark], inks: Map<Text, Ink>, day: Day) {
+// Where circles cover the whole of a line, it's drawn again over them. Then so is each outline that
+// has lost a color by that, and the middle of each red door that either may have crossed, since no
+// number of walks may hide an incident.
+fn raise_buried(
+  edit image: Picture,
+  all: [Lane],
+  marks: [Mark],
+  rings: [Outline],
+  inks: Map<Text, Ink>,
+  day: Day,
+) {
   buried = all.filter(lane => lane.arrow.is_buried)
+  looks = rings.map(ring => ring.look(image))
   draw_trails(edit image, buried, inks, day)
+
+  var spoiled = List<Outline>()
+  for at, ring in rings {
+    if ring.has_lost_a_color(looks[at], image) { spoiled.push(ring) }
+  }
+
+  for ring in spoiled { ring.draw(edit image) }
 
   clear = clear_doors(marks)
   for mark in marks.filter(mark => mark.is_red) {
     center = mark.point.center()
-    if buried.any(lane => may_paint(lane, center)) {
+    if buried.any(lane => may_paint(lane, center)) or spoiled.any(ring => ring.may_paint(center)) {
       shapes.disc(edit image, center, core_radius, solid_alarm.opaque(), clear)
     }
   }
@@ -198,8 +223,8 @@ pub fn draw(
   }
 
   draw_trails(edit plan, laid_out, inks, day)
-  draw_marks(edit plan, marks, inks, radii)
-  raise_buried(edit plan, laid_out, marks, inks, day)
+  rings = draw_marks(edit plan, marks, inks, radii)
+  raise_buried(edit plan, laid_out, marks, rings, inks, day)
   if is_numbered {
     draw_labels(edit plan, labels.place(marks, radii, laid_out, plan), inks)
   }

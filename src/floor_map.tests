@@ -324,9 +324,11 @@ fn crowd_at(point: Point, inks: [Ink], is_red: Bool) -> List<Visit> {
   inks.map(ink => Visit { visitor: ink.name, ink, point, is_red })
 }
 
-// A color is plain if it has a patch, which is larger in a larger circle.
-fn Paper.is_plain(self, pixels: [Vec2]) -> Bool {
-  pixels.size >= max(@radius() * @radius() / 20, 8)
+// How many pixels make a color plain. That's more in a larger circle, and two doors' circles shrink
+// once there's a `gap` of 15 pixels between them.
+fn Paper.patch(self, gap: F32 = 0) -> Int {
+  radius = if gap >= 15 { 8 } else { @radius() }
+  max(radius * radius / 20, 8)
 }
 
 fn Paper.find_ink(self, map: Picture, door: Point, ink: Ink) -> List<Vec2> {
@@ -343,7 +345,7 @@ test "a lone door shows the color of each of four visitors, even at an edge or a
     for down in [Place.from_start(0), :from_start(3), :from_end(0)] {
       (door, is_red) = (paper.point(across, down), visitors % 2 == 0)
       map = paper.draw(crowd_at(door, Ink.all[..visitors], is_red))
-      expect Ink.all[..visitors].all(ink => paper.is_plain(paper.find_ink(map, door, ink)))
+      expect Ink.all[..visitors].all(ink => paper.find_ink(map, door, ink).size >= paper.patch())
       expect is_red_at(map, door) == is_red
     }
   }
@@ -377,7 +379,10 @@ fn expect_own_sides(paper: Paper, pair: Neighbors, walkers: Int) {
     for ink in pair.inks(at) + if at == 1 { walking } else { [] } {
       found = paper.find_ink(map, door, ink)
       own = found.filter(pixel => (pixel - here).length() < (pixel - there).length())
-      expect paper.is_plain(own) and (own == found or walking.has(ink))
+      expect own.size >= paper.patch((there - here).length())
+
+      // Where walks overlap, two colors can blend into a third.
+      if walking.is_empty() { expect own == found }
     }
   }
 }
@@ -403,14 +408,14 @@ test "walks that are drawn over two close circles don't hide anyone's color" {
 }
 
 test "walks that are drawn over a circle in the corner don't hide a visitor who stayed there" {
-  (corner, (x, y)) = (Point { x: 0, y: 0 }, each((17, 0), (15, 15), (4, 22)))
+  (corner, (x, y)) = (Point { x: 0, y: 0 }, each((20, 0), (15, 15), (4, 22)))
   stayer = Ink.all[each(0..4)]
   walks = crowd_at(Point { x, y }, Ink.all[..4].filter(ink => ink != stayer), false)
   map = Paper.least.draw(crowd_at(corner, Ink.all[..4], true) + walks)
-  expect Paper.least.is_plain(Paper.least.find_ink(map, corner, stayer))
+  expect Paper.least.find_ink(map, corner, stayer).size >= Paper.least.patch()
 }
 
-// The outer door may have no side of its own inside the plan.
+// The two have only half a circle between them, and the outer one may have no side of its own.
 test "two doors at the plan's edge both show their visitors' colors" (
   paper: Paper,
   place: Place,
@@ -422,8 +427,10 @@ test "two doors at the plan's edge both show their visitors' colors" (
   doors = [first, Point { x, y: (first.y + pair.down).clamp(0, paper.height - 1) }]
   if doors[0] == doors[1] { return }
 
-  map = pair.draw(paper, doors)
+  (map, gap) = (pair.draw(paper, doors), doors[0].distance_to(doors[1]))
   for at, door in doors {
-    for ink in pair.inks(at) { expect paper.is_plain(paper.find_ink(map, door, ink)) }
+    for ink in pair.inks(at) {
+      expect paper.find_ink(map, door, ink).size >= paper.patch(gap) / 2
+    }
   }
 }

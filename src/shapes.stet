@@ -2,6 +2,7 @@
 // outside the picture is cut off.
 import math { tau }
 import shading { Rgb, Rgba, Vec2, abs, saturate, vec2 }
+import ./bundles { Axis }
 import ./picture { Picture }
 
 // How much of a pixel a shape covers, if the pixel's center is this far outside the shape's edge.
@@ -35,13 +36,23 @@ pub fn disc(edit image: Picture, center: Vec2, radius: F32, paint: Rgba, neighbo
 }
 
 // A circle's outline, which is shared among the colors in equal arcs, clockwise from the top.
-pub fn ring(edit image: Picture, center: Vec2, radius: F32, width: F32, colors: [Rgb]) {
+// What's ahead of the `border`'s origin is left out.
+pub fn ring(
+  edit image: Picture,
+  center: Vec2,
+  radius: F32,
+  width: F32,
+  colors: [Rgb],
+  border: Axis? = none,
+) {
   require colors.size > 0
 
   paint_around(edit image, center, radius + width / 2, offset => {
     turn = shading.fract(offset.x.atan2(-offset.y) / F32(tau))
     arc = (turn * F32(colors.size)).floor().to_int_clamped(0, colors.size - 1)
-    colors[arc].with_alpha(coverage(abs(offset.length() - radius) - width / 2))
+    var distance = abs(offset.length() - radius) - width / 2
+    if border is some(axis) { distance = max(distance, axis.along(center + offset)) }
+    colors[arc].with_alpha(coverage(distance))
   })
 }
 
