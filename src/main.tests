@@ -1792,3 +1792,19 @@ test "a circle that the plan's edge cuts in half shows both of its visitors" wit
     expect is_red(map.pixel(0, 300)) and is_red(map.pixel(16, 300))
   })
 }
+
+test "a walk beside a corridor isn't covered by four walks along it" with scenarios {
+  with_sample(() => {
+    map = draw_day(
+      "West,100,300\nEast,900,300\nLab,300,311\nStore,700,311\n",
+      "08:00:00,V-2,Lab\n08:01:00,V-2,Store\n09:00:00,V-1,West\n09:05:00,V-1,East\n"
+        + "10:00:00,V-1,West\n11:00:00,V-1,East\n11:05:00,V-1,West\n",
+    )
+    green = read_map.find_ink(map, vec2(500, 311), 170, green_ink)
+    expect Set.of(green.map(pixel => pixel.x.to_int())).size == 341
+
+    // V-1's four lines are all there too.
+    corridor = Corridor { from: vec2(100, 300), to: vec2(900, 300), half_width: 40 }
+    expect corridor.stripes(map, 0.1).size == 4 and corridor.stripes(map, 0.5).size == 5
+  })
+}
