@@ -72,15 +72,17 @@ None.
 - Doors at the same pixel share a circle. Where circles overlap, the red stops halfway to a door
   with no incident, and no line is drawn between them. Each one's colors stop halfway to the nearest
   other, with a pale seam. At the plan's edge, that seam moves inward if the outer door would have less
-  than about a fifth of its circle. The red doesn't move with it.
+  than a quarter of its circle. The red doesn't move with it.
 - The colors share what can be seen of an outline equally. If that's a part of a small circle, and
-  leaves them little room, the outline is 2 pixels thicker.
+  leaves up to four of them little room, the outline is 2 pixels thicker, unless it overlaps several
+  others.
 - Walks between the same two doors, or along the same row of doors, are drawn side by side, each
   with an arrowhead. At the plan's edge, they move inward. They narrow as they multiply, and a few
   dozen blur into one band.
 - An arrowhead moves along its line to get out from under a circle. If circles cover the whole line,
   it's drawn over them, and only the middle of a red door is sure to stay red. An outline of up to
-  four colors is drawn again over such lines, if they'd leave too little of one.
+  four colors is drawn again over such lines if they'd leave too little of one, unless it overlaps
+  several others.
 - There are eight trail colors, given out in the order of the pairings, and then repeated.
 - A plan with more or fewer than 8 bits to a color is scaled to 8. A file with more than one picture
   in it is refused.

@@ -37,8 +37,8 @@ arrowhead. **Doors closer than 30 pixels may have no line between them.**
 
 **On a plan of at least 100 by 100, a circle plainly shows the colors of up to four visitors.** That
 holds for a lone door anywhere, even at an edge or a corner. It holds for two doors however close, and
-each has its colors on its own side. At an edge, those two have less room, so the outer one's colors
-may reach past halfway. **Colors may be thin or hidden where three or more circles overlap, where two
+each has its colors on its own side. At an edge, those two have less room, so their colors are smaller,
+and the outer one's may reach past halfway. **Colors may be thin or hidden where three or more circles overlap, where two
 overlap in a corner, or where a door has more than four visitors.**
 
 | Option | What it takes |

@@ -430,7 +430,14 @@ test "two doors at the plan's edge both show their visitors' colors" (
   (map, gap) = (pair.draw(paper, doors), doors[0].distance_to(doors[1]))
   for at, door in doors {
     for ink in pair.inks(at) {
-      expect paper.find_ink(map, door, ink).size >= paper.patch(gap) / 2
+      expect 3 * paper.find_ink(map, door, ink).size >= paper.patch(gap)
     }
   }
+}
+
+test "at the plan's edge, the outer door's colors keep out from under the inner door's red" {
+  pair = Neighbors { right: 9, down: 1, crowds: [1, 4], are_red: [true, false] }
+  doors = [Point { x: 989, y: 350 }, Point { x: 998, y: 351 }]
+  map = pair.draw(:ticket, doors)
+  for ink in pair.inks(1) { expect Paper.ticket.find_ink(map, doors[1], ink).size >= 12 }
 }

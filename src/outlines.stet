@@ -16,8 +16,11 @@ const directions: List<Vec2> = List.filled_by(arc_count, arc => {
   vec2(angle.sin(), -angle.cos())
 })
 
-// The fewest arcs that four colors can share. That's about what a door in a corner has.
-const min_arcs = 56
+// How many colors a circle has to show plainly.
+const max_colors = 4
+
+// The fewest arcs that so many colors can share. That's what a door in a corner has.
+const min_arcs = arc_count / 4
 
 // What each of four colors has of the smallest whole circle, in square pixels, and how little of
 // that the lines across it may leave.
@@ -27,8 +30,15 @@ const min_area: F32 = 15
 // The space that's left on each side of the border between two doors' colors, in pixels.
 const seam: F32 = 0.5
 
-// A circle's colors stop at the origin of its `border`, which points to its neighbor.
-data Circle { center: Vec2, radius: F32, border: Axis? = none }
+// A circle's colors stop at the origin of the `axis`, which points to its neighbor. Before that,
+// they may already be under the neighbor's red.
+data Border { axis: Axis, neighbor: Vec2, red_radius: F32 }
+
+fn Border.hides(self, point: Vec2) -> Bool {
+  @axis.along(point) > 0 or (point - @neighbor).length() < @red_radius + casing
+}
+
+data Circle { center: Vec2, radius: F32, border: Border? = none }
 
 fn Circle.point(self, arc: Int) -> Vec2 { @center + directions[arc] * @radius }
 
@@ -41,7 +51,7 @@ fn Circle.is_open(self, arc: Int, plan: Picture) -> Bool {
   point = @point(arc)
   0 <= point.x <= F32(plan.width - 1)
     and 0 <= point.y <= F32(plan.height - 1)
-    and not (@border is some(border) and border.along(point) > 0)
+    and not (@border is some(border) and border.hides(point))
 }
 
 // The arcs that can be seen, clockwise from one that can't, or else from the top.
@@ -55,7 +65,11 @@ fn Circle.open_arcs(self, plan: Picture) -> List<Int> {
 fn Circle.facing(self, other: Circle, shift: F32) -> Circle {
   ahead = (other.center - @center).normalize_or_zero()
   origin = (@center + other.center) / 2 + ahead * (shift - seam)
-  Circle { ..self, border: Axis { origin, ahead } }
+  red_radius = Style.of(other.radius).inner_radius()
+  Circle {
+    ..self,
+    border: Border { axis: Axis { origin, ahead }, neighbor: other.center, red_radius },
+  }
 }
 
 // Two circles are parted halfway, as their red is. At the plan's edge, that can leave the outer one
@@ -75,32 +89,48 @@ fn Circle.parted_from(self, other: Circle, plan: Picture) -> Circle {
   @facing(other, best)
 }
 
-// A circle only gives way to its nearest neighbor, so that no crowd can leave it with nothing.
-fn circle_at(door: Point, radii: Radii, plan: Picture) -> Circle {
-  circle = Circle { center: door.center(), radius: radii[door] }
-  reach = Style.of(circle.radius).outer_radius()
-  overlapping = radii.filter_map((other, radius) => {
+// The other circles that a door's overlaps.
+fn overlapping(door: Point, radii: Radii) -> List<Circle> {
+  reach = Style.of(radii[door]).outer_radius()
+  radii.filter_map((other, radius) => {
     is_near = door.distance_to(other) < reach + Style.of(radius).outer_radius()
     if is_near and other != door { some(Circle { center: other.center(), radius }) } else { none }
   })
-
-  nearest = overlapping.min_by(other => (other.center - circle.center).length()) else return circle
-  circle.parted_from(nearest, plan)
 }
 
-// The `colors` share the `open` arcs equally, in order.
-pub type Outline { circle: Circle, width: F32, colors: List<Rgb>, open: List<Int> }
+// The `colors` share the `open` arcs equally, in order. An outline that `must_show` them all may
+// cover more of the walks to do so. In a crowd, that would leave nothing of the walks.
+pub type Outline {
+  pub readonly door: Point,
+  pub readonly is_thick: Bool,
+  circle: Circle,
+  colors: List<Rgb>,
+  open: List<Int>,
+  must_show: Bool,
+}
 
 pub fn Outline.new(door: Point, take colors: List<Rgb>, radii: Radii, plan: Picture) -> Outline {
-  circle = circle_at(door, radii, plan)
-  open = circle.open_arcs(plan)
+  // A circle only gives way to its nearest neighbor, so that no crowd can leave it with nothing.
+  var circle = Circle { center: door.center(), radius: radii[door] }
+  neighbors = overlapping(door, radii)
+  if neighbors.min_by(other => (other.center - circle.center).length()) is some(nearest) {
+    circle = circle.parted_from(nearest, plan)
+  }
 
   // Where several colors have to share a part of a small circle, it's thicker to make up for that.
-  width = Style.of(circle.radius).line_width
-  share = circle.area(open.size, width) / F32(colors.size)
-  is_cramped = open.size < arc_count and colors.size > 1 and share < plain_area
-  Outline { circle, width: if is_cramped { width + 2 * casing } else { width }, colors, open }
+  open = circle.open_arcs(plan)
+  must_show = neighbors.size <= 1 and colors.size <= max_colors
+  share = circle.area(open.size, Style.of(circle.radius).line_width) / F32(colors.size)
+  is_thick = must_show and open.size < arc_count and colors.size > 1 and share < plain_area
+  Outline { door, is_thick, circle, colors, open, must_show }
 }
+
+pub fn Outline.style(self) -> Style {
+  usual = Style.of(@circle.radius)
+  if @is_thick { Style { ..usual, line_width: usual.line_width + 2 * casing } } else { usual }
+}
+
+fn Outline.width(self) -> F32 { @style().line_width }
 
 // How many arcs it is from one to the other, the shorter way around.
 fn arcs_between(one: Int, other: Int) -> Int {
@@ -117,11 +147,18 @@ fn Outline.arc_colors(self) -> List<Rgb> {
 }
 
 pub fn Outline.draw_casing(self, edit image: Picture) {
-  shapes.ring(edit image, @circle.center, @circle.radius, @width + 2 * casing, [white])
+  shapes.ring(edit image, @circle.center, @circle.radius, @width() + 2 * casing, [white])
 }
 
 pub fn Outline.draw(self, edit image: Picture) {
-  shapes.ring(edit image, @circle.center, @circle.radius, @width, @arc_colors(), @circle.border)
+  shapes.ring(
+    edit image,
+    @circle.center,
+    @circle.radius,
+    @width(),
+    @arc_colors(),
+    @circle.border?.axis,
+  )
 }
 
 // What the picture has in the middle of each open arc.
@@ -134,19 +171,18 @@ pub fn Outline.look(self, image: Picture) -> List<[u8; 3]> {
   })
 }
 
-// Whether too little is left of a color, after what's been drawn since an `earlier` look. With more
-// than four colors, any line across the circle could do that.
+// Whether too little is left of a color, after what's been drawn since an `earlier` look.
 pub fn Outline.has_lost_a_color(self, earlier: [[u8; 3]], image: Picture) -> Bool {
   now = @look(image)
-  if @colors.size > 4 or now == earlier { return false }
+  if not @must_show or now == earlier { return false }
   var kept = List.filled(@colors.size, 0)
   for at, pixel in now {
     if pixel == earlier[at] { kept[at * @colors.size / @open.size] += 1 }
   }
 
-  kept.any(arcs => @circle.area(arcs, @width) < min_area)
+  kept.any(arcs => @circle.area(arcs, @width()) < min_area)
 }
 
 pub fn Outline.may_paint(self, point: Vec2) -> Bool {
-  ((point - @circle.center).length() - @circle.radius).abs() < @width
+  ((point - @circle.center).length() - @circle.radius).abs() < @width()
 }
