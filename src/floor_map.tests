@@ -441,3 +441,108 @@ test "at the plan's edge, the outer door's colors keep out from under the inner 
   map = pair.draw(:ticket, doors)
   for ink in pair.inks(1) { expect Paper.ticket.find_ink(map, doors[1], ink).size >= 12 }
 }
+
+// Each walk is by a visitor of its own, and the `bystanders` only read a door. Every walk of 30
+// pixels or more has to be in its own color for this much of the way between its two circles.
+fn Paper.expect_to_follow(
+  self,
+  walks: [(Point, Point)],
+  share: F32,
+  is_red: Bool,
+  bystanders: [Point] = [],
+) {
+  var visits = bystanders.map(point => Visit { visitor: "{point}", ink: :brown, point, is_red })
+  for at, (from, to) in walks {
+    visits.append([from, to].flat_map(point => crowd_at(point, [Ink.all[at]], is_red)))
+  }
+
+  map = @draw(visits)
+  for visit in visits { expect is_red_at(map, visit.point) == is_red }
+
+  radii = circles.fit(visits.map(visit => visit.point), max(F32(min(@width, @height)) / 32, 8))
+  for at, (from, to) in walks {
+    length = from.distance_to(to)
+    if length < 30 { continue }
+    corridor = Corridor { from: from.center(), to: to.center(), half_width: 2 * @radius() }
+    (first, last) = ((1.1 * radii[from] + 1) / length, 1 - (1.1 * radii[to] + 1) / length)
+    places = List.filled_by(60, step => first + (last - first) * (F32(step) + 0.5) / 60)
+    seen = places.count(along => corridor.has_ink(map, along, samples_of(Ink.all[at])))
+    expect F32(seen) / 60 >= share
+  }
+}
+
+fn point(x: Int, y: Int) -> Point { Point { x, y } }
+
+test "a walk beside four others shows all the way, in whichever row it is and whoever came first" {
+  (west, east, row) = (point(20, 200), point(380, 200), each(186..=214))
+  beside = [(point(100, row), point(300, row))]
+  along = [(west, east), (east, west), (west, east), (east, west)]
+  Paper.middling.expect_to_follow(each(beside[..] + along, along[..] + beside), 0.75, false)
+}
+
+test "five walks between two doors on the plan's edge each show, however short they are" {
+  (from, to) = (point(5, 0), point(5 + each(30, 45, 90), each(0, 1, 4)))
+  Paper.least.expect_to_follow(
+    [(from, to), (to, from), (from, to), (to, from), (from, to)],
+    0.6,
+    true,
+  )
+}
+
+test "a walk shows along a row of red doors that would cover most of it" {
+  doors = [0, 20, 48, 68, 88].map(x => point(5 + x, 50))
+  Paper.least.expect_to_follow([(doors[0], doors[4])], 0.5, true, doors)
+}
+
+type DoorNumber = Int where 0 <= it <= 7
+type Percent = Int where 0 <= it <= 100
+type Slope = Int where 0 <= it <= 3
+
+// In eighths of a radius.
+type Aside = Int where -14 <= it <= 14
+
+// Five walks among eight doors.
+data Moves { ends: [(DoorNumber, DoorNumber); 5], is_red: Bool, has_bystanders: Bool }
+
+// A line goes under the circles of the doors that it passes, so it may only show for half of the
+// way. Where those are crowded, so that they overlap and leave it no way around, it shows for less.
+fn Moves.expect_to_show(self, paper: Paper, places: [Point], is_crowded: Bool) {
+  var doors = List<Point>()
+  for place in places {
+    door = point(place.x.clamp(0, paper.width - 1), place.y.clamp(0, paper.height - 1))
+    near = doors.first_where(other => not is_crowded and other.distance_to(door) < 30)
+    doors.push(near else door)
+  }
+
+  walks = @ends.map(((from, to)) => (doors[from], doors[to]))
+  bystanders: List<Point> = if @has_bystanders { doors } else { [] }
+  paper.expect_to_follow(walks, if is_crowded { 0.2 } else { 0.5 }, @is_red, bystanders)
+}
+
+test "five walks along a corridor can each be followed, wherever its doors stand" (
+  paper: Paper,
+  start: Place,
+  slope: Slope,
+  spots: [(Percent, Aside); 8],
+  moves: Moves,
+  is_crowded: Bool,
+) {
+  doors = spots.map(((along, aside)) => {
+    x = paper.width * along / 100
+    point(x, paper.point(:middle, start).y + x * slope / 10 + aside * paper.radius() / 8)
+  })
+
+  moves.expect_to_show(paper, doors, is_crowded)
+}
+
+test "five short walks can each be followed, even at an edge or in a corner" (
+  paper: Paper,
+  place: (Place, Place),
+  spots: [(Gap, Gap); 8],
+  moves: Moves,
+  is_crowded: Bool,
+) {
+  middle = paper.point(place.0, place.1)
+  doors = spots.map(((right, down)) => point(middle.x + right, middle.y + down))
+  moves.expect_to_show(paper, doors, is_crowded)
+}

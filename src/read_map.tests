@@ -103,6 +103,23 @@ pub fn find_ink(map: Picture, center: Vec2, reach: Int, ink: [u8; 3]) -> List<Ve
   })
 }
 
+// Whether a pixel is mostly this ink, and otherwise paper, as a thin line's are.
+fn is_tint(pixel: [u8; 3], ink: [u8; 3]) -> Bool {
+  [60, 70, 80, 90, 100].any(percent => [0, 1, 2].all(channel => {
+    (255 - (255 - Int(ink[channel])) * percent / 100 - pixel[channel]).abs() <= 24
+  }))
+}
+
+// Whether this ink is anywhere across the corridor, at a fraction of the way along.
+pub fn Corridor.has_ink(self, map: Picture, along: F32, ink: [u8; 3]) -> Bool {
+  for step in -2 * @half_width..=2 * @half_width {
+    pixel = @look(map, along, F32(step) / 2)
+    if pixel != paper and is_tint(pixel, ink) { return true }
+  }
+
+  false
+}
+
 // Some ink in a corridor: how many pixels on from the first door, and to either side of the middle.
 pub data Speck { along: F32, aside: F32, amount: F32 }
 
