@@ -34,6 +34,8 @@ None.
 15. No report is printed from a log whose times have no dates and whose `date` column has two values.
 16. Within the limits that README.md gives, a circle plainly shows the color of everyone who crossed
     its door. Where two overlap, each door's colors are on its own side.
+17. With up to five walks on a plan, each one between doors at least 30 pixels apart is plain to follow
+    in its own color. Lines may cross.
 
 ## Other rules
 - A read exactly the allowed seconds away counts. Times are compared to the microsecond.
@@ -79,6 +81,10 @@ None.
 - Walks between the same two doors, or along the same row of doors, are drawn side by side, each
   with an arrowhead. At the plan's edge, they move inward. They narrow as they multiply, and a few
   dozen blur into one band.
+- With up to five walks, a line or an arrowhead that others would hide is moved, tilted or narrowed.
+  If there's no other room, the line passes beside its circle, and a short link joins the two. A line
+  that circles would cover more than half of is drawn over them. Each sheet counts its own walks, and a
+  walk between overlapping circles doesn't count, since it has no line.
 - An arrowhead moves along its line to get out from under a circle. If circles cover the whole line,
   it's drawn over them, and only the middle of a red door is sure to stay red. An outline of up to
   four colors is drawn again over such lines if they'd leave too little of one, unless it overlaps

@@ -35,6 +35,12 @@ crossings was unescorted. For a picture and an itinerary of each visitor, add `-
 Crowded circles shrink, so that a walk between doors at least 30 pixels apart has its line and
 arrowhead. **Doors closer than 30 pixels may have no line between them.**
 
+**With up to five walks on the plan, each of 30 pixels or more can be followed in its own color.** Lines
+move aside so as not to cover one another, though they may cross, and go under the circles that they
+pass. That takes room, which a plan of 100 by 100 has. Where several short walks meet among overlapping
+circles, one may show for only a part of its way. **On a busier day, lines can hide one another,** so
+look at the visitors' sheets.
+
 **On a plan of at least 100 by 100, a circle plainly shows the colors of up to four visitors.** That
 holds for a lone door anywhere, even at an edge or a corner. It holds for two doors however close, and
 each has its colors on its own side. At an edge, those two have less room, so their colors are smaller,
@@ -189,9 +195,10 @@ Only tested:
   compared with a plain model on generated days and periods. So is the period's heading.
 - The pixels. On generated days and periods, the saved picture's lines are read back and compared with
   the log: their number, order, color and fade, the direction of each corridor's outer arrowheads,
-  and each circle's colors. That covers up to eight walks between two doors. Up to five walks along
-  a row of doors, or along the plan's edge, are checked not to hide one another. On a busier day,
-  lines can, and a long walk's arrowhead can be crossed by a later line.
+  and each circle's colors. That covers up to eight walks between two doors. A long walk's arrowhead
+  can be crossed by a later line.
+- Five walks, along a corridor or in a cluster, in mid-plan or at its edges. Each must have its own color
+  for at least half of its way if all the doors are 30 pixels apart, and for a fifth in any crowd.
 - Crowded doors, on plans of four sizes. Circles 30 pixels apart mustn't touch, and a door with no
   other within an eighth of the plan's shorter side keeps its size. A short walk's line and arrowhead
   are read back with two other doors anywhere around it, or with up to eight walks crossing it.

@@ -7,7 +7,7 @@ import ./circles { Radii, Style }
 pub const reach: F32 = 2.5
 
 // A part of a line, in pixels from its start.
-data Span { start: F32, end: F32 }
+pub data Span { start: F32, end: F32 }
 
 // The parts of the line where an arrowhead would touch a circle, in the order of their starts.
 fn covered(axis: Axis, length: F32, width: F32, radii: Radii) -> List<Span> {
@@ -19,6 +19,13 @@ fn covered(axis: Axis, length: F32, width: F32, radii: Radii) -> List<Span> {
     (middle, half) = (axis.along(door.center()), (clearance * clearance - aside * aside).sqrt())
     if -half < middle < length + half {
       spans.push(Span { start: middle - half, end: middle + half })
+    }
+  }
+
+  // A line that ends beside its circle needs room there too.
+  for end in [0, length] {
+    if not spans.any(span => span.start <= end <= span.end) {
+      spans.push(Span { start: end - reach * width, end: end + reach * width })
     }
   }
 
@@ -36,13 +43,14 @@ fn gaps_between(spans: [Span]) -> List<Span> {
   gaps
 }
 
-// `at` is from 0 to 1 along the line. It's buried if circles leave no room anywhere on that line.
+// `at` is from 0 to 1 along the line. It's buried if circles leave no room for it anywhere on that
+// line, or if they hide most of the line.
 pub data Arrowhead { at: F32, is_buried: Bool = false }
 
 // Takes the clear place that's nearest to the `wanted` one, or else the one where circles overlap
-// the least. The line has to start and end on a circle.
+// the least.
 pub fn place(start: Vec2, end: Vec2, width: F32, wanted: F32, radii: Radii) -> Arrowhead {
-  axis = Axis { origin: start, ahead: (end - start).normalize_or_zero() }
+  axis = Axis.through(start, end)
   length = (end - start).length()
   gaps = gaps_between(covered(axis, length, width, radii))
   clear = gaps
@@ -50,7 +58,8 @@ pub fn place(start: Vec2, end: Vec2, width: F32, wanted: F32, radii: Radii) -> A
     .map(gap => wanted.clamp(gap.start / length, gap.end / length))
   if clear.min_by(at => (at - wanted).abs()) is some(at) { return Arrowhead { at } }
 
-  widest = gaps.max_by(gap => gap.end - gap.start) else panic("a line has a circle at each end")
+  // There's no gap if one circle covers a line that only passes beside its own.
+  widest = gaps.max_by(gap => gap.end - gap.start) else Span { start: 0, end: length }
 
   // Its barbs stay off the first circle, which has the same color.
   middle = max((widest.start + widest.end) / 2, 1.5 * width)

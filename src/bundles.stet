@@ -7,6 +7,10 @@ import ./stops { Leg }
 // A straight line across the plan. `ahead` has a length of 1.
 pub data Axis { origin: Vec2, ahead: Vec2 }
 
+pub fn Axis.through(origin: Vec2, next: Vec2) -> Axis {
+  Axis { origin, ahead: (next - origin).normalize_or_zero() }
+}
+
 pub fn Axis.across(self) -> Vec2 { vec2(-@ahead.y, @ahead.x) }
 
 // How far ahead of the origin a point is.
@@ -92,7 +96,7 @@ pub fn gather(legs: [Leg], radii: Radii) -> List<Bundle> {
 
   var bundles = List<Bundle>(), is_taken = List.filled(legs.size, false)
   while waiting.first() is some(longest) {
-    axis = Axis { origin: longest.first.center, ahead: longest.course().normalize_or_zero() }
+    axis = Axis.through(longest.first.center, longest.last.center)
     chain = chain_of(longest.at, waiting.filter_map(segment => segment.stretch_on(axis)))
     for stretch in chain { is_taken[stretch.at] = true }
     if not is_taken[longest.at] { panic("a leg lies along its own axis") }

@@ -2,6 +2,7 @@
 import shading { Rgb, Vec2, black, vec2, white }
 import ./arrowheads
 import ./circles { Radii, Style, casing, core_radius }
+import ./detours
 import ./doors { Doors }
 import ./escort { BadgeRead, Crossing, Time }
 import ./labels { Label }
@@ -12,6 +13,7 @@ import ./periods { Period }
 import ./picture { Picture }
 import ./shapes
 import ./stops { Mark }
+import ./tangles { Scene }
 
 // The plan shows through the red a little.
 const alarm = picture.color(0xe60000).with_alpha(0.85)
@@ -57,18 +59,18 @@ fn color_of(visitor: Str, inks: Map<Text, Ink>) -> Rgb {
 }
 
 fn draw_arrowhead(edit image: Picture, lane: Lane, color: Rgb, margin: F32 = 0) {
-  back = (lane.start - lane.end).normalize_or_zero() * lane.width * 2.6
-  side = vec2(-back.y, back.x) * 0.6
-  tip = lane.start.mix(lane.end, lane.arrow.at) - back / 2
-  for barb in [back + side, back - side] {
-    shapes.line(edit image, tip, tip + barb, lane.width * 0.8 + 2 * margin, color, color)
+  for barb in lane.barbs() {
+    shapes.line(edit image, barb.start, barb.end, barb.width + 2 * margin, color, color)
   }
 }
 
 fn draw_layer(edit image: Picture, all: [Lane], inks: Map<Text, Ink>, day: Day) {
   // The white edges go first, so that none of them rubs out a line beside it.
   for lane in all {
-    shapes.line(edit image, lane.start, lane.end, lane.width + 2 * casing, white, white)
+    for stroke in [lane.line()] + lane.links {
+      shapes.line(edit image, stroke.start, stroke.end, stroke.width + 2 * casing, white, white)
+    }
+
     if lane.arrow.is_buried { draw_arrowhead(edit image, lane, white, casing) }
   }
 
@@ -77,6 +79,11 @@ fn draw_layer(edit image: Picture, all: [Lane], inks: Map<Text, Ink>, day: Day) 
     first = day.faded(color, lane.leg.start.time)
     last = day.faded(color, lane.leg.end.time)
     shapes.line(edit image, lane.start, lane.end, lane.width, first, last)
+    for link in lane.links {
+      shade = if link.end == lane.start { first } else { last }
+      shapes.line(edit image, link.start, link.end, link.width, shade, shade)
+    }
+
     draw_arrowhead(edit image, lane, first.mix(last, lane.arrow.at))
   }
 }
@@ -91,16 +98,7 @@ fn clear_doors(marks: [Mark]) -> List<Vec2> {
   marks.filter(mark => not mark.is_red).map(mark => mark.point.center())
 }
 
-fn draw_marks(
-  edit image: Picture,
-  marks: [Mark],
-  inks: Map<Text, Ink>,
-  radii: Radii,
-) -> List<Outline> {
-  rings = marks.map(mark => {
-    Outline(mark.point, mark.visitors.map(visitor => color_of(visitor, inks)), radii, image)
-  })
-
+fn draw_marks(edit image: Picture, marks: [Mark], rings: [Outline], radii: Radii) {
   // The white edges go first, so that none of them rubs out a neighbor's colors.
   for ring in rings { ring.draw_casing(edit image) }
   for ring in rings { ring.draw(edit image) }
@@ -114,15 +112,15 @@ fn draw_marks(
       shapes.disc(edit image, mark.point.center(), inner_radius, alarm, clear)
     }
   }
-
-  rings
 }
 
 fn may_paint(lane: Lane, point: Vec2) -> Bool {
-  shapes.distance_to_line(point, lane.start, lane.end) < arrowheads.reach * lane.width + 2 * casing
+  reach = arrowheads.reach * lane.width + 2 * casing
+  shapes.distance_to_line(point, lane.start, lane.end) < reach
+    or lane.links.any(link => shapes.distance_to_line(point, link.start, link.end) < reach)
 }
 
-// Where circles cover the whole of a line, it's drawn again over them. Then so is each outline that
+// Where circles cover too much of a line, it's drawn again over them. Then so is each outline that
 // has lost a color by that, and the middle of each red door that either may have crossed, since no
 // number of walks may hide an incident.
 fn raise_buried(
@@ -215,7 +213,13 @@ pub fn draw(
   }
 
   plan_size = vec2(F32(plan.width), F32(plan.height))
-  laid_out = lanes.lay_out(legs, radii, style.line_width, plan_size)
+  rings = marks.map(mark => {
+    Outline(mark.point, mark.visitors.map(visitor => color_of(visitor, inks)), radii, plan)
+  })
+
+  red_doors = Set.of(marks.filter(mark => mark.is_red).map(mark => mark.point))
+  bundled = lanes.lay_out(legs, radii, style.line_width, plan_size)
+  laid_out = detours.untangle(bundled, Scene { radii, rings, red_doors, plan_size })
   prove every leg in legs {
     if leg.start.point.distance_to(leg.end.point) >= 30 {
       any lane in laid_out { lane.leg == leg }
@@ -223,7 +227,7 @@ pub fn draw(
   }
 
   draw_trails(edit plan, laid_out, inks, day)
-  rings = draw_marks(edit plan, marks, inks, radii)
+  draw_marks(edit plan, marks, rings, radii)
   raise_buried(edit plan, laid_out, marks, rings, inks, day)
   if is_numbered {
     draw_labels(edit plan, labels.place(marks, radii, laid_out, plan), inks)

@@ -1,6 +1,6 @@
 // Lays legs that run along one another side by side, as on a metro map. On one line, the last
 // visitor to walk a corridor would hide everyone before them.
-import shading { Vec2, sqrt }
+import shading { Vec2, sqrt, vec2 }
 import ./arrowheads { Arrowhead }
 import ./bundles { Axis }
 import ./circles { Radii }
@@ -22,8 +22,33 @@ const max_width: F32 = 0.25
 // A leg that's shorter than this many widths of a line could vanish under a band that crossed it.
 const short_length: F32 = 30
 
-// Where a leg is drawn. Lanes of a higher `layer` go on top.
-pub data Lane { leg: Leg, start: Vec2, end: Vec2, width: F32, layer: (F32, F32), arrow: Arrowhead }
+// Where a leg is drawn. Lanes of a higher `layer` go on top. If a line passes to the side of a
+// circle, one of its `links` joins it to that.
+pub data Lane {
+  leg: Leg,
+  start: Vec2,
+  end: Vec2,
+  width: F32,
+  layer: (F32, F32),
+  arrow: Arrowhead,
+  links: List<Stroke> = [],
+}
+
+// A straight line with round ends.
+pub data Stroke { start: Vec2, end: Vec2, width: F32 }
+
+pub fn Stroke.axis(self) -> Axis { Axis.through(@start, @end) }
+
+pub fn Lane.line(self) -> Stroke { Stroke { start: @start, end: @end, width: @width } }
+
+// The two halves of the arrowhead.
+pub fn Lane.barbs(self) -> [Stroke; 2] {
+  back = (@start - @end).normalize_or_zero() * @width * 2.6
+  side = vec2(-back.y, back.x) * 0.6
+  tip = @start.mix(@end, @arrow.at) - back / 2
+  barb = Stroke { start: tip, end: tip + (back + side), width: @width * 0.8 }
+  [barb, Stroke { ..barb, end: tip + (back - side) }]
+}
 
 // Whether there's any room for a line between the circles at a leg's two ends.
 fn has_room(leg: Leg, radii: Radii) -> Bool {

@@ -725,6 +725,10 @@ test "wherever the doors are, only incidents are red and the rest of the plan is
     if not is_escorted { incidents.push(vec2(F32(x), F32(y))) }
   }
 
+  // Up to five lines may move aside, by 14 pixels and an arrowhead, to show a walk of 30 or more.
+  lengths = List.filled_by(path.size, at => (path[at] - path[max(at - 1, 0)]).length())
+  may_move = lengths.count(length => length > 16) <= 5 and lengths.any(length => length >= 30)
+
   with_sample(() => {
     result = run_on_dark_plan(spots, visits.map(visit => (Int(visit.0), visit.1)))
     expect listed_reads(result.stdout, "Unplaced").size == visits.size - path.size
@@ -746,7 +750,8 @@ test "wherever the doors are, only incidents are red and the rest of the plan is
 
         var is_near = false
         for at, door in path {
-          if read_map.distance_to_walk(point, path[max(at - 1, 0)], door) < 11 { is_near = true }
+          reach: F32 = if may_move and lengths[at] > 16 { 19 } else { 11 }
+          if read_map.distance_to_walk(point, path[max(at - 1, 0)], door) < reach { is_near = true }
         }
 
         if not is_near { expect pixel == plan.pixel(x, y) }
@@ -1805,6 +1810,6 @@ test "a walk beside a corridor isn't covered by four walks along it" with scenar
 
     // V-1's four lines are all there too.
     corridor = Corridor { from: vec2(100, 300), to: vec2(900, 300), half_width: 40 }
-    expect corridor.stripes(map, 0.1).size == 4 and corridor.stripes(map, 0.5).size == 5
+    expect corridor.stripes(map, 0.1).size == 4 and corridor.stripes(map, 0.33).size == 5
   })
 }
