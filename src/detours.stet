@@ -21,6 +21,11 @@ const arrow_places: List<F32> = [0.5, 0.3, 0.7, 0.1, 0.9]
 // A line only moves if that takes away at least this much harm.
 const min_gain: F32 = 0.02
 
+// Each lane is still for the same walk, wherever it's drawn.
+spec fn has_same_legs(one: [Lane], other: [Lane]) -> Bool {
+  one.size == other.size and every at, lane in one { lane.leg == other[at].leg }
+}
+
 fn raised_if_covered(lane: Lane, scene: Scene) -> Lane {
   is_buried = lane.arrow.is_buried or scene.is_mostly_under_circles(lane)
   Lane { ..lane, arrow: arrowheads.Arrowhead { ..lane.arrow, is_buried } }
@@ -59,12 +64,16 @@ fn line_at(shift: Int, lane: Lane, is_narrow: Bool, scene: Scene) -> Stroke {
 }
 
 fn shifted(lane: Lane, is_narrow: Bool, scene: Scene) -> List<Lane> {
+  claim every option in result { option.leg == lane.leg }
+
   shifts.map(shift => moved(lane, line_at(shift, lane, is_narrow, scene), lane.arrow.at, scene))
 }
 
 // Other ways to draw a line, the tidiest first: with its arrowhead elsewhere, shifted, shifted and
 // narrowed, and shifted at just one end.
 fn choices(lane: Lane, scene: Scene) -> List<Lane> {
+  claim every option in result { option.leg == lane.leg }
+
   line = lane.line()
   tilted = shifts.flat_map(shift => {
     other = line_at(shift, lane, false, scene)
@@ -79,6 +88,9 @@ fn choices(lane: Lane, scene: Scene) -> List<Lane> {
 
 // Gives one line the option that does the least harm, or the earlier of two that are about as good.
 fn choose(edit all: List<Lane>, at: Int, options: [Lane], scene: Scene) {
+  proved require 0 <= at < all.size and every option in options { option.leg == all[at].leg }
+  claim has_same_legs(all, old all)
+
   var best = copy all[at], least = scene.harm(all)
   for option in options {
     if least < min_gain { break }
@@ -92,6 +104,8 @@ fn choose(edit all: List<Lane>, at: Int, options: [Lane], scene: Scene) {
 
 // Moves a line at a time, from the lowest up, for as long as that helps.
 fn improve(edit all: List<Lane>, scene: Scene) {
+  claim has_same_legs(all, old all)
+
   var harm = scene.harm(all)
   while harm >= min_gain {
     for at in tangles.drawing_order(all) { choose(edit all, at, choices(all[at], scene), scene) }
@@ -103,6 +117,8 @@ fn improve(edit all: List<Lane>, scene: Scene) {
 // Where lines box one another in, it can take a fresh start, with each put as near to the middle
 // as those before it allow.
 fn packed(lanes: [Lane], is_narrow: Bool, scene: Scene) -> List<Lane> {
+  claim has_same_legs(result, lanes)
+
   var all = List<Lane>()
   for at, lane in lanes {
     options = shifted(lane, is_narrow, scene)
@@ -115,6 +131,8 @@ fn packed(lanes: [Lane], is_narrow: Bool, scene: Scene) -> List<Lane> {
 
 // Lines that are plain to follow already stay where they are.
 pub fn untangle(take lanes: List<Lane>, scene: Scene) -> List<Lane> {
+  claim has_same_legs(result, old lanes)
+
   if lanes.size > max_walks { return lanes }
 
   var best = lanes.map(lane => raised_if_covered(lane, scene))

@@ -176,11 +176,14 @@ pub fn draw(
   // However busy the day, no leg or circle is dropped on its way to being drawn.
   claim before lanes.lay_out(all, _, _, _) { all == stops.legs(stops.on_plan(crossings, site)) }
   claim any lanes.lay_out returned laid_out {
-    any draw_trails(_, drawn, _, _) returned _ { identical(drawn, laid_out) }
+    any detours.untangle(given, _) returned untangled {
+      identical(given, laid_out)
+        and any draw_trails(_, drawn, _, _) returned _ { identical(drawn, untangled) }
+    }
   }
 
   // Every walk between doors at least 30 pixels apart has a lane.
-  claim any lanes.lay_out returned laid_out {
+  claim any detours.untangle returned laid_out {
     every leg in stops.legs(stops.on_plan(crossings, site)) {
       if leg.start.point.distance_to(leg.end.point) >= 30 {
         any lane in laid_out { lane.leg == leg }
@@ -188,7 +191,11 @@ pub fn draw(
     }
   }
 
-  claim any draw_marks(_, drawn, _, _) returned _ { drawn == stops.marks(crossings, site) }
+  claim any draw_marks(_, drawn, outlined, _) returned _ {
+    drawn == stops.marks(crossings, site)
+      and outlined.size == drawn.size
+      and every at, ring in outlined { ring.door == drawn[at].point }
+  }
 
   // Each circle gets its number, which is its place among the marks, as in the itinerary.
   claim if not is_numbered { draw_labels never called }
