@@ -407,6 +407,11 @@ test "walks that are drawn over two close circles don't hide anyone's color" {
   expect_own_sides(each(Paper.least, :ticket), pair, 3)
 }
 
+test "a color that's cut by both a neighbor and a walk is still plain" {
+  pair = Neighbors { right: 0, down: -17, crowds: [1, 2], are_red: [false, false] }
+  expect_own_sides(:narrow, pair, 1)
+}
+
 test "walks that are drawn over a circle in the corner don't hide a visitor who stayed there" {
   (corner, (x, y)) = (Point { x: 0, y: 0 }, each((20, 0), (15, 15), (4, 22)))
   stayer = Ink.all[each(0..4)]

@@ -22,10 +22,8 @@ const max_colors = 4
 // The fewest arcs that so many colors can share. That's what a door in a corner has.
 const min_arcs = arc_count / 4
 
-// What each of four colors has of the smallest whole circle, in square pixels, and how little of
-// that the lines across it may leave.
+// What each of four colors has of the smallest whole circle, in square pixels.
 const plain_area: F32 = 20
-const min_area: F32 = 15
 
 // The space that's left on each side of the border between two doors' colors, in pixels.
 const seam: F32 = 0.5
@@ -180,7 +178,7 @@ pub fn Outline.has_lost_a_color(self, earlier: [[u8; 3]], image: Picture) -> Boo
     if pixel == earlier[at] { kept[at * @colors.size / @open.size] += 1 }
   }
 
-  kept.any(arcs => @circle.area(arcs, @width()) < min_area)
+  kept.any(arcs => @circle.area(arcs, @width()) < plain_area)
 }
 
 pub fn Outline.may_paint(self, point: Vec2) -> Bool {
