@@ -12,8 +12,8 @@ import ./tangles { Scene }
 const max_walks = 5
 
 // Where a line may pass a door, in eighths of its circle's radius to the right: 0, 1, -1, 2 and so
-// on. At the plan's edge, five lines beside a small circle need up to 14.
-const shifts: List<Int> = List.filled_by(29, at => if at % 2 == 1 { (at + 1) / 2 } else { -at / 2 })
+// on. At the plan's edge, five lines that go around a small circle need up to 18.
+const shifts: List<Int> = List.filled_by(37, at => if at % 2 == 1 { (at + 1) / 2 } else { -at / 2 })
 
 // Where an arrowhead may go, from 0 to 1 along its line.
 const arrow_places: List<F32> = [0.5, 0.3, 0.7, 0.1, 0.9]

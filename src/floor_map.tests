@@ -468,7 +468,7 @@ fn Paper.expect_to_follow(
   for at, (from, to) in walks {
     length = from.distance_to(to)
     if length < 30 { continue }
-    corridor = Corridor { from: from.center(), to: to.center(), half_width: 2 * @radius() }
+    corridor = Corridor { from: from.center(), to: to.center(), half_width: 5 * @radius() / 2 }
     (first, last) = ((1.1 * radii[from] + 1) / length, 1 - (1.1 * radii[to] + 1) / length)
     places = List.filled_by(60, step => first + (last - first) * (F32(step) + 0.5) / 60)
     seen = places.count(along => corridor.has_ink(map, along, samples_of(Ink.all[at])))
@@ -492,6 +492,12 @@ test "five walks between two doors on the plan's edge each show, however short t
     0.6,
     true,
   )
+}
+
+test "five short walks show at the plan's edge, with two more red doors between their ends" {
+  (from, to) = (point(399, 200), point(399, 230))
+  doors = [from, point(399, 208), point(399, 215), to]
+  Paper.middling.expect_to_follow(List.filled(5, (from, to)), 0.3, true, doors)
 }
 
 test "a walk shows along a row of red doors that would cover most of it" {

@@ -725,7 +725,7 @@ test "wherever the doors are, only incidents are red and the rest of the plan is
     if not is_escorted { incidents.push(vec2(F32(x), F32(y))) }
   }
 
-  // Up to five lines may move aside, by 14 pixels and an arrowhead, to show a walk of 30 or more.
+  // Up to five lines may move aside, by 18 pixels and an arrowhead, to show a walk of 30 or more.
   lengths = List.filled_by(path.size, at => (path[at] - path[max(at - 1, 0)]).length())
   may_move = lengths.count(length => length > 16) <= 5 and lengths.any(length => length >= 30)
 
@@ -750,7 +750,7 @@ test "wherever the doors are, only incidents are red and the rest of the plan is
 
         var is_near = false
         for at, door in path {
-          reach: F32 = if may_move and lengths[at] > 16 { 19 } else { 11 }
+          reach: F32 = if may_move and lengths[at] > 16 { 23 } else { 11 }
           if read_map.distance_to_walk(point, path[max(at - 1, 0)], door) < reach { is_near = true }
         }
 

@@ -17,7 +17,7 @@ pub const plain_width: F32 = 1.6
 const crossing_length: F32 = 20
 
 // What a line that needs links counts for, so that it's only chosen where nothing else will do.
-const link_cost: F32 = 0.05
+const link_cost: F32 = 0.03
 
 // What the lines are drawn among. `plan_size` has the plan's width and height.
 pub data Scene { radii: Radii, rings: [Outline], red_doors: Set<Point>, plan_size: Vec2 }
@@ -89,12 +89,7 @@ fn Scene.on_plan(self, axis: Axis) -> Span {
 // The part of a line that's across the gap between its two circles, and isn't just beside one.
 fn Scene.whole(self, lane: Lane) -> Span {
   (from, to) = (lane.leg.start.point, lane.leg.end.point)
-  (first, last) = if lane.arrow.is_buried {
-    (@radii[from], @radii[to])
-  } else {
-    (Style.of(@radii[from]).outer_radius(), Style.of(@radii[to]).outer_radius())
-  }
-
+  (first, last) = (Style.of(@radii[from]).outer_radius(), Style.of(@radii[to]).outer_radius())
   walk = Axis.through(from.center(), to.center())
   level_with(lane.line().axis(), walk, first, from.distance_to(to) - last)
 }
@@ -156,11 +151,13 @@ fn under_lines(stroke: Stroke, lane: Lane, later: [Lane]) -> List<Span> {
 }
 
 // How much more of a line should be seen, as a part of its length. Other lines may cover up to a
-// quarter of what the circles leave, but half of all of it has to show, and none be off the plan.
+// quarter of what the circles leave, and none of it may be off the plan. Half of it has to show,
+// unless it's so short that the middle of one red door covers more.
 fn Scene.line_shortfall(self, lane: Lane, later: [Lane]) -> F32 {
   (whole, circled) = (@whole(lane), @under_circles(lane))
   (length, open) = (whole.end - whole.start, length_outside(circled, whole))
-  wanted = max(open - min(open / 4, crossing_length * lane.width), length / 2)
+  least = min(length / 2, length - 2 * core_radius)
+  wanted = max(open - min(open / 4, crossing_length * lane.width), least)
   seen = length_outside(circled + under_lines(lane.line(), lane, later), whole)
   (max(wanted - seen, 0) + length_outside([@on_plan(lane.line().axis())], whole)) / length
 }
