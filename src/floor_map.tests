@@ -117,6 +117,11 @@ fn blueness(map: Picture, x: Int, y: Int) -> F32 {
   F32(max(Int(blue) - red, 0)) / (0xc9 - 0x12)
 }
 
+// How many pixels of strong ink are down the middle.
+fn count_line(specks: [read_map.Speck]) -> Int {
+  specks.count(speck => speck.aside <= 0.5 and speck.amount > 0.75)
+}
+
 // A blue visitor walks from one spot to the other, and then come the `others`. The walk is what the
 // picture gains over one in which two blue visitors read a door each.
 fn expect_walk_to_show(sheet: Sheet, from: Spot, to: Spot, others: [Visit]) {
@@ -129,18 +134,26 @@ fn expect_walk_to_show(sheet: Sheet, from: Spot, to: Spot, others: [Visit]) {
   visits = [start, end] + others
   map = sheet.draw(visits)
   without = sheet.draw([start, Visit { ..end, visitor: "val" }] + others)
-  walk = read_map.scan(map, corridor.from.mix(corridor.to, 0.5), 100, (x, y) => {
+  gains = read_map.scan(map, corridor.from.mix(corridor.to, 0.5), 100, (x, y) => {
     gain = blueness(map, x, y) - blueness(without, x, y)
-    if gain > 0 { some(corridor.speck(vec2(F32(x), F32(y)), gain)) } else { none }
+    if gain > 0 { some((vec2(F32(x), F32(y)), gain)) } else { none }
   })
 
   // The circle of a door that's passed may cover all of the line but what's at its arrowhead.
-  passes_a_door = others.any(visit => {
+  passed = others.filter(visit => {
     read_map.distance_to_walk(visit.point.center(), corridor.from, corridor.to) < 15
   })
 
-  shown = walk.count(speck => speck.aside <= 0.5 and speck.amount > 0.75)
-  expect F32(shown) >= if passes_a_door { 4 } else { length / 6 }
+  // The line is down the middle, unless it has moved aside to get out from under red doors.
+  ahead = (corridor.to - corridor.from) / length
+  specks_at = List.filled_by(if passed.any(visit => visit.is_red) { 73 } else { 1 }, step => {
+    shift = vec2(-ahead.y, ahead.x) * F32((step + 1) / 2) * if step % 2 == 0 { 0.5 } else { -0.5 }
+    gains.map(((pixel, gain)) => corridor.speck(pixel - shift, gain))
+  })
+
+  walk = specks_at.first_where(specks => read_map.has_arrowhead(specks) and count_line(specks) >= 4)
+    else specks_at[0]
+  expect F32(count_line(walk)) >= if passed.is_empty() { length / 6 } else { 4 }
 
   // Long walks that cross are drawn in time order, so a later one may cover an arrowhead.
   is_crossed = others
@@ -254,6 +267,10 @@ test "a walk shows where it grazes two circles, or its arrowhead is beside one" 
   expect_walk_among(:small, [(-14, 20, true), (15, 10, true), (3, 11, false), (-10, 4, true)])
   expect_walk_among(:small, [(20, -5, false), (-23, 3, false), (6, -5, false), (2, 10, false)])
   expect_walk_among(:small, [(12, 4, false), (-23, 5, false), (5, 0, false), (5, 3, false)])
+}
+
+test "a walk shows beside two red doors that stand in its way" {
+  expect_walk_among(:large, [(0, -8, false), (0, 22, false), (0, 5, true), (0, 0, true)])
 }
 
 test "a walk of 30 pixels or more shows, wherever the doors around it are" (
