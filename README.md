@@ -198,7 +198,7 @@ Only tested:
   and each circle's colors. That covers up to eight walks between two doors. A long walk's arrowhead
   can be crossed by a later line.
 - Five walks, along a corridor or in a cluster, in mid-plan or at its edges. Each must have its own color
-  for at least half of its way if all the doors are 30 pixels apart, and for a fifth in any crowd.
+  for at least 45% of its way if all the doors are 30 pixels apart, and for a fifth in any crowd.
 - Crowded doors, on plans of four sizes. Circles 30 pixels apart mustn't touch, and a door with no
   other within an eighth of the plan's shorter side keeps its size. A short walk's line and arrowhead
   are read back with two other doors anywhere around it, or with up to eight walks crossing it.

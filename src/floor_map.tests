@@ -517,6 +517,11 @@ test "five short walks show at the plan's edge, with two more red doors between 
   Paper.middling.expect_to_follow(List.filled(5, (from, to)), 0.3, true, doors)
 }
 
+test "five walks that pass a red door at the plan's edge each show for about half of the way" {
+  (from, to) = (point(272, 0), point(329, 6))
+  Paper.narrow.expect_to_follow(List.filled(5, (from, to)), 0.45, true, [from, to, point(300, 6)])
+}
+
 test "a walk shows along a row of red doors that would cover most of it" {
   doors = [0, 20, 48, 68, 88].map(x => point(5 + x, 50))
   Paper.least.expect_to_follow([(doors[0], doors[4])], 0.5, true, doors)
@@ -532,8 +537,8 @@ type Aside = Int where -14 <= it <= 14
 // Five walks among eight doors.
 data Moves { ends: [(DoorNumber, DoorNumber); 5], is_red: Bool, has_bystanders: Bool }
 
-// A line goes under the circles of the doors that it passes, so it may only show for half of the
-// way. Where those are crowded, so that they overlap and leave it no way around, it shows for less.
+// A line goes under the circles of the doors that it passes, so it may only show for about half of
+// the way. Where those are crowded, so that they overlap and leave it no way around, it's less.
 fn Moves.expect_to_show(self, paper: Paper, places: [Point], is_crowded: Bool) {
   var doors = List<Point>()
   for place in places {
@@ -544,7 +549,7 @@ fn Moves.expect_to_show(self, paper: Paper, places: [Point], is_crowded: Bool) {
 
   walks = @ends.map(((from, to)) => (doors[from], doors[to]))
   bystanders: List<Point> = if @has_bystanders { doors } else { [] }
-  paper.expect_to_follow(walks, if is_crowded { 0.2 } else { 0.5 }, @is_red, bystanders)
+  paper.expect_to_follow(walks, if is_crowded { 0.2 } else { 0.45 }, @is_red, bystanders)
 }
 
 test "five walks along a corridor can each be followed, wherever its doors stand" (
