@@ -522,6 +522,11 @@ test "five walks that pass a red door at the plan's edge each show for about hal
   Paper.narrow.expect_to_follow(List.filled(5, (from, to)), 0.45, true, [from, to, point(300, 6)])
 }
 
+test "a walk that moves aside from the middles of red doors doesn't just graze them" {
+  doors = [point(0, 265), point(12, 266), point(18, 268)]
+  Paper.narrow.expect_to_follow([(point(0, 268), point(30, 268))], 0.45, true, doors)
+}
+
 test "a walk shows along a row of red doors that would cover most of it" {
   doors = [0, 20, 48, 68, 88].map(x => point(5 + x, 50))
   Paper.least.expect_to_follow([(doors[0], doors[4])], 0.5, true, doors)

@@ -52,8 +52,9 @@ fn length_outside(spans: [Span], whole: Span) -> F32 {
   length + max(whole.end - reached, 0)
 }
 
-fn in_disc(axis: Axis, door: Point, radius: F32) -> Span {
-  (middle, aside) = (axis.along(door.center()), axis.aside(door.center()))
+// Where a disc covers the axis, or anything up to `margin` to the side of it.
+fn in_disc(axis: Axis, door: Point, radius: F32, margin: F32 = 0) -> Span {
+  (middle, aside) = (axis.along(door.center()), max(axis.aside(door.center()).abs() - margin, 0))
   half = max(radius * radius - aside * aside, 0).sqrt()
   Span { start: middle - half, end: middle + half }
 }
@@ -104,7 +105,7 @@ fn Scene.under_circles(self, lane: Lane) -> List<Span> {
     if axis.aside(door.center()).abs() >= outer { continue }
     is_red = @red_doors.has(door)
     if lane.arrow.is_buried {
-      if is_red { spans.push(in_disc(axis, door, core_radius)) }
+      if is_red { spans.push(in_disc(axis, door, core_radius, lane.width / 2)) }
       if ring.is_thick {
         spans.extend(in_band(axis, door, inner + casing, outer - casing))
       }
