@@ -1,7 +1,12 @@
 # Notes
 
 ## Open questions
-None.
+- Do "two doors however close" have to show four colors each at the plan's edge, or in a corner? The
+  ticket names those places only for a lone door. At an edge the colors show, but smaller. In a corner,
+  there may be no room.
+- How much of a walk has to show for it to be "plain to follow"? The program aims for half, counting
+  what's under other doors' circles as hidden. Among overlapping circles, several short walks can fall
+  to about a fifth. More would take smaller circles, or less red.
 
 ## Rules that must always hold
 1. A crossing is escorted exactly when one of that visitor's own escorts read the same door within

@@ -214,7 +214,8 @@ Only tested:
 - Size. A script runs half a million reads, 10,000 of them by visitors, on a 4000 by 3000 plan. That
   takes about 5 seconds and 300 MB. Drawing takes most of the time, so 50,000 long walks take about
   half a minute. Each sheet on that plan adds about 0.2 seconds and a file of 36 MB. By hand, 200
-  sheets were measured to take the same memory as one.
+  sheets were measured to take the same memory as one, and untangling five walks to add up to 0.03
+  seconds to a sheet.
 
 Checked as it runs, and not proved: that indexes and arithmetic stay in range, and that each lookup of
 a visitor's color, their escorts, a circle's size or number, a line's place or the log's form finds it.

@@ -1,5 +1,8 @@
 # Reviews
 
+The four bugs below have been fixed, and a log with two values in a `date` column is now refused. The
+owner has settled the other questions as the program stands.
+
 ## 2027-01-07, at 36d7b56
 One bug was found. All runs below use `--seconds 30`.
 
