@@ -68,6 +68,13 @@ name in another building, or going the other way, clears a visitor.
 **The pairings apply to the whole log,** even if they have dates. So each day, or each loan of a badge,
 needs its own run and its own pairings. Otherwise the morning's escort clears the afternoon's guest.
 
+Visitors may escort each other, if the pairings say so. Times are taken as written. Without dates, an
+escort's read just across midnight doesn't count. Without offsets, one that was an hour away does, in
+the hour that the clocks repeat.
+
+A read is unplaced if its door isn't in the doors file, has a blank x and y, or lies outside the
+picture. It's still judged.
+
 Badges match exactly. If a visitor has no read, and the log has a badge that differs from theirs only
 in the case of A to Z or in zeros at its very start (`v-101` and `V-101`, or `123` and `00123`), the
 pairings are refused. **Other typing slips go unnoticed:** the visitor is listed with 0 crossings, so
