@@ -774,31 +774,44 @@ test "on a dark plan, red fills its circle and white sets off each shape" with s
 }
 
 const lab_and_store = "door,x,y\nLab,0,0\nStore,3,2\n"
+const one_visitor = "visitor,escort\nV-1,E-7\n"
 
-fn write_day(log: Str, pairings: Str) {
+// Puts a day's files in place of the sample's, with a plan of 4 by 3 and an old picture.
+fn write_day(log: Str, pairings: Str, doors: Str = lab_and_store) {
   write_file("plan", "P3\n4 3\n255\n" + "255 255 255\n".repeat(12))
-  write_file("doors", lab_and_store)
+  write_file("doors", doors)
   write_file("log", log)
   write_file("pairings", pairings)
   write_file("map", "yesterday's")
 }
 
-// Runs the command with 30 allowed seconds, on a plan that has the doors Lab and Store.
-fn run_day(log: Str, pairings: Str) -> CommandResult {
-  write_day(log, pairings)
-  run_command("{inputs_named} --seconds 30")
+// Runs the command on that day, with 30 allowed seconds and any other `options`.
+fn run_day(
+  log: Str,
+  pairings: Str,
+  options: Str = "",
+  doors: Str = lab_and_store,
+) -> CommandResult {
+  write_day(log, pairings, doors)
+  run_command("{inputs_named} --seconds 30 {options}")
 }
 
-fn expect_refusal(log: Str, pairings: Str, message: Str) {
+fn expect_report(log: Str, pairings: Str, report: Str, options: Str = "") {
   with_sample(() => {
-    expect run_day(log, pairings) == refusal(1, message)
-    expect read_file_bytes("map") == copy "yesterday's".bytes
+    expect run_day(log, pairings, options) == CommandResult { stdout: report }
   })
 }
 
-fn expect_report(log: Str, pairings: Str, report: Str) {
+fn has_folder(path: Str) -> Bool { main_host().edit_disk(disk => disk.folders.has(path)) }
+
+// With sheets or without, the day is refused, the old picture stays, and no folder is made.
+fn expect_refusal(log: Str, pairings: Str, expected: CommandResult, options: Str = "") {
   with_sample(() => {
-    expect run_day(log, pairings) == CommandResult { stdout: report }
+    for sheets_option in ["", "--sheets sheets"] {
+      expect run_day(log, pairings, "{options} {sheets_option}") == expected
+      expect read_file_bytes("map") == copy "yesterday's".bytes
+      expect not has_folder("sheets")
+    }
   })
 }
 
@@ -806,7 +819,7 @@ test "a visitor who's typed in the wrong case gets no all-clear" with scenarios 
   expect_refusal(
     "time,badge,door\n09:00:00,V-101,Lab\n",
     "visitor,escort\nv-101,E-7\n",
-    "pairings: line 2: the visitor v-101 has no read, but the log has V-101",
+    refusal(1, "pairings: line 2: the visitor v-101 has no read, but the log has V-101"),
   )
 }
 
@@ -815,7 +828,7 @@ test "a visitor whose badge has lost its leading zeros gets no all-clear" with s
   expect_refusal(
     "time,badge,door\n09:00:00,V-1,Lab\n09:00:05,E-7,Lab\n09:30:00,00123A,Store\n",
     "visitor,escort\nV-1,E-7\n{visitor},E-7\n",
-    "pairings: line 3: the visitor {visitor} has no read, but the log has 00123A",
+    refusal(1, "pairings: line 3: the visitor {visitor} has no read, but the log has 00123A"),
   )
 }
 
@@ -824,7 +837,7 @@ test "of several twins, the first in each file is named, even an escort or a vis
   expect_refusal(
     "time,badge,door\n09:00:00,A1,Lab\n11:00:00,0B1,Lab\n08:00:00,B1,Lab\n",
     "visitor,escort\n0B1,b1\n\nb1,E-7\na1,0B1\nb1,E-8\n",
-    "pairings: line 4: the visitor b1 has no read, but the log has 0B1",
+    refusal(1, "pairings: line 4: the visitor b1 has no read, but the log has 0B1"),
   )
 }
 
@@ -912,7 +925,7 @@ test "ditto marks in an extra column don't hide a visitor" with scenarios {
   expect_refusal(
     "time,badge,door\n09:00:00,V-3,Lab\n",
     "visitor,escort,company\nV-1,E-7,Acme\nV-2,E-7,\"\nV-3,E-7,\"\n",
-    "pairings: line 3: cell 3 has a line break in it, or a stray quote",
+    refusal(1, "pairings: line 3: cell 3 has a line break in it, or a stray quote"),
   )
 }
 
@@ -920,7 +933,7 @@ test "a stray quote in the header doesn't hide a visitor" with scenarios {
   expect_refusal(
     "time,badge,door\n09:00:00,V-1,Lab\n",
     "visitor,escort,\"company\nV-1,E-7,\"\nV-2,E-7,Acme\n",
-    "pairings: line 1: cell 3 has a line break in it, or a stray quote",
+    refusal(1, "pairings: line 1: cell 3 has a line break in it, or a stray quote"),
   )
 }
 
@@ -928,7 +941,7 @@ test "a note of several lines is refused, since it can't be told from stray quot
   expect_refusal(
     "time,badge,door,note\n09:00:00,V-1,Lab,\"held open\nfor a trolley\"\n09:00:05,E-7,Lab,\n",
     "visitor,escort\nV-1,E-7\n",
-    "log: line 2: cell 4 has a line break in it, or a stray quote",
+    refusal(1, "log: line 2: cell 4 has a line break in it, or a stray quote"),
   )
 }
 
@@ -980,9 +993,7 @@ const with_sheets = "{inputs_named} --seconds 30 --sheets sheets"
 // With sheets, the command prints the report that it does without them, and then the itineraries.
 fn expect_itineraries(log: Str, pairings: Str, doors: Str, itineraries: Str) {
   with_sample(() => {
-    write_day(log, pairings)
-    write_file("doors", doors)
-    report = run_command("{inputs_named} --seconds 30").stdout
+    report = run_day(log, pairings, doors: doors).stdout
     map = saved_map()
     expect run_command(with_sheets) == CommandResult { stdout: "{report}\n{itineraries}" }
     expect saved_map() == map
@@ -1186,8 +1197,6 @@ fn sheets_in(folder: Str, out: Str = "map") -> Text {
   "{command.replace("--out map", "--out {out}")} --sheets {folder}"
 }
 
-fn has_folder(path: Str) -> Bool { main_host().edit_disk(disk => disk.folders.has(path)) }
-
 test "a sheet's picture has one visitor's trail, in their color and the whole log's fade"
     with scenarios {
   with_sample(() => {
@@ -1319,18 +1328,6 @@ test "two badges that come out alike in a name still get a picture each" with sc
   })
 }
 
-fn run_period(log: Str, pairings: Str, options: Str) -> CommandResult {
-  write_day(log, pairings)
-  run_command("{inputs_named} --seconds 30 {options}")
-}
-
-fn expect_period_report(log: Str, pairings: Str, options: Str, report: Str) {
-  with_sample(() => {
-    expect run_period(log, pairings, options) == CommandResult { stdout: report }
-  })
-}
-
-const one_visitor = "visitor,escort\nV-1,E-7\n"
 const two_visitors = "visitor,escort\nV-2,E-4\nV-1,E-7\n"
 
 test "a shift's report keeps the file's log lines, and every visitor's row" with scenarios {
@@ -1364,7 +1361,7 @@ test "a shift's report keeps the file's log lines, and every visitor's row" with
 
     """
   options = "--from 06:00:00 --until 14:00:00"
-  expect_period_report(log, two_visitors, options, expected)
+  expect_report(log, two_visitors, expected, options)
 }
 
 const change_of_shift = """
@@ -1393,7 +1390,7 @@ test "a period stops just short of --until" with scenarios {
 
     """
   options = "--until 14:00:00"
-  expect_period_report(change_of_shift, one_visitor, options, expected)
+  expect_report(change_of_shift, one_visitor, expected, options)
 }
 
 test "a period includes the moment of --from, which is shown as it was given" with scenarios {
@@ -1412,7 +1409,7 @@ test "a period includes the moment of --from, which is shown as it was given" wi
 
     """
   options = "--from 14:00:00.000"
-  expect_period_report(change_of_shift, one_visitor, options, expected)
+  expect_report(change_of_shift, one_visitor, expected, options)
 }
 
 test "a night shift's sheets have only its crossings" with scenarios {
@@ -1449,7 +1446,7 @@ test "a night shift's sheets have only its crossings" with scenarios {
 
     """
   options = "--sheets sheets --from '2027-01-07 22:00:00' --until 2027-01-08T06:00:00"
-  expect_period_report(log, two_visitors, options, expected)
+  expect_report(log, two_visitors, expected, options)
 }
 
 test "a period's times may have other offsets than the log's" with scenarios {
@@ -1476,55 +1473,51 @@ test "a period's times may have other offsets than the log's" with scenarios {
 
     """
   options = "--from 2027-01-07T08:00:00Z --until 2027-01-07T05:00:00-05:00"
-  expect_period_report(log, one_visitor, options, expected)
-}
-
-fn expect_period_refusal(log: Str, options: Str, expected: CommandResult) {
-  with_sample(() => {
-    expect run_period(log, one_visitor, "{options} --sheets sheets") == expected
-    expect read_file_bytes("map") == copy "yesterday's".bytes
-    expect not has_folder("sheets")
-  })
+  expect_report(log, one_visitor, expected, options)
 }
 
 test "a time that lacks the log's form is refused, and nothing is saved" with scenarios {
-  expect_period_refusal(
+  expect_refusal(
     "time,badge,door\n2027-01-07 09:00:00,V-1,Lab\n",
-    "--from 06:00:00",
+    one_visitor,
     refusal(2, "--from: expected a date and a time, as in the log"),
+    "--from 06:00:00",
   )
 }
 
 test "a time of day doesn't wrap around midnight" with scenarios {
-  expect_period_refusal(
+  expect_refusal(
     "time,badge,door\n09:00:00,V-1,Lab\n",
-    "--from 22:00:00 --until 06:00:00",
+    one_visitor,
     refusal(2, "--until has to be later than --from"),
+    "--from 22:00:00 --until 06:00:00",
   )
 }
 
 test "an unreadable time is refused, and nothing is saved" with scenarios {
-  expect_period_refusal(
+  expect_refusal(
     "time,badge,door\n",
-    "--from 06:00:00 --until 14:00",
+    one_visitor,
     refusal(2, "--until: expected a time such as 08:15:00 or 2027-01-07 08:15:00"),
+    "--from 06:00:00 --until 14:00",
   )
 }
 
 test "a bad row outside the period still stops the run" with scenarios {
-  expect_period_refusal(
+  expect_refusal(
     "time,badge,door\n09:00:00,V-1,Lab\n20:00:00,S-9,\n",
-    "--from 06:00:00 --until 14:00:00",
+    one_visitor,
     refusal(1, "log: line 3: the door is blank"),
+    "--from 06:00:00 --until 14:00:00",
   )
 }
 
 test "a twin is looked for in the whole log, and so are the visitor's own reads" with scenarios {
   log = "time,badge,door\n09:00:00,v-1,Lab\n"
   problem = "pairings: line 2: the visitor V-1 has no read, but the log has v-1"
-  expect_period_refusal(log, "--from 14:00:00", refusal(1, problem))
+  expect_refusal(log, one_visitor, refusal(1, problem), "--from 14:00:00")
   with_sample(() => {
-    expect run_period("{log}15:00:00,V-1,Lab\n", one_visitor, "--until 14:00:00").exit_code == 0
+    expect run_day("{log}15:00:00,V-1,Lab\n", one_visitor, "--until 14:00:00").exit_code == 0
   })
 }
 
@@ -1554,7 +1547,7 @@ test "an escort's read just outside the period still counts, and is cited" with 
 
     """
   options = "--from 06:00:00 --until 14:00:00 --sheets sheets"
-  expect_period_report(log, one_visitor, options, expected)
+  expect_report(log, one_visitor, expected, options)
 }
 
 test "a period's pictures, even on sheets, are those of a log that's cut down by hand" (
@@ -1602,7 +1595,7 @@ fn second_date(line: Int) -> CommandResult {
 
 test "yesterday's escort doesn't clear today's visitor" with scenarios {
   log = "date,time,badge,door\n2027-01-06,09:00:00,E-7,Lab\n2027-01-07,09:00:05,V-1,Lab\n"
-  expect_period_refusal(log, "", second_date(3))
+  expect_refusal(log, one_visitor, second_date(3))
 }
 
 test "a second date is refused even outside the period, at the first row that has it"
@@ -1615,7 +1608,7 @@ test "a second date is refused even outside the period, at the first row that ha
     15:00:00,S-1,Lab,8 Jan
     16:00:00,S-1,Lab,9 Jan
     """
-  expect_period_refusal(log, "--until 12:00:00", second_date(5))
+  expect_refusal(log, one_visitor, second_date(5), "--until 12:00:00")
 }
 
 test "a log's one date is ignored, and so are the dates in the pairings" with scenarios {
@@ -1705,13 +1698,13 @@ test "a log is refused exactly when its times have no dates, and a date column h
 
   period = until.map(second => "--until '{form.before}08:00:0{second}{form.after}'") else ""
   if refused_line is some(line) {
-    expect_period_refusal(log, period, second_date(line))
+    expect_refusal(log, one_visitor, second_date(line), period)
   } else {
     with_sample(() => {
       pairings = "visitor,escort\nann,bo\n"
-      result = run_period(log, pairings, period)
+      result = run_day(log, pairings, period)
       without_dates = log.replace("date", "note").replace("DATE", "note")
-      expect result.exit_code == 0 and result == run_period(without_dates, pairings, period)
+      expect result.exit_code == 0 and result == run_day(without_dates, pairings, period)
     })
   }
 }
@@ -1728,7 +1721,7 @@ test "ditto marks in several columns don't hide rows of the pairings" with scena
     """
   log =
     "time,badge,door\n09:00:00,V-1,Lab\n09:00:02,E-7,Lab\n10:00:00,V-2,Store\n11:00:00,V-3,Store\n"
-  expect_refusal(log, pairings, "pairings: line 3: the escort {has_break}")
+  expect_refusal(log, pairings, refusal(1, "pairings: line 3: the escort {has_break}"))
 }
 
 test "ditto marks in several columns don't hide rows of the log" with scenarios {
@@ -1739,21 +1732,25 @@ test "ditto marks in several columns don't hide rows of the log" with scenarios 
     ",",11:00:00,11:00:01,V-2,Bo,Store,R2,"
 
     """
-  expect_refusal(log, "visitor,escort\nV-1,E-7\nV-2,E-7\n", "log: line 3: cell 8 {has_break}")
+  expect_refusal(
+    log,
+    "visitor,escort\nV-1,E-7\nV-2,E-7\n",
+    refusal(1, "log: line 3: cell 8 {has_break}"),
+  )
 }
 
 test "two stray quotes around a lone carriage return don't hide a visitor" with scenarios {
   expect_refusal(
     "time,badge,door\n09:00:00,V-1,Lab\n09:00:02,E-7,Lab\n10:00:00,V-2,Store\n",
     "visitor,escort,note\nV-1,E-7,\"\rV-2,E-7,\"\n",
-    "pairings: line 2: cell 3 {has_break}",
+    refusal(1, "pairings: line 2: cell 3 {has_break}"),
   )
 }
 
 test "a line break at a cell's edge is refused, and nothing is saved" with scenarios {
-  expect_period_refusal(
+  expect_refusal(
     "time,badge,door\n09:00:00,E-7,Lab\n09:00:02,\"V-1\n\",Lab\n",
-    "",
+    one_visitor,
     refusal(1, "log: line 3: the badge {has_break}"),
   )
 }
@@ -1763,9 +1760,8 @@ const green_ink: [u8; 3] = [0x0f, 0x7d, 0x35]
 
 // Runs a day of V-1, who's blue, and V-2, who's green, on a white plan of 1000 by 700.
 fn draw_day(doors: Str, reads: Str) -> Picture {
-  write_day("time,badge,door\n{reads}", "visitor,escort\nV-1,E-7\nV-2,E-7\n")
+  write_day("time,badge,door\n{reads}", "visitor,escort\nV-1,E-7\nV-2,E-7\n", "door,x,y\n{doors}")
   write_file("plan", white_plan(1000, 700))
-  write_file("doors", "door,x,y\n{doors}")
   expect run_command("{inputs_named} --seconds 30").exit_code == 0
   saved_map()
 }
