@@ -1,7 +1,11 @@
 import shading { black, gray }
 import ./arrowheads { Arrowhead }
 import ./doors { Point }
-import ./read_map { Corridor }
+import ./plans {
+  Gap, Nearby, Offset, Place, Plan, RoomyPlan, Spot, TightPlan, Visit, crowd_at, point, roomy_plans,
+  samples_of,
+}
+import ./read_map { Corridor, is_red, looks_red, red_ink }
 import ./stops { Leg, Stop }
 
 test "a trail fades from the log's earliest read to its latest, and never vanishes" {
@@ -38,57 +42,19 @@ test "an arrowhead has the shade of the line at its place" {
   expect image.pixel(40, each(14, 26)) == image.pixel(44, 20)
 }
 
-table Sheet | width: picture.Side | height: picture.Side {
-  small     | 240                 | 240
-  middling  | 500                 | 700
-  ticket    | 1600                | 1000
-  large     | 2000                | 2000
-}
-
-// A door's place, in pixels from the middle of the plan.
-type Offset = Int where -70 <= it <= 70
-data Spot { right: Offset, down: Offset, is_red: Bool }
-
-fn Sheet.point(self, spot: Spot) -> Point {
-  Point { x: @width / 2 + spot.right, y: @height / 2 + spot.down }
-}
-
-data Visit { visitor: Text, ink: Ink, point: Point, is_red: Bool = false }
-
-// Draws these reads on a white plan. They're all at one time, so nothing fades.
-fn draw_visits(width: picture.Side, height: picture.Side, visits: [Visit]) -> Picture {
-  positions = Map.of(visits, visit => ("{visit.point}", some(visit.point)))
-  crossings = visits.map(visit => Crossing {
-    entry: BadgeRead { time: 0, badge: visit.visitor, door: "{visit.point}" },
-    is_escorted: not visit.is_red,
-  })
-
-  plan = Picture(width, height, List.filled(width * height * 3, u8(255)))
-  site = Doors { positions, plan_width: plan.width, plan_height: plan.height }
-  inks = Map.of(visits, visit => (visit.visitor, visit.ink))
-  draw(plan, crossings, site, inks, Day { start: 0, end: 0 })
-}
-
-fn Sheet.draw(self, visits: [Visit]) -> Picture { draw_visits(@width, @height, visits) }
-
-fn samples_of(ink: Ink) -> [u8; 3] {
-  [_, red, green, blue] = ink.hex.be_bytes()
-  [red, green, blue]
-}
-
 test "circles 30 pixels apart never touch, and only crowded ones shrink" (
-  sheet: Sheet,
+  plan: RoomyPlan,
   spots: [Spot; 4],
 ) {
-  points = Set.of(spots.map(spot => sheet.point(spot))).keys()
-  map = sheet.draw(List.filled_by(points.size, at => Visit {
+  points = Set.of(spots.map(spot => plan.point_of(spot))).keys()
+  map = plan.draw(List.filled_by(points.size, at => Visit {
     visitor: "V{at}",
     ink: Ink.all[at],
     point: points[at],
   }))
 
   doors = points.map(point => point.center())
-  side = F32(min(sheet.width, sheet.height))
+  side = F32(min(plan.width, plan.height))
   var outer_radii = List<F32>()
   for at, door in doors {
     radii = read_map.scan(map, door, 80, (x, y) => {
@@ -99,7 +65,7 @@ test "circles 30 pixels apart never touch, and only crowded ones shrink" (
     outer_radii.push(radii.max() else 0)  // A door within a pixel or two may cover all of it.
     expect radii.all(radius => radius > 7.5)
     if doors.count(other => (other - door).length() < side / 8) == 1 {
-      expect (radii.sum() / F32(radii.size) - max(side / 32, 8)).abs() < 0.5
+      expect (radii.sum() / F32(radii.size) - plan.radius()).abs() < 0.5
     }
   }
 
@@ -124,16 +90,16 @@ fn count_line(specks: [read_map.Speck]) -> Int {
 
 // A blue visitor walks from one spot to the other, and then come the `others`. The walk is what the
 // picture gains over one in which two blue visitors read a door each.
-fn expect_walk_to_show(sheet: Sheet, from: Spot, to: Spot, others: [Visit]) {
-  start = Visit { visitor: "vic", ink: :blue, point: sheet.point(from), is_red: from.is_red }
-  end = Visit { ..start, point: sheet.point(to), is_red: to.is_red }
+fn expect_walk_to_show(plan: Plan, from: Spot, to: Spot, others: [Visit]) {
+  start = Visit { visitor: "vic", ink: :blue, point: plan.point_of(from), is_red: from.is_red }
+  end = Visit { ..start, point: plan.point_of(to), is_red: to.is_red }
   corridor = Corridor { from: start.point.center(), to: end.point.center(), half_width: 0 }
   length = (corridor.to - corridor.from).length()
   if length < 30 { return }
 
   visits = [start, end] + others
-  map = sheet.draw(visits)
-  without = sheet.draw([start, Visit { ..end, visitor: "val" }] + others)
+  map = plan.draw(visits)
+  without = plan.draw([start, Visit { ..end, visitor: "val" }] + others)
   gains = read_map.scan(map, corridor.from.mix(corridor.to, 0.5), 100, (x, y) => {
     gain = blueness(map, x, y) - blueness(without, x, y)
     if gain > 0 { some((vec2(F32(x), F32(y)), gain)) } else { none }
@@ -159,54 +125,53 @@ fn expect_walk_to_show(sheet: Sheet, from: Spot, to: Spot, others: [Visit]) {
   is_crossed = others
     .group_by(visit => visit.visitor)
     .any((_, own) => own.any(visit => visit.point != own[0].point))
-  is_long = length >= 6 * max(F32(min(sheet.width, sheet.height)) / 32, 8)
+  is_long = length >= 6 * plan.radius()
   if not (is_crossed and is_long) { expect read_map.has_arrowhead(walk) }
 
   for visit in visits {
-    [red, green, blue] = map.pixel(visit.point.x, visit.point.y)
-    expect (red > 190 and green < 45 and blue < 45)
+    expect is_red(map.pixel(visit.point.x, visit.point.y))
       == visits.any(other => other.point == visit.point and other.is_red)
   }
 }
 
 test "a walk of 30 pixels or more has its line and arrowhead, on any plan" (
-  sheet: Sheet,
+  plan: RoomyPlan,
   from: Spot,
   to: Spot,
 ) {
-  expect_walk_to_show(sheet, from, to, [])
+  expect_walk_to_show(plan, from, to, [])
 }
 
 test "a walk of just 30 pixels, or a little more, has its line and arrowhead" {
   (right, down) = each((30, 0), (0, -30), (18, 24), (-12, 28), (-61, 0), (3, 70))
   to = Spot { right, down, is_red: true }
-  expect_walk_to_show(each(Sheet.all), Spot { ..to, right: 0, down: 0 }, to, [])
+  expect_walk_to_show(each(roomy_plans), Spot { ..to, right: 0, down: 0 }, to, [])
 }
 
 type Passers = Int where 1 <= it <= 8
 
-fn expect_walk_across_corridor(sheet: Sheet, half_width: Offset, passers: Passers) {
+fn expect_walk_across_corridor(plan: Plan, half_width: Offset, passers: Passers) {
   others = List.filled_by(2 * passers, at => {
-    x = if at % 2 == 0 { 10 } else { sheet.width - 10 }
-    Visit { visitor: "V{at / 2}", ink: :gold, point: Point { x, y: sheet.height / 2 } }
+    x = if at % 2 == 0 { 10 } else { plan.width - 10 }
+    Visit { visitor: "V{at / 2}", ink: :gold, point: Point { x, y: plan.height / 2 } }
   })
 
   from = Spot { right: 0, down: half_width, is_red: false }
-  expect_walk_to_show(sheet, from, Spot { ..from, down: -half_width }, others)
+  expect_walk_to_show(plan, from, Spot { ..from, down: -half_width }, others)
 }
 
 test "walks along a corridor don't hide a short walk across it" (
-  sheet: Sheet,
+  plan: RoomyPlan,
   half_width: Offset,
   passers: Passers,
 ) {
-  expect_walk_across_corridor(sheet, half_width, passers)
+  expect_walk_across_corridor(plan, half_width, passers)
 }
 
 test "a band of walks doesn't hide a short walk whose line is just as wide" {
-  expect_walk_across_corridor(:middling, -25, 3)
-  expect_walk_across_corridor(:small, 17, 8)
-  expect_walk_across_corridor(:small, -24, 3)
+  expect_walk_across_corridor(:upright, -25, 3)
+  expect_walk_across_corridor(:small_square, 17, 8)
+  expect_walk_across_corridor(:small_square, -24, 3)
 }
 
 test "a wide line doesn't hide a narrow one that runs almost along it" {
@@ -219,11 +184,11 @@ test "a wide line doesn't hide a narrow one that runs almost along it" {
   ]
 
   corridor = Corridor { from: vec2(600, 1005), to: vec2(1900, 1000), half_width: 2 }
-  expect corridor.share_of(Sheet.large.draw(visits), samples_of(:blue)) == 1
+  expect corridor.share_of(Plan.huge.draw(visits), samples_of(:blue)) == 1
 }
 
 test "a short walk stands out from a wide line of its own color" {
-  map = Sheet.large.draw(
+  map = Plan.huge.draw(
     [(1000, 985), (1000, 1015), (100, 1000), (1900, 1000)].map(((x, y)) => Visit {
       visitor: "vic",
       ink: :blue,
@@ -234,66 +199,74 @@ test "a short walk stands out from a wide line of its own color" {
   expect map.pixel(1020, 1000) == samples_of(:blue)
 }
 
-fn bystander(sheet: Sheet, spot: Spot) -> Visit {
-  point = sheet.point(spot)
+fn bystander(plan: Plan, spot: Spot) -> Visit {
+  point = plan.point_of(spot)
   Visit { visitor: "{point}", ink: :gold, point, is_red: spot.is_red }
 }
 
 test "the circle of a door that a walk passes doesn't hide its arrowhead" {
-  (sheet, spacing) = (each(Sheet.all), each(30, 70))
+  (plan, spacing) = (each(roomy_plans), each(30, 70))
   middle = Spot { right: 0, down: each(0, 6), is_red: each(true, false) }
   from = Spot { right: -spacing, down: 0, is_red: false }
-  expect_walk_to_show(sheet, from, Spot { ..from, right: spacing }, [bystander(sheet, middle)])
+  expect_walk_to_show(plan, from, Spot { ..from, right: spacing }, [bystander(plan, middle)])
 }
 
 test "a walk shows even where circles cover the whole of it, and their red shows too" {
-  (sheet, spacing) = (each(Sheet.all), each(15, 20))
+  (plan, spacing) = (each(roomy_plans), each(15, 20))
   middle = Spot { right: 0, down: each(0, 4), is_red: each(true, false) }
   from = Spot { right: -spacing, down: 0, is_red: each(true, false) }
-  expect_walk_to_show(sheet, from, Spot { ..from, right: spacing }, [bystander(sheet, middle)])
+  expect_walk_to_show(plan, from, Spot { ..from, right: spacing }, [bystander(plan, middle)])
 }
 
-type Nearby = Int where -25 <= it <= 25
-
 // The walk is from the first door to the second.
-fn expect_walk_among(sheet: Sheet, doors: [(Nearby, Nearby, Bool); 4]) {
+fn expect_walk_among(plan: Plan, doors: [(Nearby, Nearby, Bool); 4]) {
   spots = doors.map(((right, down, is_red)) => Spot { right, down, is_red })
-  expect_walk_to_show(sheet, spots[0], spots[1], spots[2..].map(spot => bystander(sheet, spot)))
+  expect_walk_to_show(plan, spots[0], spots[1], spots[2..].map(spot => bystander(plan, spot)))
 }
 
 test "a walk shows where it grazes two circles, or its arrowhead is beside one" {
-  expect_walk_among(:small, [(10, 21, false), (0, -24, false), (0, 5, false), (0, 2, false)])
-  expect_walk_among(:small, [(1, -17, false), (6, 13, false), (0, 1, false), (0, 1, false)])
-  expect_walk_among(:small, [(-14, 20, true), (15, 10, true), (3, 11, false), (-10, 4, true)])
-  expect_walk_among(:small, [(20, -5, false), (-23, 3, false), (6, -5, false), (2, 10, false)])
-  expect_walk_among(:small, [(12, 4, false), (-23, 5, false), (5, 0, false), (5, 3, false)])
+  expect_walk_among(:small_square, [(10, 21, false), (0, -24, false), (0, 5, false), (0, 2, false)])
+  expect_walk_among(:small_square, [(1, -17, false), (6, 13, false), (0, 1, false), (0, 1, false)])
+  expect_walk_among(:small_square, [
+    (-14, 20, true),
+    (15, 10, true),
+    (3, 11, false),
+    (-10, 4, true),
+  ])
+  expect_walk_among(:small_square, [
+    (20, -5, false),
+    (-23, 3, false),
+    (6, -5, false),
+    (2, 10, false),
+  ])
+  expect_walk_among(:small_square, [(12, 4, false), (-23, 5, false), (5, 0, false), (5, 3, false)])
 }
 
 test "a walk shows beside two red doors that stand in its way" {
-  expect_walk_among(:large, [(0, -8, false), (0, 22, false), (0, 5, true), (0, 0, true)])
+  expect_walk_among(:huge, [(0, -8, false), (0, 22, false), (0, 5, true), (0, 0, true)])
 }
 
 test "a walk of 30 pixels or more shows, wherever the doors around it are" (
-  sheet: Sheet,
+  plan: RoomyPlan,
   doors: [(Nearby, Nearby, Bool); 4],
 ) {
-  expect_walk_among(sheet, doors)
+  expect_walk_among(plan, doors)
 }
 
 // Each walker goes between two doors 30 pixels apart, in the middle of the plan, and every other
 // one goes the opposite way.
-fn short_walks(sheet: Sheet, walkers: Int) -> List<Visit> {
+fn short_walks(plan: Plan, walkers: Int) -> List<Visit> {
   List.filled_by(2 * walkers, at => {
     down = if at % 4 is 0 | 3 { -15 } else { 15 }
-    point = Point { x: sheet.width / 2, y: sheet.height / 2 + down }
+    point = Point { x: plan.width / 2, y: plan.height / 2 + down }
     Visit { visitor: "V{at / 2}", ink: Ink.all[at / 2 % 8], point }
   })
 }
 
 test "each of several walks across one corridor shows in its own color" {
-  (sheet, walkers) = (each(Sheet.all), each(2..=4))
-  map = sheet.draw(short_walks(sheet, walkers))
-  middle = sheet.point(Spot { right: 0, down: 0, is_red: false })
+  (plan, walkers) = (each(roomy_plans), each(2..=4))
+  map = plan.draw(short_walks(plan, walkers))
+  middle = plan.point_of(Spot { right: 0, down: 0, is_red: false })
   between = read_map.scan(map, middle.center(), 7, (x, y) => {
     if (y - middle.y).abs() <= 4 { some(map.pixel(x, y)) } else { none }
   })
@@ -303,100 +276,63 @@ test "each of several walks across one corridor shows in its own color" {
 
 test "no number of walks over a door hides its red" {
   spot = Spot { right: 0, down: 0, is_red: true }
-  map = Sheet.ticket.draw(short_walks(:ticket, 40) + [bystander(:ticket, spot)])
+  map = Plan.wide.draw(short_walks(:wide, 40) + [bystander(:wide, spot)])
   for offset in -2..=2 {
-    expect map.pixel(800 + offset, 500) == [234, 38, 38]
-      and map.pixel(800, 500 + offset) == [234, 38, 38]
+    expect map.pixel(800 + offset, 500) == red_ink and map.pixel(800, 500 + offset) == red_ink
   }
-}
-
-table Paper | width: picture.Side | height: picture.Side {
-  least     | 100                 | 100
-  narrow    | 600                 | 270
-  middling  | 400                 | 400
-  ticket    | 1000                | 700
-}
-
-fn Paper.draw(self, visits: [Visit]) -> Picture { draw_visits(@width, @height, visits) }
-fn Paper.radius(self) -> Int { max(min(@width, @height) / 32, 8) }
-
-// Where a door is, across the plan or down it. It's measured from an edge, in quarters of a radius.
-type Inset = Int where 0 <= it <= 5
-type Place = middle | from_start(Inset) | from_end(Inset)
-
-fn Paper.point(self, across: Place, down: Place) -> Point {
-  [x, y] = [(across, @width), (down, @height)].map(((place, size)) => match place {
-    :middle => size / 2
-    :from_start(inset) => inset * @radius() / 4
-    :from_end(inset) => size - 1 - inset * @radius() / 4
-  }) else panic("a point has two coordinates")
-
-  Point { x, y }
 }
 
 type Crowd = Int where 1 <= it <= 4
 
-// A read at this door by the owner of each ink.
-fn crowd_at(point: Point, inks: [Ink], is_red: Bool) -> List<Visit> {
-  inks.map(ink => Visit { visitor: ink.name, ink, point, is_red })
-}
-
 // How many pixels make a color plain. That's more in a larger circle, and two doors' circles shrink
 // once there's a `gap` of 15 pixels between them.
-fn Paper.patch(self, gap: F32 = 0) -> Int {
-  radius = if gap >= 15 { 8 } else { @radius() }
+fn Plan.patch(self, gap: F32 = 0) -> Int {
+  radius = if gap >= 15 { 8 } else { @whole_radius() }
   max(radius * radius / 20, 8)
 }
 
-fn Paper.find_ink(self, map: Picture, door: Point, ink: Ink) -> List<Vec2> {
-  read_map.find_ink(map, door.center(), @radius() * 5 / 4 + 1, samples_of(ink))
-}
-
-fn is_red_at(map: Picture, point: Point) -> Bool {
-  read_map.is_like(map.pixel(point.x, point.y), [234, 38, 38])
+fn Plan.find_ink(self, map: Picture, door: Point, ink: Ink) -> List<Vec2> {
+  read_map.find_ink(map, door.center(), @whole_radius() * 5 / 4 + 1, samples_of(ink))
 }
 
 test "a lone door shows the color of each of four visitors, even at an edge or a corner" {
-  (paper, visitors) = (each(Paper.least, :middling, :ticket), each(1..=4))
+  (plan, visitors) = (each(Plan.least, :square, :medium), each(1..=4))
   for across in [Place.middle, :from_start(0), :from_start(3), :from_end(0), :from_end(2)] {
     for down in [Place.from_start(0), :from_start(3), :from_end(0)] {
-      (door, is_red) = (paper.point(across, down), visitors % 2 == 0)
-      map = paper.draw(crowd_at(door, Ink.all[..visitors], is_red))
-      expect Ink.all[..visitors].all(ink => paper.find_ink(map, door, ink).size >= paper.patch())
-      expect is_red_at(map, door) == is_red
+      (door, is_red) = (plan.point_at(across, down), visitors % 2 == 0)
+      map = plan.draw(crowd_at(door, Ink.all[..visitors], is_red))
+      expect Ink.all[..visitors].all(ink => plan.find_ink(map, door, ink).size >= plan.patch())
+      expect looks_red(map, door.center()) == is_red
     }
   }
 }
-
-// How far a second door is from the first, one way.
-type Gap = Int where -30 <= it <= 30
 
 data Neighbors { right: Gap, down: Gap, crowds: [Crowd; 2], are_red: [Bool; 2] }
 
 fn Neighbors.inks(self, door: Int) -> List<Ink> { copy Ink.all[4 * door..][..@crowds[door]] }
 
 // Draws the two doors' reads, and then the `others`.
-fn Neighbors.draw(self, paper: Paper, doors: [Point; 2], others: [Visit] = []) -> Picture {
+fn Neighbors.draw(self, plan: Plan, doors: [Point; 2], others: [Visit] = []) -> Picture {
   reads = [0, 1].flat_map(at => crowd_at(doors[at], @inks(at), @are_red[at]))
-  map = paper.draw(reads + others)
-  for at, door in doors { expect is_red_at(map, door) == @are_red[at] }
+  map = plan.draw(reads + others)
+  for at, door in doors { expect looks_red(map, door.center()) == @are_red[at] }
   map
 }
 
 // The first door's last `walkers` visitors go on to the second, while that has room for them.
-fn expect_own_sides(paper: Paper, pair: Neighbors, walkers: Int) {
-  first = paper.point(:middle, :middle)
+fn expect_own_sides(plan: Plan, pair: Neighbors, walkers: Int) {
+  first = plan.point_at(:middle, :middle)
   doors = [first, Point { x: first.x + pair.right, y: first.y + pair.down }]
   if doors[0] == doors[1] { return }
 
   walking = copy pair.inks(0).last_items(min(walkers, 4 - pair.crowds[1]))
-  map = pair.draw(paper, doors, crowd_at(doors[1], walking, false))
+  map = pair.draw(plan, doors, crowd_at(doors[1], walking, false))
   for at, door in doors {
     (here, there) = (door.center(), doors[1 - at].center())
     for ink in pair.inks(at) + if at == 1 { walking } else { [] } {
-      found = paper.find_ink(map, door, ink)
+      found = plan.find_ink(map, door, ink)
       own = found.filter(pixel => (pixel - here).length() < (pixel - there).length())
-      expect own.size >= paper.patch((there - here).length())
+      expect own.size >= plan.patch((there - here).length())
 
       // Where walks overlap, two colors can blend into a third.
       if walking.is_empty() { expect own == found }
@@ -405,23 +341,23 @@ fn expect_own_sides(paper: Paper, pair: Neighbors, walkers: Int) {
 }
 
 test "two doors each show their visitors' colors on their own side, however close they are" (
-  paper: Paper,
+  plan: TightPlan,
   pair: Neighbors,
   walkers: Crowd?,
 ) {
-  expect_own_sides(paper, pair, walkers else 0)
+  expect_own_sides(plan, pair, walkers else 0)
 }
 
 test "two readers side by side show four visitors each" {
   (right, down) = each((1, 0), (0, -1), (-1, 1), (2, 1), (-5, 3), (14, 0))
   pair = Neighbors { right, down, crowds: [4, 4], are_red: [true, each(false, true)] }
-  expect_own_sides(each(Paper.least, :ticket), pair, 0)
+  expect_own_sides(each(Plan.least, :medium), pair, 0)
 }
 
 test "walks that are drawn over two close circles don't hide anyone's color" {
   (right, down) = each((17, 0), (12, 12), (-14, 16), (0, 25))
   pair = Neighbors { right, down, crowds: [4, 1], are_red: [true, false] }
-  expect_own_sides(each(Paper.least, :ticket), pair, 3)
+  expect_own_sides(each(Plan.least, :medium), pair, 3)
 }
 
 test "a color that's cut by both a neighbor and a walk is still plain" {
@@ -433,26 +369,26 @@ test "walks that are drawn over a circle in the corner don't hide a visitor who 
   (corner, (x, y)) = (Point { x: 0, y: 0 }, each((20, 0), (15, 15), (4, 22)))
   stayer = Ink.all[each(0..4)]
   walks = crowd_at(Point { x, y }, Ink.all[..4].filter(ink => ink != stayer), false)
-  map = Paper.least.draw(crowd_at(corner, Ink.all[..4], true) + walks)
-  expect Paper.least.find_ink(map, corner, stayer).size >= Paper.least.patch()
+  map = Plan.least.draw(crowd_at(corner, Ink.all[..4], true) + walks)
+  expect Plan.least.find_ink(map, corner, stayer).size >= Plan.least.patch()
 }
 
 // The two have only half a circle between them, and the outer one may have no side of its own.
 test "two doors at the plan's edge both show their visitors' colors" (
-  paper: Paper,
+  plan: TightPlan,
   place: Place,
   is_upright: Bool,
   pair: Neighbors,
 ) {
-  first = if is_upright { paper.point(place, :middle) } else { paper.point(:middle, place) }
-  x = (first.x + pair.right).clamp(0, paper.width - 1)
-  doors = [first, Point { x, y: (first.y + pair.down).clamp(0, paper.height - 1) }]
+  first = if is_upright { plan.point_at(place, :middle) } else { plan.point_at(:middle, place) }
+  x = (first.x + pair.right).clamp(0, plan.width - 1)
+  doors = [first, Point { x, y: (first.y + pair.down).clamp(0, plan.height - 1) }]
   if doors[0] == doors[1] { return }
 
-  (map, gap) = (pair.draw(paper, doors), doors[0].distance_to(doors[1]))
+  (map, gap) = (pair.draw(plan, doors), doors[0].distance_to(doors[1]))
   for at, door in doors {
     for ink in pair.inks(at) {
-      expect 3 * paper.find_ink(map, door, ink).size >= paper.patch(gap)
+      expect 3 * plan.find_ink(map, door, ink).size >= plan.patch(gap)
     }
   }
 }
@@ -460,13 +396,13 @@ test "two doors at the plan's edge both show their visitors' colors" (
 test "at the plan's edge, the outer door's colors keep out from under the inner door's red" {
   pair = Neighbors { right: 9, down: 1, crowds: [1, 4], are_red: [true, false] }
   doors = [Point { x: 989, y: 350 }, Point { x: 998, y: 351 }]
-  map = pair.draw(:ticket, doors)
-  for ink in pair.inks(1) { expect Paper.ticket.find_ink(map, doors[1], ink).size >= 12 }
+  map = pair.draw(:medium, doors)
+  for ink in pair.inks(1) { expect Plan.medium.find_ink(map, doors[1], ink).size >= 12 }
 }
 
 // Each walk is by a visitor of its own, and the `bystanders` only read a door. Every walk of 30
 // pixels or more has to be in its own color for this much of the way between its two circles.
-fn Paper.expect_to_follow(
+fn Plan.expect_to_follow(
   self,
   walks: [(Point, Point)],
   share: F32,
@@ -479,13 +415,18 @@ fn Paper.expect_to_follow(
   }
 
   map = @draw(visits)
-  for visit in visits { expect is_red_at(map, visit.point) == is_red }
+  for visit in visits { expect looks_red(map, visit.point.center()) == is_red }
 
-  radii = circles.fit(visits.map(visit => visit.point), max(F32(min(@width, @height)) / 32, 8))
+  radii = circles.fit(visits.map(visit => visit.point), @radius())
   for at, (from, to) in walks {
     length = from.distance_to(to)
     if length < 30 { continue }
-    corridor = Corridor { from: from.center(), to: to.center(), half_width: 5 * @radius() / 2 }
+    corridor = Corridor {
+      from: from.center(),
+      to: to.center(),
+      half_width: 5 * @whole_radius() / 2,
+    }
+
     (first, last) = ((1.1 * radii[from] + 1) / length, 1 - (1.1 * radii[to] + 1) / length)
     places = List.filled_by(60, step => first + (last - first) * (F32(step) + 0.5) / 60)
     seen = places.count(along => corridor.has_ink(map, along, samples_of(Ink.all[at])))
@@ -493,18 +434,16 @@ fn Paper.expect_to_follow(
   }
 }
 
-fn point(x: Int, y: Int) -> Point { Point { x, y } }
-
 test "a walk beside four others shows all the way, in whichever row it is and whoever came first" {
   (west, east, row) = (point(20, 200), point(380, 200), each(186..=214))
   beside = [(point(100, row), point(300, row))]
   along = [(west, east), (east, west), (west, east), (east, west)]
-  Paper.middling.expect_to_follow(each(beside[..] + along, along[..] + beside), 0.75, false)
+  Plan.square.expect_to_follow(each(beside[..] + along, along[..] + beside), 0.75, false)
 }
 
 test "five walks between two doors on the plan's edge each show, however short they are" {
   (from, to) = (point(5, 0), point(5 + each(30, 45, 90), each(0, 1, 4)))
-  Paper.least.expect_to_follow(
+  Plan.least.expect_to_follow(
     [(from, to), (to, from), (from, to), (to, from), (from, to)],
     0.6,
     true,
@@ -514,22 +453,22 @@ test "five walks between two doors on the plan's edge each show, however short t
 test "five short walks show at the plan's edge, with two more red doors between their ends" {
   (from, to) = (point(399, 200), point(399, 230))
   doors = [from, point(399, 208), point(399, 215), to]
-  Paper.middling.expect_to_follow(List.filled(5, (from, to)), 0.3, true, doors)
+  Plan.square.expect_to_follow(List.filled(5, (from, to)), 0.3, true, doors)
 }
 
 test "five walks that pass a red door at the plan's edge each show for about half of the way" {
   (from, to) = (point(272, 0), point(329, 6))
-  Paper.narrow.expect_to_follow(List.filled(5, (from, to)), 0.45, true, [from, to, point(300, 6)])
+  Plan.narrow.expect_to_follow(List.filled(5, (from, to)), 0.45, true, [from, to, point(300, 6)])
 }
 
 test "a walk that moves aside from the middles of red doors doesn't just graze them" {
   doors = [point(0, 265), point(12, 266), point(18, 268)]
-  Paper.narrow.expect_to_follow([(point(0, 268), point(30, 268))], 0.45, true, doors)
+  Plan.narrow.expect_to_follow([(point(0, 268), point(30, 268))], 0.45, true, doors)
 }
 
 test "a walk shows along a row of red doors that would cover most of it" {
   doors = [0, 20, 48, 68, 88].map(x => point(5 + x, 50))
-  Paper.least.expect_to_follow([(doors[0], doors[4])], 0.5, true, doors)
+  Plan.least.expect_to_follow([(doors[0], doors[4])], 0.5, true, doors)
 }
 
 type DoorNumber = Int where 0 <= it <= 7
@@ -544,21 +483,21 @@ data Moves { ends: [(DoorNumber, DoorNumber); 5], is_red: Bool, has_bystanders: 
 
 // A line goes under the circles of the doors that it passes, so it may only show for about half of
 // the way. Where those are crowded, so that they overlap and leave it no way around, it's less.
-fn Moves.expect_to_show(self, paper: Paper, places: [Point], is_crowded: Bool) {
+fn Moves.expect_to_show(self, plan: Plan, places: [Point], is_crowded: Bool) {
   var doors = List<Point>()
   for place in places {
-    door = point(place.x.clamp(0, paper.width - 1), place.y.clamp(0, paper.height - 1))
+    door = point(place.x.clamp(0, plan.width - 1), place.y.clamp(0, plan.height - 1))
     near = doors.first_where(other => not is_crowded and other.distance_to(door) < 30)
     doors.push(near else door)
   }
 
   walks = @ends.map(((from, to)) => (doors[from], doors[to]))
   bystanders: List<Point> = if @has_bystanders { doors } else { [] }
-  paper.expect_to_follow(walks, if is_crowded { 0.2 } else { 0.45 }, @is_red, bystanders)
+  plan.expect_to_follow(walks, if is_crowded { 0.2 } else { 0.45 }, @is_red, bystanders)
 }
 
 test "five walks along a corridor can each be followed, wherever its doors stand" (
-  paper: Paper,
+  plan: TightPlan,
   start: Place,
   slope: Slope,
   spots: [(Percent, Aside); 8],
@@ -566,21 +505,21 @@ test "five walks along a corridor can each be followed, wherever its doors stand
   is_crowded: Bool,
 ) {
   doors = spots.map(((along, aside)) => {
-    x = paper.width * along / 100
-    point(x, paper.point(:middle, start).y + x * slope / 10 + aside * paper.radius() / 8)
+    x = plan.width * along / 100
+    point(x, plan.point_at(:middle, start).y + x * slope / 10 + aside * plan.whole_radius() / 8)
   })
 
-  moves.expect_to_show(paper, doors, is_crowded)
+  moves.expect_to_show(plan, doors, is_crowded)
 }
 
 test "five short walks can each be followed, even at an edge or in a corner" (
-  paper: Paper,
+  plan: TightPlan,
   place: (Place, Place),
   spots: [(Gap, Gap); 8],
   moves: Moves,
   is_crowded: Bool,
 ) {
-  middle = paper.point(place.0, place.1)
+  middle = plan.point_at(place.0, place.1)
   doors = spots.map(((right, down)) => point(middle.x + right, middle.y + down))
-  moves.expect_to_show(paper, doors, is_crowded)
+  moves.expect_to_show(plan, doors, is_crowded)
 }

@@ -1,54 +1,36 @@
 // These tests read the numbers back from a whole sheet's picture.
-import ./doors { Doors }
-import ./escort { BadgeRead, Crossing }
-import ./floor_map
-import ./palette { Ink }
-import ./read_map { Corridor, Reading }
+import ./plans { Nearby, Plan, Visit }
+import ./read_map { Corridor, Reading, blue_ink }
 
-table Plan | width: picture.Side | height: picture.Side {
-  least    | 100                 | 100
-  small    | 330                 | 250
-  middling | 500                 | 700
-  large    | 1200                | 800
+// Between them, these have digits of three sizes.
+const sheet_plans: List<Plan> = [:least, :small, :upright, :large]
+type SheetPlan = Plan where sheet_plans.has(it)
+
+// A read by the sheet's visitor, who's blue.
+fn door(x: Int, y: Int, is_red: Bool = false) -> Visit {
+  Visit { visitor: "vic", ink: :blue, point: Point { x, y }, is_red }
 }
 
-data Door { point: Point, is_red: Bool }
-
-fn door(x: Int, y: Int, is_red: Bool = false) -> Door { Door { point: Point { x, y }, is_red } }
-
-// A blue visitor reads these doors in turn, on a plan of one shade of gray.
-fn Plan.draw(self, route: [Door], shade: u8 = 255, is_numbered: Bool = true) -> Picture {
-  positions = Map.of(route, door => ("{door.point}", some(door.point)))
-  crossings = route.map(door => Crossing {
-    entry: BadgeRead { time: 0, badge: "vic", door: "{door.point}" },
-    is_escorted: not door.is_red,
-  })
-
-  plan = Picture(@width, @height, List.filled(@width * @height * 3, shade))
-  site = Doors { positions, plan_width: plan.width, plan_height: plan.height }
-  inks: Map<Text, Ink> = Map.of_pairs([("vic", Ink.blue)])
-  floor_map.draw(plan, crossings, site, inks, floor_map.Day { start: 0, end: 0 }, is_numbered)
+fn Plan.draw_sheet(self, route: [Visit], shade: u8 = 255) -> Picture {
+  @draw(route, shade, is_numbered: true)
 }
-
-fn Plan.full_radius(self) -> Int { max(min(@width, @height) / 32, 8) }
 
 fn count_red(map: Picture, point: Point, reach: Int) -> Int {
   read_map.scan(map, point.center(), reach, (x, y) => {
-    [red, green, blue] = map.pixel(x, y)
-    if red > 190 and green < 45 and blue < 45 { some(x) } else { none }
+    if read_map.is_red(map.pixel(x, y)) { some(x) } else { none }
   }).size
 }
 
 // Each number is whole, in its circle and apart from the others. A red door keeps most of its red,
 // and no other door has any.
-fn expect_numbers(plan: Plan, route: [Door], shade: u8) {
-  (map, bare) = (plan.draw(route, shade), plan.draw(route, shade, is_numbered: false))
+fn expect_numbers(plan: Plan, route: [Visit], shade: u8) {
+  (map, bare) = (plan.draw_sheet(route, shade), plan.draw(route, shade))
   var readings = List<Reading>()
   for at, door in route {
     found = read_map.find_number(
       map,
       door.point.center(),
-      plan.full_radius() * 3 / 4,
+      plan.whole_radius() * 3 / 4,
       at + 1,
       door.is_red,
     )
@@ -67,16 +49,16 @@ fn expect_numbers(plan: Plan, route: [Door], shade: u8) {
 // About half of the doors that are generated end up on an edge of the plan.
 type Percent = Int where -20 <= it <= 120
 
-fn Plan.door_at(self, across: Percent, down: Percent, is_red: Bool) -> Door {
+fn Plan.door_at(self, across: Percent, down: Percent, is_red: Bool) -> Visit {
   door((@width - 1) * across.clamp(0, 100) / 100, (@height - 1) * down.clamp(0, 100) / 100, is_red)
 }
 
 test "numbers are whole and apart, wherever doors 30 pixels apart are and on any shade" (
-  plan: Plan,
+  plan: SheetPlan,
   spots: [(Percent, Percent, Bool); 20],
   shade: u8,
 ) {
-  var route = List<Door>()
+  var route = List<Visit>()
   for (across, down, is_red) in spots {
     next = plan.door_at(across, down, is_red)
     if route.all(other => other.point.distance_to(next.point) >= 30) { route.push(next) }
@@ -103,29 +85,29 @@ test "99 circles 30 pixels apart each show their number, out to the plan's edges
 }
 
 test "digits are 7 pixels tall in the smallest circles, and taller in larger ones" {
-  heights = Plan.all.map(plan => {
+  heights = sheet_plans.map(plan => {
     only = door(50, 50)
-    read_map.find_number(plan.draw([only]), only.point.center(), 1, 1, false)?.digit_height
+    read_map.find_number(plan.draw_sheet([only]), only.point.center(), 1, 1, false)?.digit_height
   })
 
   expect heights == [some(7), some(7), some(14), some(21)]
 }
 
 test "numbers change nothing outside their circles, away from the plan's edge" {
-  (plan, is_red) = (each(Plan.small, :middling, :large), each(false, true))
+  (plan, is_red) = (each(Plan.small, :upright, :large), each(false, true))
   route = List.filled_by(12, at => door(40 + 80 * (at % 4), 40 + 80 * (at / 4), is_red))
-  (map, bare) = (plan.draw(route, 90), plan.draw(route, 90, is_numbered: false))
+  (map, bare) = (plan.draw_sheet(route, 90), plan.draw(route, 90))
   changed = read_map.scan(map, vec2(160, 120), 200, (x, y) => {
     if map.pixel(x, y) != bare.pixel(x, y) { some(Point { x, y }) } else { none }
   })
 
-  radius = F32(min(plan.full_radius(), 20))
+  radius = F32(min(plan.whole_radius(), 20))
   expect changed.all(pixel => route.any(door => door.point.distance_to(pixel) < radius))
 }
 
 // How much of the blue ink that's between two doors the numbers leave in view, from 0 to 1.
-fn share_of_walk(plan: Plan, route: [Door], from: Door, to: Door) -> F32 {
-  (map, bare) = (plan.draw(route), plan.draw(route, is_numbered: false))
+fn share_of_walk(plan: Plan, route: [Visit], from: Visit, to: Visit) -> F32 {
+  (map, bare) = (plan.draw_sheet(route), plan.draw(route))
   (start, end) = (from.point.center(), to.point.center())
   kept = read_map.scan(map, start.mix(end, 0.5), 40, (x, y) => {
     pixel = vec2(F32(x), F32(y))
@@ -147,24 +129,22 @@ test "two digits in the plan's corner leave most of a 30-pixel walk in view" {
   expect share_of_walk(:small, route, near, corner) > 0.5
 }
 
-type Nearby = Int where -25 <= it <= 25
-
-fn Plan.near_middle(self, right: Nearby, down: Nearby, is_red: Bool) -> Door {
+fn Plan.near_middle(self, right: Nearby, down: Nearby, is_red: Bool) -> Visit {
   door(@width / 2 + right, @height / 2 + down, is_red)
 }
 
-fn expect_both_numbers(plan: Plan, route: [Door; 2]) {
-  map = plan.draw(route, 60)
+fn expect_both_numbers(plan: Plan, route: [Visit; 2]) {
+  map = plan.draw_sheet(route, 60)
   for at, door in route {
     (here, other) = (door.point.center(), route[1 - at].point.center())
-    found = read_map.find_number(map, here, 2 * plan.full_radius() + 4, at + 1, door.is_red)
+    found = read_map.find_number(map, here, 2 * plan.whole_radius() + 4, at + 1, door.is_red)
     expect found is some(reading) and reading.distance_to(here) < reading.distance_to(other)
     if door.is_red { expect count_red(map, door.point, 6) >= 20 }
   }
 }
 
 test "the two readers of one door each show their number, on their own side" (
-  plan: Plan,
+  plan: SheetPlan,
   right: Nearby,
   down: Nearby,
   are_red: (Bool, Bool),
@@ -181,9 +161,9 @@ test "a number doesn't hide a walk that has to be drawn over its circle" {
   (spacing, down, is_red) = (each(15, 20), each(0, 4), each(false, true))
   (from, to) = (door(100 - spacing, 100), door(100 + spacing, 100))
   route = [from, to, door(100, 100 + down, is_red)]
-  (map, bare) = (Plan.small.draw(route), Plan.small.draw(route, is_numbered: false))
+  (map, bare) = (Plan.small.draw_sheet(route), Plan.small.draw(route))
   for x in 100 - spacing + 8..=100 + spacing - 8 {
-    if bare.pixel(x, 100) == [0x12, 0x57, 0xc9] { expect map.pixel(x, 100) == bare.pixel(x, 100) }
+    if bare.pixel(x, 100) == blue_ink { expect map.pixel(x, 100) == bare.pixel(x, 100) }
   }
 }
 
@@ -191,7 +171,7 @@ test "in any crowd, a door's middle has red exactly if it had an incident" (
   spots: [(Nearby, Nearby, Bool); 24],
   is_in_corner: Bool,
 ) {
-  var route = List<Door>()
+  var route = List<Visit>()
   for (right, down, is_red) in spots {
     next = if is_in_corner {
       door(right.abs() / 2, down.abs() / 2, is_red)
@@ -202,6 +182,6 @@ test "in any crowd, a door's middle has red exactly if it had an incident" (
     if route.all(other => other.point.distance_to(next.point) >= 3) { route.push(next) }
   }
 
-  map = Plan.least.draw(route)
+  map = Plan.least.draw_sheet(route)
   for door in route { expect (count_red(map, door.point, 1) > 0) == door.is_red }
 }

@@ -4,7 +4,8 @@ import server/scenarios {
   write_file,
 }
 import shading { Vec2, vec2 }
-import ./read_map { Corridor, paper }
+import ./plans { samples_of }
+import ./read_map { Corridor, blue_ink, green_ink, is_red, paper, red_ink }
 
 const sample_log = """
   time,badge,door
@@ -70,8 +71,6 @@ fn saved_map(path: Str = "map") -> Picture {
   ppm.decode(read_file_bytes(path) else panic("the map was saved"))
 }
 
-fn is_red(pixel: [u8; 3]) -> Bool { pixel[0] > 190 and pixel[1] < 45 and pixel[2] < 45 }
-
 test "the picture for a sample day" with scenarios {
   with_sample(() => {
     expect run_command(command).exit_code == 0
@@ -79,15 +78,15 @@ test "the picture for a sample day" with scenarios {
     expect map.width == 120 and map.height == 80
 
     // The lobby is circled in V1's blue, and so is the lab, which is red too.
-    expect map.pixel(20, 12) == [0x12, 0x57, 0xc9] and map.pixel(20, 20) == [255, 255, 255]
-    expect map.pixel(100, 12) == [0x12, 0x57, 0xc9] and map.pixel(100, 20) == [234, 38, 38]
+    expect map.pixel(20, 12) == blue_ink and map.pixel(20, 20) == paper
+    expect map.pixel(100, 12) == blue_ink and map.pixel(100, 20) == red_ink
 
     // The trail between them starts in full blue at 08:00, and has paled by 09:30.
     reds = List.filled_by(8, i => map.pixel(32 + 8 * i, 20)[0])
     expect reds.is_sorted() and reds[0] < 30 and 60 < reds[7] < 80
 
     // The roof is a pixel outside the plan, and no part of its circle shows.
-    expect map.pixel(each(110..120), 5) == [255, 255, 255]
+    expect map.pixel(each(110..120), 5) == paper
   })
 }
 
@@ -323,7 +322,7 @@ fn expect_tables(rows: [Row], drawn_pairs: [(Person, Person)], allowed: Second, 
     for door in Door.all {
       x = door.x else continue
       expect is_red(map.pixel(x, 40)) == red.has(door)
-      if crossed.has(door) { expect map.pixel(x, 32) != [255, 255, 255] }
+      if crossed.has(door) { expect map.pixel(x, 32) != paper }
     }
 
     if crossed.all(door => door.x is none) { expect map == ppm.decode(sample_plan) }
@@ -464,8 +463,7 @@ fn run_in_hall(swipes: [Swipe], shift: Shift) -> Map<Person, [u8; 3]> {
   Map.of(table_rows(result.stdout, "Visitors"), words => {
     person = Person.from_name(words[0]) else panic("the key names a visitor")
     ink = palette.Ink.from_name(words[1]) else panic("the key names a color")
-    [_, red, green, blue] = ink.hex.be_bytes()
-    (person, [red, green, blue])
+    (person, samples_of(ink))
   })
 }
 
@@ -637,8 +635,8 @@ fn expect_every_walk_to_show(walks: [(Vec2, Vec2)]) {
     run_walks(walks)
     map = saved_map()
     for at, (from, to) in walks {
-      [_, red, green, blue] = palette.Ink.all[at].hex.be_bytes()
-      expect Corridor { from, to, half_width: hall_radius }.share_of(map, [red, green, blue]) >= 0.7
+      ink = samples_of(Ink.all[at])
+      expect Corridor { from, to, half_width: hall_radius }.share_of(map, ink) >= 0.7
     }
   })
 }
@@ -978,12 +976,12 @@ test "a walk across a corridor has a line, and an arrowhead that shows its way" 
     expect run_command(command).exit_code == 0
     map = saved_map()
     expect is_red(map.pixel(400, 470)) and is_red(map.pixel(400, 520))
-    for y in 486..=504 { expect map.pixel(400, y) == [0x12, 0x57, 0xc9] }
+    for y in 486..=504 { expect map.pixel(400, y) == blue_ink }
 
     // The barbs trail behind the middle of the walk.
     (behind, ahead) = if first == "Lab" { (492, 498) } else { (498, 492) }
     for x in [396, 404] {
-      expect map.pixel(x, behind) == [0x12, 0x57, 0xc9] and map.pixel(x, ahead) == paper
+      expect map.pixel(x, behind) == blue_ink and map.pixel(x, ahead) == paper
     }
   })
 }
@@ -1206,7 +1204,7 @@ test "a sheet's picture has one visitor's trail, in their color and the whole lo
     expect run_command(sheets_in("sheets")).exit_code == 0
     (day, first) = (saved_map(), saved_map("sheets/1-V1.ppm"))
     second = saved_map("sheets/2-V2.ppm")
-    expect first.pixel(20, 12) == [0x12, 0x57, 0xc9] and second.pixel(20, 12) == [0x0f, 0x7d, 0x35]
+    expect first.pixel(20, 12) == blue_ink and second.pixel(20, 12) == green_ink
     expect first.pixel(40, 20) == day.pixel(40, 20) and first.pixel(40, 20) != paper
     expect second.pixel(20, 33) == day.pixel(20, 33) and second.pixel(20, 33) != paper
     expect first.pixel(20, each(31..80)) == paper and second.pixel(each(90..120), 20) == paper
@@ -1754,9 +1752,6 @@ test "a line break at a cell's edge is refused, and nothing is saved" with scena
     refusal(1, "log: line 3: the badge {has_break}"),
   )
 }
-
-const blue_ink: [u8; 3] = [0x12, 0x57, 0xc9]
-const green_ink: [u8; 3] = [0x0f, 0x7d, 0x35]
 
 // Runs a day of V-1, who's blue, and V-2, who's green, on a white plan of 1000 by 700.
 fn draw_day(doors: Str, reads: Str) -> Picture {

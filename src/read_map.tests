@@ -7,6 +7,14 @@ import ./picture { Picture }
 
 pub const paper: [u8; 3] = [255, 255, 255]
 
+// The first two visitors' colors, and an incident's red as it looks on paper.
+pub const blue_ink: [u8; 3] = [0x12, 0x57, 0xc9]
+pub const green_ink: [u8; 3] = [0x0f, 0x7d, 0x35]
+pub const red_ink: [u8; 3] = [234, 38, 38]
+
+// Whether a pixel is an incident's red, on a plan of any shade.
+pub fn is_red(pixel: [u8; 3]) -> Bool { pixel[0] > 190 and pixel[1] < 45 and pixel[2] < 45 }
+
 fn color_at(map: Picture, point: Vec2) -> [u8; 3] {
   map.pixel(
     point.x.round().to_int_clamped(0, map.width - 1),
@@ -96,6 +104,9 @@ pub fn is_like(pixel: [u8; 3], ink: [u8; 3]) -> Bool {
   [0, 1, 2].all(channel => (Int(pixel[channel]) - ink[channel]).abs() <= 40)
 }
 
+// Whether a door would be taken for red, though its middle may be on the red's smooth edge.
+pub fn looks_red(map: Picture, door: Vec2) -> Bool { is_like(color_at(map, door), red_ink) }
+
 // The pixels that have this ink, up to `reach` to each side of the center.
 pub fn find_ink(map: Picture, center: Vec2, reach: Int, ink: [u8; 3]) -> List<Vec2> {
   scan(map, center, reach, (x, y) => {
@@ -160,11 +171,7 @@ pub fn Reading.distance_to(self, point: Vec2) -> F32 {
 // Looks for the whole of this number, at any size, with its middle within `reach` of the door. It
 // has to be white on red for a red door, and black on white for any other.
 pub fn find_number(map: Picture, door: Vec2, reach: Int, number: Int, is_red: Bool) -> Reading? {
-  (ink, blank): ([u8; 3], [u8; 3]) = if is_red {
-    (paper, [234, 38, 38])
-  } else {
-    ([0, 0, 0], paper)
-  }
+  (ink, blank): ([u8; 3], [u8; 3]) = if is_red { (paper, red_ink) } else { ([0, 0, 0], paper) }
 
   written = "{number}"
   for scale in 1..=6 {
