@@ -5,7 +5,7 @@ import ./plans {
   Gap, Nearby, Offset, Place, Plan, RoomyPlan, Spot, TightPlan, Visit, crowd_at, point, roomy_plans,
   samples_of,
 }
-import ./read_map { Corridor, is_red, looks_red, red_ink }
+import ./read_map { Corridor, Speck, is_red, looks_red, red_ink }
 import ./stops { Leg, Stop }
 
 test "a trail fades from the log's earliest read to its latest, and never vanishes" {
@@ -83,9 +83,64 @@ fn blueness(map: Picture, x: Int, y: Int) -> F32 {
   F32(max(Int(blue) - red, 0)) / (0xc9 - 0x12)
 }
 
+// The blue ink that a walk adds to the picture, as each pixel and its amount.
+type Gains = List<(Vec2, F32)>
+
+fn gains_in(map: Picture, without: Picture, corridor: Corridor) -> Gains {
+  reach = 100  // This takes in any Spot, and an arrowhead beside it.
+  read_map.scan(map, corridor.from.mix(corridor.to, 0.5), reach, (x, y) => {
+    gain = blueness(map, x, y) - blueness(without, x, y)
+    if gain > 0 { some((vec2(F32(x), F32(y)), gain)) } else { none }
+  })
+}
+
+// That ink, measured from a line that's this many pixels to the right of the corridor's middle.
+fn specks_from(right: F32, gains: Gains, corridor: Corridor) -> List<Speck> {
+  ahead = (corridor.to - corridor.from).normalize_or_zero()
+  gains.map(((pixel, gain)) => corridor.speck(pixel - vec2(-ahead.y, ahead.x) * right, gain))
+}
+
 // How many pixels of strong ink are down the middle.
-fn count_line(specks: [read_map.Speck]) -> Int {
+fn count_line(specks: [Speck]) -> Int {
   specks.count(speck => speck.aside <= 0.5 and speck.amount > 0.75)
+}
+
+// A walk passes a door that's nearer to it than this.
+const passing_distance: F32 = 15
+
+// The circle of a door that's passed may cover all of a line but the pixels at its arrowhead.
+const pixels_at_arrowhead = 4
+
+// How many pixels a line may move aside, to get out from under red doors.
+const max_detour = 18
+
+// Looks for a line with an arrowhead, outward from the corridor's middle by half a pixel at a time.
+fn find_detour(gains: Gains, corridor: Corridor) -> List<Speck>? {
+  for halves in 0..=2 * max_detour {
+    for side in [F32(-1), 1] {
+      specks = specks_from(side * F32(halves) / 2, gains, corridor)
+      if read_map.has_arrowhead(specks) and count_line(specks) >= pixels_at_arrowhead {
+        return specks
+      }
+    }
+  }
+
+  none
+}
+
+// Walks of six radii or more are drawn in time order, so a later one may cover an arrowhead.
+fn may_lose_arrowhead(plan: Plan, length: F32, others: [Visit]) -> Bool {
+  length >= 6 * plan.radius()
+    and others
+      .group_by(visit => visit.visitor)
+      .any((_, own) => own.any(visit => visit.point != own[0].point))
+}
+
+fn expect_red_only_at_incidents(map: Picture, visits: [Visit]) {
+  for visit in visits {
+    expect is_red(map.pixel(visit.point.x, visit.point.y))
+      == visits.any(other => other.point == visit.point and other.is_red)
+  }
 }
 
 // A blue visitor walks from one spot to the other, and then come the `others`. The walk is what the
@@ -99,39 +154,19 @@ fn expect_walk_to_show(plan: Plan, from: Spot, to: Spot, others: [Visit]) {
 
   visits = [start, end] + others
   map = plan.draw(visits)
-  without = plan.draw([start, Visit { ..end, visitor: "val" }] + others)
-  gains = read_map.scan(map, corridor.from.mix(corridor.to, 0.5), 100, (x, y) => {
-    gain = blueness(map, x, y) - blueness(without, x, y)
-    if gain > 0 { some((vec2(F32(x), F32(y)), gain)) } else { none }
-  })
+  expect_red_only_at_incidents(map, visits)
 
-  // The circle of a door that's passed may cover all of the line but what's at its arrowhead.
+  gains = gains_in(map, plan.draw([start, Visit { ..end, visitor: "val" }] + others), corridor)
   passed = others.filter(visit => {
-    read_map.distance_to_walk(visit.point.center(), corridor.from, corridor.to) < 15
+    read_map.distance_to_walk(visit.point.center(), corridor.from, corridor.to) < passing_distance
   })
 
-  // The line is down the middle, unless it has moved aside to get out from under red doors.
-  ahead = (corridor.to - corridor.from) / length
-  specks_at = List.filled_by(if passed.any(visit => visit.is_red) { 73 } else { 1 }, step => {
-    shift = vec2(-ahead.y, ahead.x) * F32((step + 1) / 2) * if step % 2 == 0 { 0.5 } else { -0.5 }
-    gains.map(((pixel, gain)) => corridor.speck(pixel - shift, gain))
-  })
-
-  walk = specks_at.first_where(specks => read_map.has_arrowhead(specks) and count_line(specks) >= 4)
-    else specks_at[0]
-  expect F32(count_line(walk)) >= if passed.is_empty() { length / 6 } else { 4 }
-
-  // Long walks that cross are drawn in time order, so a later one may cover an arrowhead.
-  is_crossed = others
-    .group_by(visit => visit.visitor)
-    .any((_, own) => own.any(visit => visit.point != own[0].point))
-  is_long = length >= 6 * plan.radius()
-  if not (is_crossed and is_long) { expect read_map.has_arrowhead(walk) }
-
-  for visit in visits {
-    expect is_red(map.pixel(visit.point.x, visit.point.y))
-      == visits.any(other => other.point == visit.point and other.is_red)
-  }
+  // The line is down the middle, unless a red door is in its way.
+  detour = if passed.any(visit => visit.is_red) { find_detour(gains, corridor) } else { none }
+  walk = detour else specks_from(0, gains, corridor)
+  least = if passed.is_empty() { length / 6 } else { F32(pixels_at_arrowhead) }
+  expect F32(count_line(walk)) >= least
+  expect read_map.has_arrowhead(walk) or may_lose_arrowhead(plan, length, others)
 }
 
 test "a walk of 30 pixels or more has its line and arrowhead, on any plan" (
@@ -458,12 +493,16 @@ test "five short walks show at the plan's edge, with two more red doors between 
 
 test "five walks that pass a red door at the plan's edge each show for about half of the way" {
   (from, to) = (point(272, 0), point(329, 6))
-  Plan.narrow.expect_to_follow(List.filled(5, (from, to)), 0.45, true, [from, to, point(300, 6)])
+  Plan.narrow.expect_to_follow(List.filled(5, (from, to)), plain_share, true, [
+    from,
+    to,
+    point(300, 6),
+  ])
 }
 
 test "a walk that moves aside from the middles of red doors doesn't just graze them" {
   doors = [point(0, 265), point(12, 266), point(18, 268)]
-  Plan.narrow.expect_to_follow([(point(0, 268), point(30, 268))], 0.45, true, doors)
+  Plan.narrow.expect_to_follow([(point(0, 268), point(30, 268))], plain_share, true, doors)
 }
 
 test "a walk shows along a row of red doors that would cover most of it" {
@@ -481,8 +520,11 @@ type Aside = Int where -14 <= it <= 14
 // Five walks among eight doors.
 data Moves { ends: [(DoorNumber, DoorNumber); 5], is_red: Bool, has_bystanders: Bool }
 
-// A line goes under the circles of the doors that it passes, so it may only show for about half of
-// the way. Where those are crowded, so that they overlap and leave it no way around, it's less.
+// How much of its way a walk has to show for, to be plain to follow. A line goes under the circles
+// of the doors that it passes, and in a crowd those overlap and leave it no way around.
+const plain_share: F32 = 0.45
+const crowded_share: F32 = 0.2
+
 fn Moves.expect_to_show(self, plan: Plan, places: [Point], is_crowded: Bool) {
   var doors = List<Point>()
   for place in places {
@@ -493,7 +535,12 @@ fn Moves.expect_to_show(self, plan: Plan, places: [Point], is_crowded: Bool) {
 
   walks = @ends.map(((from, to)) => (doors[from], doors[to]))
   bystanders: List<Point> = if @has_bystanders { doors } else { [] }
-  plan.expect_to_follow(walks, if is_crowded { 0.2 } else { 0.45 }, @is_red, bystanders)
+  plan.expect_to_follow(
+    walks,
+    if is_crowded { crowded_share } else { plain_share },
+    @is_red,
+    bystanders,
+  )
 }
 
 test "five walks along a corridor can each be followed, wherever its doors stand" (
