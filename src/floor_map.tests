@@ -25,11 +25,11 @@ test "a trail fades from the log's earliest read to its latest, and never vanish
 
 expect Day { start: 5, end: 5 }.faded(black, 5) == black
 
-test "an arrowhead has the shade of the line at its place" {
-  var image = Picture(60, 40, List.filled(60 * 40 * 3, u8(255)))
+// A blue line across a plan of 60 by 40, which takes the whole day.
+fn level_lane() -> Lane {
   start = Stop { visitor: "vic", time: 0, point: Point { x: 0, y: 20 }, is_escorted: true }
   leg = Leg { start, end: Stop { ..start, time: 10, point: Point { x: 59, y: 20 } } }
-  lane = Lane {
+  Lane {
     leg,
     start: vec2(0, 20),
     end: vec2(59, 20),
@@ -37,9 +37,25 @@ test "an arrowhead has the shade of the line at its place" {
     layer: (0, 0),
     arrow: Arrowhead { at: 44.0 / 59.0 },
   }
+}
 
+fn draw_lane(lane: Lane, shade: u8) -> Picture {
+  var image = Picture(60, 40, List.filled(60 * 40 * 3, shade))
   draw_trails(edit image, [lane], Map.of_pairs([("vic", Ink.blue)]), Day { start: 0, end: 10 })
+  image
+}
+
+test "an arrowhead has the shade of the line at its place" {
+  image = draw_lane(level_lane(), 255)
   expect image.pixel(40, each(14, 26)) == image.pixel(44, 20)
+}
+
+test "a link has the shade of its own end of the line, and a white edge" {
+  links = [F32(0), 59].map(x => lanes.Stroke { start: vec2(x, 2), end: vec2(x, 20), width: 5 })
+  image = draw_lane(Lane { ..level_lane(), links }, 0)
+  expect image.pixel(0, 8) == read_map.blue_ink and image.pixel(59, 8) == image.pixel(59, 20)
+  expect image.pixel(59, 8) != read_map.blue_ink
+  expect image.pixel(each(3, 56), 8) == read_map.paper
 }
 
 test "circles 30 pixels apart never touch, and only crowded ones shrink" (
@@ -435,8 +451,18 @@ test "at the plan's edge, the outer door's colors keep out from under the inner 
   for ink in pair.inks(1) { expect Plan.medium.find_ink(map, doors[1], ink).size >= 12 }
 }
 
-// Each walk is by a visitor of its own, and the `bystanders` only read a door. Every walk of 30
-// pixels or more has to be in its own color for this much of the way between its two circles.
+// Each walk is by a visitor of its own.
+fn walks_by_each(walks: [(Point, Point)], is_red: Bool) -> List<Visit> {
+  var visits = List<Visit>()
+  for at, (from, to) in walks {
+    visits.append([from, to].flat_map(point => crowd_at(point, [Ink.all[at]], is_red)))
+  }
+
+  visits
+}
+
+// Every walk of 30 pixels or more has to be in its own color for this much of the way between its
+// two circles. The `bystanders` only read a door.
 fn Plan.expect_to_follow(
   self,
   walks: [(Point, Point)],
@@ -444,11 +470,8 @@ fn Plan.expect_to_follow(
   is_red: Bool,
   bystanders: [Point] = [],
 ) {
-  var visits = bystanders.map(point => Visit { visitor: "{point}", ink: :brown, point, is_red })
-  for at, (from, to) in walks {
-    visits.append([from, to].flat_map(point => crowd_at(point, [Ink.all[at]], is_red)))
-  }
-
+  visits = bystanders.map(point => Visit { visitor: "{point}", ink: :brown, point, is_red })
+    + walks_by_each(walks, is_red)
   map = @draw(visits)
   for visit in visits { expect looks_red(map, visit.point.center()) == is_red }
 
@@ -483,6 +506,25 @@ test "five walks between two doors on the plan's edge each show, however short t
     0.6,
     true,
   )
+}
+
+test "at the plan's edge, a line that passes beside its circles is linked to both" {
+  (from, to) = (point(5, 0), point(5 + each(30, 45, 90), each(0, 1, 4)))
+  map = Plan.least.draw(
+    walks_by_each([(from, to), (to, from), (from, to), (to, from), (from, to)], true)
+  )
+
+  // An outline's color ends before 9.5 pixels, and its white edge before 10.5.
+  (past_outline, past_casing) = (F32(9.5), F32(10.5))
+  for ink in Ink.all[..5] {
+    for door in [from, to] {
+      expect read_map.has_ink_around(map, door.center(), past_outline, past_casing, samples_of(ink))
+    }
+  }
+
+  // One of the lines is too far out to reach that without a link.
+  stripes = Corridor { from: from.center(), to: to.center(), half_width: 20 }.stripes(map, 0.2)
+  expect stripes.any(stripe => stripe.right > past_casing + 1)
 }
 
 test "five short walks show at the plan's edge, with two more red doors between their ends" {

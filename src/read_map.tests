@@ -121,6 +121,17 @@ fn is_tint(pixel: [u8; 3], ink: [u8; 3]) -> Bool {
   }))
 }
 
+// Whether this ink is anywhere between two distances from the center.
+pub fn has_ink_around(map: Picture, center: Vec2, near: F32, far: F32, ink: [u8; 3]) -> Bool {
+  scan(map, center, far.ceil().to_int() else panic("it's finite"), (x, y) => {
+    if is_tint(map.pixel(x, y), ink) {
+      some((vec2(F32(x), F32(y)) - center).length())
+    } else {
+      none
+    }
+  }).any(distance => near <= distance <= far)
+}
+
 // Whether this ink is anywhere across the corridor, at a fraction of the way along.
 pub fn Corridor.has_ink(self, map: Picture, along: F32, ink: [u8; 3]) -> Bool {
   for step in -2 * @half_width..=2 * @half_width {
