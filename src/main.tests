@@ -1,13 +1,15 @@
-// These tests run the real main on a simulated machine.
+// Runs the real main on a simulated machine. The helpers here are shared by the tests of each
+// subject, which are in the .tests file of that name. Those below are of the command line itself.
+import shading { Vec2, vec2 }
 import server/scenarios {
   CommandResult, check_all_or_nothing, main_host, read_file_bytes, run_command, start_command,
   write_file,
 }
-import shading { Vec2, vec2 }
 import ./plans { samples_of }
 import ./read_map { Corridor, blue_ink, green_ink, is_red, paper, red_ink }
+import ./small_world { Door, Person, Row, Second, Shift, shift_between, write_small_world }
 
-const sample_log = """
+pub const sample_log = """
   time,badge,door
   09:30:00,V1,Lab
   08:00:00,V1,Lobby
@@ -20,13 +22,13 @@ const sample_log = """
   10:00:00,E2,Yard
   """
 
-const sample_pairings = "visitor,escort\nV1,E1\nV1,E2\nV1,E1\nV2,\n"
+pub const sample_pairings = "visitor,escort\nV1,E1\nV1,E2\nV1,E1\nV2,\n"
 const sample_doors = "door,x,y\nLobby,20,20\nLab,100,20\nRoof,120,5\n"
-const sample_plan = concat(["P6 120 80 255\n", List.filled(120 * 80 * 3, u8(255))])
-const inputs_named = "--log log --plan plan --doors doors --pairings pairings --out map"
-const command = "{inputs_named} --seconds 10"
+pub const sample_plan = concat(["P6 120 80 255\n", List.filled(120 * 80 * 3, u8(255))])
+pub const inputs_named = "--log log --plan plan --doors doors --pairings pairings --out map"
+pub const command = "{inputs_named} --seconds 10"
 
-fn with_sample(scene: fn()) {
+pub fn with_sample(scene: fn()) {
   scenarios.run(
     main,
     autostart: false,
@@ -40,35 +42,81 @@ fn with_sample(scene: fn()) {
   )
 }
 
-fn refusal(exit_code: u8, message: Str) -> CommandResult {
+pub fn refusal(exit_code: u8, message: Str) -> CommandResult {
   CommandResult { exit_code, stderr: "escort-trail: {message}\n" }
 }
 
-test "the report for a sample day" with scenarios {
-  expected = """
-    Unescorted crossings: 2 of 4 (no escort read within 10 s)
-    Time      Visitor  Door  Assigned escorts  Log line
-    09:00:00  V2       Roof  (none)            6
-    09:30:00  V1       Lab   E1, E2            2
+pub fn saved_map(path: Str = "map") -> Picture {
+  ppm.decode(read_file_bytes(path) else panic("the map was saved"))
+}
 
-    Unplaced reads: 2
-    Time      Visitor  Door  Not drawn because          Log line
-    09:00:00  V2       Roof  120,5 is outside the plan  6
-    10:00:00  V1       Yard  no position                9
+pub fn white_plan(width: Int, height: Int) -> List<u8> {
+  concat(["P6 {width} {height} 255\n", List.filled(width * height * 3, u8(255))])
+}
 
-    Visitors: 2
-    Visitor  Trail  Crossings  Unescorted
-    V1       blue   3          1
-    V2       green  1          1
+// The words on each row of the report's table that starts with this heading.
+pub fn table_rows(report: Str, heading: Str) -> List<List<Text>> {
+  table = report.split_text("\n\n").first_where(part => part.starts_with(heading))
+    else panic("the report has that table")
+  table.lines()
+    .last_items(max(table.lines().size - 2, 0))
+    .map(row => row.words().map(word => "{word}"))
+}
 
-    """
+// The time, the visitor, the door and the log line of each row.
+pub fn listed_reads(report: Str, heading: Str) -> List<Text> {
+  table_rows(report, heading)
+    .map(words => "{words[0]} {words[1]} {words[2]} {words[words.size - 1]}")
+}
+
+pub const lab_and_store = "door,x,y\nLab,0,0\nStore,3,2\n"
+pub const one_visitor = "visitor,escort\nV-1,E-7\n"
+
+// Puts a day's files in place of the sample's, with a plan of 4 by 3 and an old picture.
+pub fn write_day(log: Str, pairings: Str, doors: Str = lab_and_store) {
+  write_file("plan", "P3\n4 3\n255\n" + "255 255 255\n".repeat(12))
+  write_file("doors", doors)
+  write_file("log", log)
+  write_file("pairings", pairings)
+  write_file("map", "yesterday's")
+}
+
+// Runs the command on that day, with 30 allowed seconds and any other `options`.
+pub fn run_day(
+  log: Str,
+  pairings: Str,
+  options: Str = "",
+  doors: Str = lab_and_store,
+) -> CommandResult {
+  write_day(log, pairings, doors)
+  run_command("{inputs_named} --seconds 30 {options}")
+}
+
+pub fn expect_report(log: Str, pairings: Str, report: Str, options: Str = "") {
   with_sample(() => {
-    expect run_command(command) == CommandResult { stdout: expected }
+    expect run_day(log, pairings, options) == CommandResult { stdout: report }
   })
 }
 
-fn saved_map(path: Str = "map") -> Picture {
-  ppm.decode(read_file_bytes(path) else panic("the map was saved"))
+pub fn has_folder(path: Str) -> Bool { main_host().edit_disk(disk => disk.folders.has(path)) }
+
+// With sheets or without, the day is refused, the old picture stays, and no folder is made.
+pub fn expect_refusal(log: Str, pairings: Str, expected: CommandResult, options: Str = "") {
+  with_sample(() => {
+    for sheets_option in ["", "--sheets sheets"] {
+      expect run_day(log, pairings, "{options} {sheets_option}") == expected
+      expect read_file_bytes("map") == copy "yesterday's".bytes
+      expect not has_folder("sheets")
+    }
+  })
+}
+
+// Runs a day of V-1, who's blue, and V-2, who's green, on a white plan of 1000 by 700.
+pub fn draw_day(doors: Str, reads: Str) -> Picture {
+  write_day("time,badge,door\n{reads}", "visitor,escort\nV-1,E-7\nV-2,E-7\n", "door,x,y\n{doors}")
+  write_file("plan", white_plan(1000, 700))
+  expect run_command("{inputs_named} --seconds 30").exit_code == 0
+  saved_map()
 }
 
 test "the picture for a sample day" with scenarios {
@@ -111,36 +159,6 @@ test "a picture that can't be saved is a failure" with scenarios {
   with_sample(() => {
     expect run_command(command.replace("--out map", "--out gone/map"))
       == refusal(3, "gone/map: no such file or folder")
-  })
-}
-
-test "a day with no reads" with scenarios {
-  expected = """
-    Unescorted crossings: 0 of 0 (no escort read within 10 s)
-
-    Unplaced reads: 0
-
-    Visitors: 2
-    Visitor  Trail  Crossings  Unescorted
-    V1       blue   0          0
-    V2       green  0          0
-
-    """
-  with_sample(() => {
-    write_file("log", "time,badge,door\n")
-    expect run_command(command) == CommandResult { stdout: expected }
-
-    expect saved_map() == ppm.decode(sample_plan)
-  })
-}
-
-test "a name can't forge a row or send the terminal an escape" with scenarios {
-  with_sample(() => {
-    write_file("log", "time,badge,door\n08:00:00,V1,\"a\u{b}b\u{1b}[2J\"\n")
-    expect run_command(command).stdout.contains("a\u{fffd}b\u{fffd}[2J")
-    write_file("log", "time,badge,door\n08:00:00,V1,\"a{each("\n", "\r")}b\u{1b}[2J\"\n")
-    expect run_command(command)
-      == refusal(1, "log: line 2: the door has a line break in it, or a stray quote")
   })
 }
 
@@ -190,177 +208,6 @@ test "a report that can't be printed is a failure" with scenarios {
     process = start_command(command)
     process.close_output()
     expect process.wait_for_exit(1m) == 3
-  })
-}
-
-// A small world, in which reads often tie and fall on the edge of the allowance.
-type Person = ann | bo | cy | di
-type Second = Int where 0 <= it <= 9
-
-table Door | x: Int? {
-  west     | 20
-  middle   | 60
-  east     | 100
-  roof     | none
-}
-
-data Row { second: Second, person: Person, door: Door }
-
-// A period of the small world. Either end may be left out.
-data Shift { from: Second? = none, until: Second? = none }
-
-fn Shift.seconds(self) -> List<Int> {
-  var seconds = List<Int>()
-  for second in (@from else 0)..(@until else 10) { seconds.push(second) }
-  seconds
-}
-
-fn Shift.options(self) -> Text {
-  (@from.map(second => " --from 08:00:0{second}") else "")
-    + (@until.map(second => " --until 08:00:0{second}") else "")
-}
-
-// Puts two ends in order. A period that's out of order is refused, as other tests show.
-fn shift_between(one: Second?, other: Second?) -> Shift {
-  (some(a), some(b)) = (one, other) else return Shift { from: one, until: other }
-  if a == b { Shift { from: a } } else { Shift { from: min(a, b), until: max(a, b) } }
-}
-
-fn write_small_world(rows: [Row], pairs: [(Person, Person)]) {
-  write_file(
-    "log",
-    "time,badge,door\n" + rows.map(row => "08:00:0{row.second},{row.person},{row.door}\n").join(""),
-  )
-  write_file("pairings", "visitor,escort\n" + pairs.map(pair => "{pair.0},{pair.1}\n").join(""))
-  write_file("doors", "door,x,y\nwest,20,40\nmiddle,60,40\neast,100,40\n")
-}
-
-// The words on each row of the report's table that starts with this heading.
-fn table_rows(report: Str, heading: Str) -> List<List<Text>> {
-  table = report.split_text("\n\n").first_where(part => part.starts_with(heading))
-    else panic("the report has that table")
-  table.lines()
-    .last_items(max(table.lines().size - 2, 0))
-    .map(row => row.words().map(word => "{word}"))
-}
-
-// The time, the visitor, the door and the log line of each row.
-fn listed_reads(report: Str, heading: Str) -> List<Text> {
-  table_rows(report, heading)
-    .map(words => "{words[0]} {words[1]} {words[2]} {words[words.size - 1]}")
-}
-
-// A visitor's escorts, once each, as the words of their cell.
-fn escort_words(visitor: Person, pairs: [(Person, Person)]) -> Text {
-  var escorts = List<Text>()
-  for (paired, guide) in pairs {
-    if paired == visitor { escorts.push_unique("{guide}") }
-  }
-
-  escorts.join(", ")
-}
-
-// The line that a period's report begins with. A report of the whole log has none.
-fn Shift.headings(self, outside: Int) -> List<Text> {
-  if self == Shift {} { return [] }
-  from = @from.map(second => "08:00:0{second}") else "start"
-  until = @until.map(second => "08:00:0{second}") else "end"
-  ["Period: {from} until {until}, crossings outside it: {outside}"]
-}
-
-fn expect_tables(rows: [Row], drawn_pairs: [(Person, Person)], allowed: Second, shift: Shift) {
-  pairs = drawn_pairs.filter(((visitor, guide)) => visitor != guide)  // The others are refused.
-  var unescorted = List<Text>(), unplaced = List<Text>(), crossed = Set<Door>(), red = Set<Door>()
-  var escort_cells = List<Text>(), crossers = List<Person>(), strays = List<Person>()
-  for second in shift.seconds() {
-    for index, row in rows {
-      if row.second != second or not pairs.any(pair => pair.0 == row.person) { continue }
-      listed = "08:00:0{second} {row.person} {row.door} {index + 2}"
-      crossed.add(row.door)
-      crossers.push(row.person)
-      if row.door.x is none { unplaced.push(listed) }
-      if not rows.any(
-        other => pairs.has((row.person, other.person))
-          and other.door == row.door
-          and (other.second - second).abs() <= allowed
-      ) {
-        unescorted.push(listed)
-        escort_cells.push(escort_words(row.person, pairs))
-        strays.push(row.person)
-        red.add(row.door)
-      }
-    }
-  }
-
-  var visitors = List<Person>(), key = List<Text>()
-  for (visitor, _) in pairs { visitors.push_unique(visitor) }
-  for at, visitor in visitors {
-    ink = ["blue", "green", "purple", "gold"][at]
-    crossings = crossers.count(person => person == visitor)
-    key.push("{visitor} {ink} {crossings} {strays.count(person => person == visitor)}")
-  }
-
-  outside = rows.count(row => visitors.has(row.person) and not shift.seconds().has(row.second))
-  headings = shift.headings(outside) + [
-    "Unescorted crossings: {strays.size} of {crossers.size} (no escort read within {allowed} s)",
-    "Unplaced reads: {unplaced.size}",
-    "Visitors: {visitors.size}",
-  ]
-
-  with_sample(() => {
-    write_small_world(rows, pairs)
-    result = run_command("{inputs_named} --seconds {allowed}{shift.options()}")
-    expect result.exit_code == 0
-    expect listed_reads(result.stdout, "Unescorted") == unescorted
-    expect listed_reads(result.stdout, "Unplaced") == unplaced
-    expect table_rows(result.stdout, "Unescorted").map(words => words[3..words.size - 1].join(" "))
-      == escort_cells
-    expect table_rows(result.stdout, "Visitors").map(words => words.join(" ")) == key
-    expect result.stdout.split_text("\n\n").map(part => "{part.lines()[0]}") == headings
-
-    map = saved_map()
-    for door in Door.all {
-      x = door.x else continue
-      expect is_red(map.pixel(x, 40)) == red.has(door)
-      if crossed.has(door) { expect map.pixel(x, 32) != paper }
-    }
-
-    if crossed.all(door => door.x is none) { expect map == ppm.decode(sample_plan) }
-  })
-}
-
-test "the tables and the circles match a plain reading of the spec" (
-  rows: List<Row>,
-  drawn_pairs: List<(Person, Person)>,
-  allowed: Second,
-) with scenarios {
-  expect_tables(rows, drawn_pairs, allowed, Shift {})
-}
-
-test "a period's tables and circles match a plain reading of the ticket" (
-  rows: List<Row>,
-  drawn_pairs: List<(Person, Person)>,
-  allowed: Second,
-  from: Second?,
-  until: Second?,
-) with scenarios {
-  expect_tables(rows, drawn_pairs, allowed, shift_between(from, until))
-}
-
-test "a night shift is judged across midnight, a clock change and a long allowance" with scenarios {
-  // By the clock on the wall, the escort's read at the lab is the same second as the visitor's.
-  night = """
-    time,badge,door
-    2027-10-31T02:30:00+01:00,V1,Lab
-    2027-10-31T02:30:00+02:00,E1,Lab
-    2027-10-31T00:00:05+02:00,E1,Lobby
-    2027-10-30T23:59:55+02:00,V1,Lobby
-    """
-  with_sample(() => {
-    write_file("log", night)
-    (allowed, lines) = each((9, "5 2"), (10, "2"), (3599, "2"), (3600, ""))
-    report = run_command("{inputs_named} --seconds {allowed}").stdout
-    expect table_rows(report, "Unescorted").map(words => words[words.size - 1]).join(" ") == lines
   })
 }
 
@@ -437,10 +284,6 @@ type Swipes = List<Swipe> where it.size <= 9
 data Walk { start: Swipe, end: Swipe }
 
 fn corner_at(index: Int) -> Vec2 { vec2(F32(corners[index].0), F32(corners[index].1)) }
-
-fn white_plan(width: Int, height: Int) -> List<u8> {
-  concat(["P6 {width} {height} 255\n", List.filled(width * height * 3, u8(255))])
-}
 
 // Runs the command on these reads, and returns each visitor's color as the printed key gives it.
 fn run_in_hall(swipes: [Swipe], shift: Shift) -> Map<Person, [u8; 3]> {
@@ -768,48 +611,6 @@ test "on a dark plan, red fills its circle and white sets off each shape" with s
     // These are beside the escorted door's circle, and beside the trail.
     (x, y) = each((45, 11), (45, 29), (21, 19), (21, 21))
     expect map.pixel(x, y).all(channel => channel > 170)
-  })
-}
-
-const lab_and_store = "door,x,y\nLab,0,0\nStore,3,2\n"
-const one_visitor = "visitor,escort\nV-1,E-7\n"
-
-// Puts a day's files in place of the sample's, with a plan of 4 by 3 and an old picture.
-fn write_day(log: Str, pairings: Str, doors: Str = lab_and_store) {
-  write_file("plan", "P3\n4 3\n255\n" + "255 255 255\n".repeat(12))
-  write_file("doors", doors)
-  write_file("log", log)
-  write_file("pairings", pairings)
-  write_file("map", "yesterday's")
-}
-
-// Runs the command on that day, with 30 allowed seconds and any other `options`.
-fn run_day(
-  log: Str,
-  pairings: Str,
-  options: Str = "",
-  doors: Str = lab_and_store,
-) -> CommandResult {
-  write_day(log, pairings, doors)
-  run_command("{inputs_named} --seconds 30 {options}")
-}
-
-fn expect_report(log: Str, pairings: Str, report: Str, options: Str = "") {
-  with_sample(() => {
-    expect run_day(log, pairings, options) == CommandResult { stdout: report }
-  })
-}
-
-fn has_folder(path: Str) -> Bool { main_host().edit_disk(disk => disk.folders.has(path)) }
-
-// With sheets or without, the day is refused, the old picture stays, and no folder is made.
-fn expect_refusal(log: Str, pairings: Str, expected: CommandResult, options: Str = "") {
-  with_sample(() => {
-    for sheets_option in ["", "--sheets sheets"] {
-      expect run_day(log, pairings, "{options} {sheets_option}") == expected
-      expect read_file_bytes("map") == copy "yesterday's".bytes
-      expect not has_folder("sheets")
-    }
   })
 }
 
@@ -1751,14 +1552,6 @@ test "a line break at a cell's edge is refused, and nothing is saved" with scena
     one_visitor,
     refusal(1, "log: line 3: the badge {has_break}"),
   )
-}
-
-// Runs a day of V-1, who's blue, and V-2, who's green, on a white plan of 1000 by 700.
-fn draw_day(doors: Str, reads: Str) -> Picture {
-  write_day("time,badge,door\n{reads}", "visitor,escort\nV-1,E-7\nV-2,E-7\n", "door,x,y\n{doors}")
-  write_file("plan", white_plan(1000, 700))
-  expect run_command("{inputs_named} --seconds 30").exit_code == 0
-  saved_map()
 }
 
 test "of two readers a pixel apart, the red one has its own visitor's color around it"
