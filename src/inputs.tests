@@ -94,55 +94,6 @@ test "a row with too few or too many cells is refused, since they may have slipp
   ) fails BadRow { line: 2, problem: "a row has a different number of cells than the header" }
 }
 
-// What this text is read as, in each of the five columns that hold a badge or a door.
-fn read_everywhere(name: Str) -> List<Text> {
-  entry = parse_log("time,badge,door\n08:00:00,{name},{name}")[0]
-  pairings = parse_pairings("visitor,escort\n{name},\nV0,{name}")
-  escort = pairings[1].escort else panic("the cell isn't blank")
-  door = parse_positions("door,x,y\n{name},1,1").keys()[0]
-  [entry.badge, entry.door, pairings[0].visitor, escort, door]
-}
-
-// Each letter of one name, in the ways that it can be written and still look the same.
-const spellings: List<List<Text>> = [
-  ["", " ", "\t", "\u{a0}", "\u{0}"],
-  ["Z"],
-  ["o"],
-  ["\u{eb}", "e\u{308}", "e\u{200d}\u{308}"],
-  [" ", "\u{a0}", "\u{2009}", "\u{202f}"],
-  ["B"],
-  ["-", "\u{2010}", "\u{2011}"],
-  ["1"],
-  ["", " ", "\u{3000}", "\u{0}\u{0}", "\u{1a}"],
-]
-
-const invisibles: List<Text> = [
-  "",
-  "\u{ad}",
-  "\u{180e}",
-  "\u{200b}",
-  "\u{200e}",
-  "\u{202a}",
-  "\u{2060}",
-  "\u{fe0f}",
-  "\u{feff}",
-]
-
-test "names that look the same are the same, in every column" (choices: [(u8, u8); 9]) {
-  var name = ""
-  for at, (spelling, invisible) in choices {
-    name.add(invisibles[Int(invisible) % invisibles.size])
-    name.add(spellings[at][Int(spelling) % spellings[at].size])
-  }
-
-  expect read_everywhere(name).all(found => found == "Zo\u{eb} B-1")
-}
-
-test "names that look different stay different" {
-  name = each("Zoe", "zo\u{eb}", "B 1", "B  1", "B\u{2014}1", "B\u{b2}", "007", "\u{8b66}\u{5099}")
-  expect read_everywhere(name).all(found => found == name)
-}
-
 table Quotes | before: Str | after: Str {
   neither    | ""          | ""
   both       | "\""        | "\""

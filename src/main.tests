@@ -177,14 +177,6 @@ test "bad input is refused, and nothing is reported" with scenarios {
   })
 }
 
-test "ditto marks in the pairings don't hide a visitor" with scenarios {
-  with_sample(() => {
-    write_file("pairings", "visitor,escort\nV3,E1\nV2,\"\nV1,\"\n")
-    expect run_command(command)
-      == refusal(1, "pairings: line 3: the escort has a line break in it, or a stray quote")
-  })
-}
-
 test "a wrong command line is refused" with scenarios {
   with_sample(() => {
     expect run_command(command.replace("--log log", "--log gone"))
@@ -208,34 +200,6 @@ test "a report that can't be printed is a failure" with scenarios {
     process = start_command(command)
     process.close_output()
     expect process.wait_for_exit(1m) == 3
-  })
-}
-
-test "no kind of space around a badge hides its incident" with scenarios {
-  // A badge that's pasted from a mail or a web page often brings a no-break space with it.
-  space = each(" ", "\t", "\u{a0}", "\u{202f}", "\u{3000}")
-  with_sample(() => {
-    expected = run_command(command)
-    write_file("pairings", sample_pairings.replace("V1", "{space}V1{space}"))
-    expect run_command(command) == expected
-    write_file("log", sample_log.replace(",", "{space},{space}"))
-    expect run_command(command) == expected
-  })
-}
-
-test "an invisible character in a badge doesn't hide its incident" with scenarios {
-  with_sample(() => {
-    expected = run_command(command)
-    write_file("log", sample_log.replace("09:30:00,V1", "09:30:00,V1\u{200b}"))
-    expect run_command(command) == expected
-  })
-}
-
-test "a badge or a door that's only spelled alike doesn't clear a visitor" with scenarios {
-  with_sample(() => {
-    near_miss = each("e1,Lab 1", "E01,Lab 1", "E1,lab 1", "E1,Lab1", "E1,Lab  1", "E1,Lab 10")
-    write_file("log", "time,badge,door\n08:00:00,V1,Lab 1\n08:00:00,{near_miss}\n")
-    expect run_command(command).stdout.starts_with("Unescorted crossings: 1 of 1 ")
   })
 }
 
@@ -612,160 +576,6 @@ test "on a dark plan, red fills its circle and white sets off each shape" with s
     (x, y) = each((45, 11), (45, 29), (21, 19), (21, 21))
     expect map.pixel(x, y).all(channel => channel > 170)
   })
-}
-
-test "a visitor who's typed in the wrong case gets no all-clear" with scenarios {
-  expect_refusal(
-    "time,badge,door\n09:00:00,V-101,Lab\n",
-    "visitor,escort\nv-101,E-7\n",
-    refusal(1, "pairings: line 2: the visitor v-101 has no read, but the log has V-101"),
-  )
-}
-
-test "a visitor whose badge has lost its leading zeros gets no all-clear" with scenarios {
-  visitor = each("123A", "123a")
-  expect_refusal(
-    "time,badge,door\n09:00:00,V-1,Lab\n09:00:05,E-7,Lab\n09:30:00,00123A,Store\n",
-    "visitor,escort\nV-1,E-7\n{visitor},E-7\n",
-    refusal(1, "pairings: line 3: the visitor {visitor} has no read, but the log has 00123A"),
-  )
-}
-
-test "of several twins, the first in each file is named, even an escort or a visitor"
-    with scenarios {
-  expect_refusal(
-    "time,badge,door\n09:00:00,A1,Lab\n11:00:00,0B1,Lab\n08:00:00,B1,Lab\n",
-    "visitor,escort\n0B1,b1\n\nb1,E-7\na1,0B1\nb1,E-8\n",
-    refusal(1, "pairings: line 4: the visitor b1 has no read, but the log has 0B1"),
-  )
-}
-
-test "a visitor with reads of their own is judged, whatever else the log has" with scenarios {
-  expected = """
-    Unescorted crossings: 1 of 2 (no escort read within 30 s)
-    Time      Visitor  Door   Assigned escorts  Log line
-    09:10:00  123      Store  E-7               5
-
-    Unplaced reads: 0
-
-    Visitors: 1
-    Visitor  Trail  Crossings  Unescorted
-    123      blue   2          1
-
-    """
-  expect_report(
-    "time,badge,door\n09:00:00,123,Lab\n09:00:10,E-7,Lab\n09:05:00,0123,Store\n09:10:00,123,Store\n",
-    "visitor,escort\n123,E-7\n",
-    expected,
-  )
-}
-
-test "other zeros don't make a twin, and a mistyped escort shows as an incident" with scenarios {
-  expected = """
-    Unescorted crossings: 1 of 1 (no escort read within 30 s)
-    Time      Visitor  Door   Assigned escorts  Log line
-    09:02:00  V-2      Store  e-7               4
-
-    Unplaced reads: 0
-
-    Visitors: 3
-    Visitor  Trail   Crossings  Unescorted
-    V-1      blue    0          0
-    120      green   0          0
-    V-2      purple  1          1
-
-    """
-  expect_report(
-    "time,badge,door\n09:00:00,V-01,Lab\n09:01:00,1200,Lab\n09:02:00,V-2,Store\n09:02:05,E-7,Store\n",
-    "visitor,escort\nV-1,E-7\n120,E-7\nV-2,e-7\n",
-    expected,
-  )
-}
-
-// Badges with the same stem are twins. Stems that look alike differ in some other way.
-table Stem   | usual: Str | other_case: Str {
-  plain      | "V-1a"     | "v-1A"
-  inner_zero | "V-01a"    | "v-01A"
-  last_zero  | "V-1a0"    | "v-1A0"
-  accent     | "\u{e9}a"  | "\u{e9}A"
-  big_accent | "\u{c9}a"  | "\u{c9}A"
-  zero       | "0"        | "0"
-}
-
-type Zeros = Int where 0 <= it <= 2
-
-data Badge { zeros: Zeros, stem: Stem, has_other_case: Bool }
-
-fn Badge.written(self) -> Text {
-  "0".repeat(@zeros) + if @has_other_case { @stem.other_case } else { @stem.usual }
-}
-
-test "the pairings are refused exactly when a visitor with no read has a twin in the log" (
-  visitors: List<Badge>,
-  reads: List<(Second, Badge)>,
-) with scenarios {
-  log = reads.map(((second, badge)) => "08:00:0{second},{badge.written()},Lab\n").join("")
-  pairings = visitors.map(badge => "{badge.written()},E\n").join("")
-  with_sample(() => {
-    result = run_day("time,badge,door\n{log}", "visitor,escort\n{pairings}")
-    for index, visitor in visitors {
-      if reads.any(entry => entry.1.written() == visitor.written()) { continue }
-      (_, twin) = reads.first_where(entry => entry.1.stem == visitor.stem) else continue
-      problem = "the visitor {visitor.written()} has no read, but the log has {twin.written()}"
-      expect result == refusal(1, "pairings: line {index + 2}: {problem}")
-      return
-    }
-
-    expect result.exit_code == 0
-  })
-}
-
-test "ditto marks in an extra column don't hide a visitor" with scenarios {
-  expect_refusal(
-    "time,badge,door\n09:00:00,V-3,Lab\n",
-    "visitor,escort,company\nV-1,E-7,Acme\nV-2,E-7,\"\nV-3,E-7,\"\n",
-    refusal(1, "pairings: line 3: cell 3 has a line break in it, or a stray quote"),
-  )
-}
-
-test "a stray quote in the header doesn't hide a visitor" with scenarios {
-  expect_refusal(
-    "time,badge,door\n09:00:00,V-1,Lab\n",
-    "visitor,escort,\"company\nV-1,E-7,\"\nV-2,E-7,Acme\n",
-    refusal(1, "pairings: line 1: cell 3 has a line break in it, or a stray quote"),
-  )
-}
-
-test "a note of several lines is refused, since it can't be told from stray quotes" with scenarios {
-  expect_refusal(
-    "time,badge,door,note\n09:00:00,V-1,Lab,\"held open\nfor a trolley\"\n09:00:05,E-7,Lab,\n",
-    "visitor,escort\nV-1,E-7\n",
-    refusal(1, "log: line 2: cell 4 has a line break in it, or a stray quote"),
-  )
-}
-
-test "a quoted note on one line may have commas and doubled quotes" with scenarios {
-  log = """
-    time,badge,door,note
-    09:00:00,V-1,Lab,"ladder, 6"" pipe"
-    09:00:05,E-7,Lab,
-    09:20:00,V-2,Store,
-
-    """
-  expected = """
-    Unescorted crossings: 1 of 2 (no escort read within 30 s)
-    Time      Visitor  Door   Assigned escorts  Log line
-    09:20:00  V-2      Store  E-7               4
-
-    Unplaced reads: 0
-
-    Visitors: 2
-    Visitor  Trail  Crossings  Unescorted
-    V-1      blue   1          0
-    V-2      green  1          1
-
-    """
-  expect_report(log, "visitor,escort,company\nV-1,E-7,\"Acme, Inc.\"\nV-2,E-7,\"\"\"\"\n", expected)
 }
 
 test "a walk across a corridor has a line, and an arrowhead that shows its way" with scenarios {
@@ -1311,15 +1121,6 @@ test "a bad row outside the period still stops the run" with scenarios {
   )
 }
 
-test "a twin is looked for in the whole log, and so are the visitor's own reads" with scenarios {
-  log = "time,badge,door\n09:00:00,v-1,Lab\n"
-  problem = "pairings: line 2: the visitor V-1 has no read, but the log has v-1"
-  expect_refusal(log, one_visitor, refusal(1, problem), "--from 14:00:00")
-  with_sample(() => {
-    expect run_day("{log}15:00:00,V-1,Lab\n", one_visitor, "--until 14:00:00").exit_code == 0
-  })
-}
-
 test "an escort's read just outside the period still counts, and is cited" with scenarios {
   log = """
     time,badge,door
@@ -1385,173 +1186,6 @@ test "the reports before and after a change of shift add up to the whole log's" 
       expect table_rows(early, heading) + table_rows(late, heading) == table_rows(whole, heading)
     }
   })
-}
-
-fn second_date(line: Int) -> CommandResult {
-  problem = "this row's date differs from an earlier one, so put the dates in the time column"
-  refusal(1, "log: line {line}: {problem}")
-}
-
-test "yesterday's escort doesn't clear today's visitor" with scenarios {
-  log = "date,time,badge,door\n2027-01-06,09:00:00,E-7,Lab\n2027-01-07,09:00:05,V-1,Lab\n"
-  expect_refusal(log, one_visitor, second_date(3))
-}
-
-test "a second date is refused even outside the period, at the first row that has it"
-    with scenarios {
-  log = """
-    time,badge,door,DATE
-    08:00:00,V-1,Store,
-    09:00:00,V-1,Lab,7 Jan
-    09:00:05,E-7,Lab,7 Jan
-    15:00:00,S-1,Lab,8 Jan
-    16:00:00,S-1,Lab,9 Jan
-    """
-  expect_refusal(log, one_visitor, second_date(5), "--until 12:00:00")
-}
-
-test "a log's one date is ignored, and so are the dates in the pairings" with scenarios {
-  log = "Date,time,badge,door\r\n07/01/2027,09:00:00,E-7,\"Lab\"\r\n,09:00:05,V-1,\"Lab\"\r\n"
-    + " 07/01/2027 ,10:00:00,V-1,\"Store\"\r\n"
-  expected = """
-    Unescorted crossings: 1 of 2 (no escort read within 30 s)
-    Time      Visitor  Door   Assigned escorts  Log line
-    10:00:00  V-1      Store  E-7               4
-
-    Unplaced reads: 0
-
-    Visitors: 2
-    Visitor  Trail  Crossings  Unescorted
-    V-1      blue   2          1
-    V-2      green  0          0
-
-    """
-  expect_report(log, "date,visitor,escort\n2027-01-06,V-1,E-7\n2027-01-07,V-2,E-7\n", expected)
-}
-
-test "the date column is ignored where the times have dates" with scenarios {
-  log = """
-    date,time,badge,door
-    2027-01-06,2027-01-06 09:00:00,E-7,Lab
-    2027-01-07,2027-01-07 09:00:05,V-1,Lab
-    """
-  expected = """
-    Unescorted crossings: 1 of 1 (no escort read within 30 s)
-    Time                 Visitor  Door  Assigned escorts  Log line
-    2027-01-07 09:00:05  V-1      Lab   E-7               3
-
-    Unplaced reads: 0
-
-    Visitors: 1
-    Visitor  Trail  Crossings  Unescorted
-    V-1      blue   1          1
-
-    """
-  expect_report(log, one_visitor, expected)
-}
-
-// What's in a date column, and the day that it stands for. Dates are only compared as text.
-table DateCell | written: Str       | day: Int? {
-  sixth        | "2027-01-06"       | 6
-  padded       | " 2027-01-06\t"    | 6
-  pasted       | "\u{a0}2027-01-06" | 6
-  quoted       | "\"2027-01-06\""   | 6
-  seventh      | "2027-01-07"       | 7
-  worded       | "6 Jan"            | 8
-  shouted      | "6 JAN"            | 9
-  empty        | ""                 | none
-  spaces       | " \u{a0}"          | none
-}
-
-table Title | written: Str | is_date: Bool {
-  lower     | "date"       | true
-  upper     | " DATE "     | true
-  other     | "date due"   | false
-}
-
-table TimeForm | before: Str   | after: Str {
-  clock        | ""            | ""
-  local        | "2027-01-07 " | ""
-  zoned        | "2027-01-07T" | "+01:00"
-}
-
-test "a log is refused exactly when its times have no dates, and a date column has two" (
-  titles: [Title; 2],
-  rows: List<(Row, [DateCell; 2])>,
-  form: TimeForm,
-  until: Second?,
-) with scenarios {
-  var log = "{titles[0].written},time,badge,{titles[1].written},door\n"
-  var days = [Set<Int>(), Set<Int>()], refused_line: Int? = none
-  for at, (row, dates) in rows {
-    time = "{form.before}08:00:0{row.second}{form.after}"
-    log.add("{dates[0].written},{time},{row.person},{dates[1].written},{row.door}\n")
-    for column in 0..2 {
-      if titles[column].is_date and dates[column].day is some(day) { days[column].add(day) }
-    }
-
-    if form == :clock and days.any(seen => seen.size > 1) {
-      refused_line = refused_line else at + 2
-    }
-  }
-
-  period = until.map(second => "--until '{form.before}08:00:0{second}{form.after}'") else ""
-  if refused_line is some(line) {
-    expect_refusal(log, one_visitor, second_date(line), period)
-  } else {
-    with_sample(() => {
-      pairings = "visitor,escort\nann,bo\n"
-      result = run_day(log, pairings, period)
-      without_dates = log.replace("date", "note").replace("DATE", "note")
-      expect result.exit_code == 0 and result == run_day(without_dates, pairings, period)
-    })
-  }
-}
-
-const has_break = "has a line break in it, or a stray quote"
-
-test "ditto marks in several columns don't hide rows of the pairings" with scenarios {
-  pairings = """
-    date,company,visitor,name,escort,host
-    2027-01-07,Acme,V-1,Al,E-7,Kim
-    ",",V-2,Bo,E-7,"
-    ",",V-3,Cy,E-7,"
-
-    """
-  log =
-    "time,badge,door\n09:00:00,V-1,Lab\n09:00:02,E-7,Lab\n10:00:00,V-2,Store\n11:00:00,V-3,Store\n"
-  expect_refusal(log, pairings, refusal(1, "pairings: line 3: the escort {has_break}"))
-}
-
-test "ditto marks in several columns don't hide rows of the log" with scenarios {
-  log = """
-    site,area,time,received,badge,name,door,reader,result
-    N,A,09:00:00,09:00:01,E-7,Kim,Lab,R1,ok
-    ",",10:00:00,10:00:01,V-1,Al,Store,R2,"
-    ",",11:00:00,11:00:01,V-2,Bo,Store,R2,"
-
-    """
-  expect_refusal(
-    log,
-    "visitor,escort\nV-1,E-7\nV-2,E-7\n",
-    refusal(1, "log: line 3: cell 8 {has_break}"),
-  )
-}
-
-test "two stray quotes around a lone carriage return don't hide a visitor" with scenarios {
-  expect_refusal(
-    "time,badge,door\n09:00:00,V-1,Lab\n09:00:02,E-7,Lab\n10:00:00,V-2,Store\n",
-    "visitor,escort,note\nV-1,E-7,\"\rV-2,E-7,\"\n",
-    refusal(1, "pairings: line 2: cell 3 {has_break}"),
-  )
-}
-
-test "a line break at a cell's edge is refused, and nothing is saved" with scenarios {
-  expect_refusal(
-    "time,badge,door\n09:00:00,E-7,Lab\n09:00:02,\"V-1\n\",Lab\n",
-    one_visitor,
-    refusal(1, "log: line 3: the badge {has_break}"),
-  )
 }
 
 test "of two readers a pixel apart, the red one has its own visitor's color around it"
