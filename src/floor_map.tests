@@ -1,11 +1,16 @@
-import shading { black, gray }
+import shading { gray }
+import server/scenarios { CommandResult, run_command, write_file }
 import ./arrowheads { Arrowhead }
 import ./doors { Point }
+import ./main {
+  command, draw_day, inputs_named, listed_reads, sample_log, saved_map, white_plan, with_sample,
+}
 import ./plans {
   Gap, Nearby, Offset, Place, Plan, RoomyPlan, Spot, TightPlan, Visit, crowd_at, point, roomy_plans,
   samples_of,
 }
-import ./read_map { Corridor, Speck, is_red, looks_red, red_ink }
+import ./ppm
+import ./read_map { Corridor, Speck, blue_ink, green_ink, is_red, looks_red, paper, red_ink }
 import ./stops { Leg, Stop }
 
 test "a trail fades from the log's earliest read to its latest, and never vanishes" {
@@ -611,4 +616,193 @@ test "five short walks can each be followed, even at an edge or in a corner" (
   middle = plan.point_at(place.0, place.1)
   doors = spots.map(((right, down)) => point(middle.x + right, middle.y + down))
   moves.expect_to_show(plan, doors, is_crowded)
+}
+
+test "the picture for a sample day" with scenarios {
+  with_sample(() => {
+    expect run_command(command).exit_code == 0
+    map = saved_map()
+    expect map.width == 120 and map.height == 80
+
+    // The lobby is circled in V1's blue, and so is the lab, which is red too.
+    expect map.pixel(20, 12) == blue_ink and map.pixel(20, 20) == paper
+    expect map.pixel(100, 12) == blue_ink and map.pixel(100, 20) == red_ink
+
+    // The trail between them starts in full blue at 08:00, and has paled by 09:30.
+    reds = List.filled_by(8, i => map.pixel(32 + 8 * i, 20)[0])
+    expect reds.is_sorted() and reds[0] < 30 and 60 < reds[7] < 80
+
+    // The roof is a pixel outside the plan, and no part of its circle shows.
+    expect map.pixel(each(110..120), 5) == paper
+  })
+}
+
+test "a read at an unplaced door leaves the picture as it was" with scenarios {
+  with_sample(() => {
+    expect run_command(command).exit_code == 0
+    before = saved_map()
+    write_file("log", "{sample_log}\n09:00:00,V1,{each("Roof", "Yard")}")
+    expect run_command(command).stdout.contains("Unplaced reads: 3")
+    expect saved_map() == before
+  })
+}
+
+test "of two doors whose circles overlap, only the unescorted one is red" with scenarios {
+  with_sample(() => {
+    lobby_x = each(93, 99, 101, 104)
+    write_file("doors", "door,x,y\nLobby,{lobby_x},20\nLab,100,20\n")
+    expect run_command(command).exit_code == 0
+    map = saved_map()
+    expect is_red(map.pixel(100, 20)) and not is_red(map.pixel(lobby_x, 20))
+  })
+}
+
+// A small plan, on which doors overlap, touch the edges and fall just outside.
+type Column = Int where -1 <= it <= 56
+type PlanRow = Int where -1 <= it <= 40
+
+// It's dark, with no red and no white, and no pixel is like its neighbors.
+fn dark_plan() -> Picture {
+  Picture(56, 40, List.filled_by(56 * 40 * 3, at => u8(at * 7 % 101)))
+}
+
+// Runs the command on the dark plan. V1 reads one door a second, and E1 reads it too if it's true.
+fn run_on_dark_plan(spots: [(Column, PlanRow)], visits: [(Int, Bool)]) -> CommandResult {
+  var doors = "door,x,y\n", log = "time,badge,door\n"
+  for at, (x, y) in spots { doors.add("Door {at},{x},{y}\n") }
+  for second, (door, is_escorted) in visits {
+    log.add("08:00:{second.zero_pad(2)},V1,Door {door}\n")
+    if is_escorted { log.add("08:00:{second.zero_pad(2)},E1,Door {door}\n") }
+  }
+
+  write_file("plan", ppm.encode(dark_plan()))
+  write_file("doors", doors)
+  write_file("log", log)
+  run_command("{inputs_named} --seconds 0")
+}
+
+type SpotNumber = Int where 0 <= it <= 3
+type Visits = List<(SpotNumber, Bool)> where it.size <= 12
+
+test "wherever the doors are, only incidents are red and the rest of the plan is kept" (
+  spots: [(Column, PlanRow); 4],
+  visits: Visits,
+) with scenarios {
+  var path = List<Vec2>(), incidents = List<Vec2>()
+  for (door, is_escorted) in visits {
+    (x, y) = spots[door]
+    if x is -1 | 56 or y is -1 | 40 { continue }
+    path.push(vec2(F32(x), F32(y)))
+    if not is_escorted { incidents.push(vec2(F32(x), F32(y))) }
+  }
+
+  // Up to five lines may move aside, by 18 pixels and an arrowhead, to show a walk of 30 or more.
+  lengths = List.filled_by(path.size, at => (path[at] - path[max(at - 1, 0)]).length())
+  may_move = lengths.count(length => length > 16) <= 5 and lengths.any(length => length >= 30)
+
+  with_sample(() => {
+    result = run_on_dark_plan(spots, visits.map(visit => (Int(visit.0), visit.1)))
+    expect listed_reads(result.stdout, "Unplaced").size == visits.size - path.size
+    expect listed_reads(result.stdout, "Unescorted").size == visits.count(visit => not visit.1)
+
+    (map, plan) = (saved_map(), dark_plan())
+    expect map.width == 56 and map.height == 40
+    for y in 0..40 {
+      for x in 0..56 {
+        point = vec2(F32(x), F32(y))
+        pixel = map.pixel(x, y)
+        if path.has(point) { expect is_red(pixel) == incidents.has(point) }
+        if is_red(pixel) { expect incidents.any(door => (door - point).length() < 7) }
+
+        // A circle has a radius of 8, and its white edge ends before 11.
+        if path.any(door => ((door - point).length() - 8).abs() <= 1) {
+          expect pixel != plan.pixel(x, y)
+        }
+
+        var is_near = false
+        for at, door in path {
+          reach: F32 = if may_move and lengths[at] > 16 { 23 } else { 11 }
+          if read_map.distance_to_walk(point, path[max(at - 1, 0)], door) < reach { is_near = true }
+        }
+
+        if not is_near { expect pixel == plan.pixel(x, y) }
+      }
+    }
+  })
+}
+
+test "on a dark plan, red fills its circle and white sets off each shape" with scenarios {
+  with_sample(() => {
+    expect run_on_dark_plan([(10, 20), (45, 20)], [(0, false), (1, true)]).exit_code == 0
+    map = saved_map()
+    expect is_red(map.pixel(10, each(15..=25))) and is_red(map.pixel(each(5..=15), 20))
+    expect map.pixel(45, 20) == dark_plan().pixel(45, 20)
+
+    // These are beside the escorted door's circle, and beside the trail.
+    (x, y) = each((45, 11), (45, 29), (21, 19), (21, 21))
+    expect map.pixel(x, y).all(channel => channel > 170)
+  })
+}
+
+test "a walk across a corridor has a line, and an arrowhead that shows its way" with scenarios {
+  (first, second) = each(("Lab", "Store"), ("Store", "Lab"))
+  with_sample(() => {
+    write_file("plan", white_plan(1600, 1000))
+    write_file("doors", "door,x,y\nLab,400,470\nStore,400,520\n")
+    write_file("log", "time,badge,door\n09:00:00,V1,{first}\n09:00:00,V1,{second}\n")
+    expect run_command(command).exit_code == 0
+    map = saved_map()
+    expect is_red(map.pixel(400, 470)) and is_red(map.pixel(400, 520))
+    for y in 486..=504 { expect map.pixel(400, y) == blue_ink }
+
+    // The barbs trail behind the middle of the walk.
+    (behind, ahead) = if first == "Lab" { (492, 498) } else { (498, 492) }
+    for x in [396, 404] {
+      expect map.pixel(x, behind) == blue_ink and map.pixel(x, ahead) == paper
+    }
+  })
+}
+
+test "of two readers a pixel apart, the red one has its own visitor's color around it"
+    with scenarios {
+  with_sample(() => {
+    map = draw_day(
+      "Lab in,500,300\nLab out,501,300\n",
+      "09:00:00,V-1,Lab in\n09:10:00,V-2,Lab out\n09:10:01,E-7,Lab out\n",
+    )
+    blue = read_map.find_ink(map, vec2(500, 300), 30, blue_ink)
+    green = read_map.find_ink(map, vec2(500, 300), 30, green_ink)
+    expect blue.size > 200 and blue.all(pixel => pixel.x <= 500)
+    expect green.size > 200 and green.all(pixel => pixel.x >= 501)
+    for step in 0..=16 {
+      expect is_red(map.pixel(500 - step, 300)) and map.pixel(501 + step, 300) == paper
+    }
+  })
+}
+
+test "a circle that the plan's edge cuts in half shows both of its visitors" with scenarios {
+  with_sample(() => {
+    map = draw_day("Lab,0,300\n", "09:00:00,V-1,Lab\n09:10:00,V-2,Lab\n09:10:01,E-7,Lab\n")
+    for ink in [blue_ink, green_ink] {
+      expect read_map.find_ink(map, vec2(0, 300), 30, ink).size > 100
+    }
+
+    expect is_red(map.pixel(0, 300)) and is_red(map.pixel(16, 300))
+  })
+}
+
+test "a walk beside a corridor isn't covered by four walks along it" with scenarios {
+  with_sample(() => {
+    map = draw_day(
+      "West,100,300\nEast,900,300\nLab,300,311\nStore,700,311\n",
+      "08:00:00,V-2,Lab\n08:01:00,V-2,Store\n09:00:00,V-1,West\n09:05:00,V-1,East\n"
+        + "10:00:00,V-1,West\n11:00:00,V-1,East\n11:05:00,V-1,West\n",
+    )
+    green = read_map.find_ink(map, vec2(500, 311), 170, green_ink)
+    expect Set.of(green.map(pixel => pixel.x.to_int())).size == 341
+
+    // V-1's four lines are all there too.
+    corridor = Corridor { from: vec2(100, 300), to: vec2(900, 300), half_width: 40 }
+    expect corridor.stripes(map, 0.1).size == 4 and corridor.stripes(map, 0.33).size == 5
+  })
 }
