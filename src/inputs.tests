@@ -1,3 +1,6 @@
+import server/scenarios
+import ./main { expect_refusal, lab_and_store, one_visitor, refusal, run_day, with_sample }
+
 test "a log's columns are found by name, whatever else the export has" {
   log = parse_log(
     "\u{feff}Door,Site, Badge ,TIME\r\n\"Lab, east\",HQ, V1 ,00:00:02\r\n\r\n,,,\r\nDock,HQ,E1,00:00:01"
@@ -256,3 +259,16 @@ test "whatever is accepted as a header is never read as a row" {
 
 // One cell that's named like a column doesn't make a header.
 expect parse_pairings("visitor,escort\nVisitor,E1\nV2,Escort").size == 2
+
+test "a door with two positions stops the run" with scenarios {
+  (log, doors) = ("time,badge,door\n09:00:00,V-1,Lab\n", "{lab_and_store}Lab,1,0\n")
+  with_sample(() => {
+    expect run_day(log, one_visitor, doors: doors)
+      == refusal(1, "doors: line 4: an earlier row gives this door another position")
+  })
+}
+
+test "two logs that are joined with both of their headers stop the run" with scenarios {
+  log = "time,badge,door\n09:00:00,V-1,Lab\n09:00:05,E-7,Lab\ntime,badge,door\n10:00:00,V-1,Store\n"
+  expect_refusal(log, one_visitor, refusal(1, "log: line 4: this row is a second header"))
+}

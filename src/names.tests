@@ -1,7 +1,7 @@
 // Tests which badges and doors count as the same. twins.tests has the badges that nearly do.
-import server/scenarios { run_command, write_file }
+import server/scenarios { CommandResult, run_command, write_file }
 import ./inputs { parse_log, parse_pairings, parse_positions }
-import ./main { command, sample_log, sample_pairings, with_sample }
+import ./main { command, run_day, sample_log, sample_pairings, with_sample }
 
 // What this text is read as, in each of the five columns that hold a badge or a door.
 fn read_everywhere(name: Str) -> List<Text> {
@@ -77,5 +77,27 @@ test "a badge or a door that's only spelled alike doesn't clear a visitor" with 
     near_miss = each("e1,Lab 1", "E01,Lab 1", "E1,lab 1", "E1,Lab1", "E1,Lab  1", "E1,Lab 10")
     write_file("log", "time,badge,door\n08:00:00,V1,Lab 1\n08:00:00,{near_miss}\n")
     expect run_command(command).stdout.starts_with("Unescorted crossings: 1 of 1 ")
+  })
+}
+
+test "what can't be seen in a name is ignored, but its case isn't" with scenarios {
+  log = "\u{feff}Door,BADGE,Time\nLab\u{a0}1,V\u{2011}1,09:00:00\n,,\nLab 1,E-7\u{200b},09:00:05\nlab 1,V-1,09:00:10\n"
+  expected = """
+    Unescorted crossings: 1 of 2 (no escort read within 30 s)
+    Time      Visitor  Door   Assigned escorts  Log line
+    09:00:10  V-1      lab 1  E-7               5
+
+    Unplaced reads: 1
+    Time      Visitor  Door   Not drawn because  Log line
+    09:00:10  V-1      lab 1  no position        5
+
+    Visitors: 1
+    Visitor  Trail  Crossings  Unescorted
+    V-1      blue   2          1
+
+    """
+  (pairings, doors) = ("visitor,escort\n V-1 ,E-7\n", "door,x,y\nLab 1,0,0\n")
+  with_sample(() => {
+    expect run_day(log, pairings, doors: doors) == CommandResult { stdout: expected }
   })
 }

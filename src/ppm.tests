@@ -1,3 +1,6 @@
+import server/scenarios { run_command, write_file }
+import ./main { inputs_named, one_visitor, refusal, with_sample, write_day }
+
 test "plain and raw pictures read the same" {
   expected = Picture(2, 1, [10, 32, 35, 0, 128, 255])
   expect decode("P3 # a plan\n2 1\n#\r255\n10 32 35\t0 128 255\n") == expected
@@ -34,4 +37,13 @@ test "a picture reads back as it was written" (
 ) {
   image = Picture(width, height, List.filled_by(width * height * 3, i => bytes[i % 7]))
   expect decode(encode(image)) == image
+}
+
+test "a plan that's a pixel short stops the run" with scenarios {
+  with_sample(() => {
+    write_day("time,badge,door\n09:00:00,V-1,Lab\n", one_visitor)
+    write_file("plan", "P3\n4 3\n255\n" + "255 255 255\n".repeat(11))
+    expect run_command("{inputs_named} --seconds 30")
+      == refusal(1, "plan: the picture has fewer pixels than its header says")
+  })
 }

@@ -1,7 +1,8 @@
 // Tests the verdicts and the tables that the command prints.
 import server/scenarios { CommandResult, run_command, write_file }
 import ./main {
-  command, inputs_named, listed_reads, refusal, sample_plan, saved_map, table_rows, with_sample,
+  command, expect_report, inputs_named, listed_reads, one_visitor, refusal, run_day, sample_plan,
+  saved_map, table_rows, with_sample, write_day,
 }
 import ./ppm
 import ./read_map { is_red, paper }
@@ -47,6 +48,105 @@ test "a day with no reads" with scenarios {
     expect run_command(command) == CommandResult { stdout: expected }
 
     expect saved_map() == ppm.decode(sample_plan)
+  })
+}
+
+test "one escort's read covers several visitors, and the ninth gets the first color again"
+    with scenarios {
+  log = """
+    time,badge,door
+    09:00:00,E-7,Lab
+    09:00:03,V-1,Lab
+    09:00:30,V-9,Lab
+    09:00:05,V-2,Lab
+    09:00:31,V-3,Lab
+    """
+  expected = """
+    Unescorted crossings: 2 of 4 (no escort read within 30 s)
+    Time      Visitor  Door  Assigned escorts  Log line
+    09:00:05  V-2      Lab   (none)            5
+    09:00:31  V-3      Lab   E-7               6
+
+    Unplaced reads: 0
+
+    Visitors: 9
+    Visitor  Trail   Crossings  Unescorted
+    V-1      blue    1          0
+    V-2      green   1          1
+    V-3      purple  1          1
+    V-4      gold    0          0
+    V-5      teal    0          0
+    V-6      black   0          0
+    V-7      lime    0          0
+    V-8      brown   0          0
+    V-9      blue    1          0
+
+    """
+  pairings = "visitor,escort\nV-1,E-7\nV-2,\nV-3,E-7\nV-3,E-7\nV-4,E-7\nV-5,E-7\nV-6,E-7\nV-7,E-7\n"
+    + "V-8,E-7\nV-9,E-7\n"
+  expect_report(log, pairings, expected)
+}
+
+test "with no seconds allowed, a microsecond is too late, and ties are in log order"
+    with scenarios {
+  log = """
+    time,badge,door
+    10:00:00,V-1,Store
+    10:00:00,V-1,Lab
+    09:00:00,V-1,Lab
+    09:00:00.000,E-7,Lab
+    10:00:00.000001,E-7,Lab
+    """
+  expected = """
+    Unescorted crossings: 2 of 3 (no escort read within 0 s)
+    Time      Visitor  Door   Assigned escorts  Log line
+    10:00:00  V-1      Store  E-7               2
+    10:00:00  V-1      Lab    E-7               3
+
+    Unplaced reads: 0
+
+    Visitors: 1
+    Visitor  Trail  Crossings  Unescorted
+    V-1      blue   3          2
+
+    """
+  with_sample(() => {
+    write_day(log, one_visitor)
+    expect run_command("{inputs_named} --seconds 0") == CommandResult { stdout: expected }
+  })
+}
+
+test "only visitors' reads are listed as unplaced, and they're still judged" with scenarios {
+  log = """
+    time,badge,door
+    09:00:00,V-1,Yard
+    09:00:02,E-7,Yard
+    09:10:00,V-1,Gate
+    09:20:00,V-1,Dock
+    09:30:00,V-1,Lab
+    09:40:00,S-1,Roof
+    """
+  expected = """
+    Unescorted crossings: 3 of 4 (no escort read within 30 s)
+    Time      Visitor  Door  Assigned escorts  Log line
+    09:10:00  V-1      Gate  E-7               4
+    09:20:00  V-1      Dock  E-7               5
+    09:30:00  V-1      Lab   E-7               6
+
+    Unplaced reads: 3
+    Time      Visitor  Door  Not drawn because         Log line
+    09:00:00  V-1      Yard  no position               2
+    09:10:00  V-1      Gate  -1,0 is outside the plan  4
+    09:20:00  V-1      Dock  0,3 is outside the plan   5
+
+    Visitors: 1
+    Visitor  Trail  Crossings  Unescorted
+    V-1      blue   4          3
+
+    """
+  doors = "door,x,y\nLab,3,2\nYard,,\nGate,-1,0\nDock,0,3\nLab,3,2\n"
+  with_sample(() => {
+    expect run_day(log, one_visitor, doors: doors) == CommandResult { stdout: expected }
   })
 }
 
