@@ -1,5 +1,6 @@
 import server/scenarios
 import ./main { expect_refusal, lab_and_store, one_visitor, refusal, run_day, with_sample }
+import ./rows { lines_read }
 
 test "a log's columns are found by name, whatever else the export has" {
   log = parse_log(
@@ -145,7 +146,7 @@ fn marked_file(header: [Str], rows: Int, marks: [(Int, Quotes)]) -> Text {
   cells.chunks(header.size).map(row => "{row.join(",")}\n").join("")
 }
 
-// All three files are read by each_row.
+// All three files are read by rows.stet.
 test "wherever two quotes stand, in any column or in the header, no row is swallowed" {
   header = each("a,b", "a,b,note", "note,a,b", "a,note,b", "note,a,b,memo").split(',').list()
   rows = each(1..=3)
@@ -153,8 +154,7 @@ test "wherever two quotes stand, in any column or in the header, no row is swall
   for second in 0..(rows + 1) * header.size {
     for first in 0..=second {
       file = marked_file(header, rows, [(first, opening), (second, closing)])
-      var lines = List<Int>()
-      each_row(file, ["a", "b"], (line, _) => lines.push(line)) catch _ { continue }
+      lines = lines_read(file, ["a", "b"]) catch _ { continue }
       expect (file, lines) == (file, List.filled_by(rows, row => row + 2))
     }
   }
@@ -170,8 +170,7 @@ test "however many ditto marks there are, and whatever ends a line, no row is sw
       .chunks(width)
       .map(row => row.join(","))
     file = "{header}{first_end}{rows[0]}{second_end}{rows[1]}\n"
-    var lines = List<Int>()
-    each_row(file, ["a", "b"], (line, _) => lines.push(line)) catch _ { continue }
+    lines = lines_read(file, ["a", "b"]) catch _ { continue }
     expect (file, lines) == (file, [2, 3])
   }
 }
@@ -185,7 +184,7 @@ test "any cell with a line break anywhere in it is refused, even in a header or 
   file = rows.map(cells => cells.join(",") + line_end).join("")
   name = if row <= 1 { "cell {column + 1}" } else { ["the a", "cell 2", "the b"][column] }
   problem = "{name} has a line break in it, or a stray quote"
-  expect each_row(file, ["a", "b"], (_, _) => {}) fails BadRow { line: row + 1, problem }
+  expect lines_read(file, ["a", "b"]) fails BadRow { line: row + 1, problem }
 }
 
 test "a line break at the edge of a name, a note or a title is refused" {
@@ -241,17 +240,6 @@ test "stray quotes are named as such, even where they've spoiled the row or the 
 
 test "the header of a second pairings file isn't taken for a visitor" {
   expect parse_pairings("visitor,escort\nV1,E1\nescort,visitor\nE2,V2\n") fails BadRow {
-    line: 3,
-    problem: "this row is a second header",
-  }
-}
-
-test "whatever is accepted as a header is never read as a row" {
-  (first, second, third) = each(("a", "b", "c"), ("c", "b", "a"), (" B", "A ", "C"))
-  header = "{each("", "\u{feff}")}{first},{second},{third}{each("\n", "\r\n")}"
-  columns = each(["a", "b"][..], ["b", "c"][..], ["c", "a", "b"][..])
-  each_row(header, columns, (_, _) => panic("there are no rows"))
-  expect each_row("a,b,c\n1,2,3\n{header}4,5,6\n", columns, (_, _) => {}) fails BadRow {
     line: 3,
     problem: "this row is a second header",
   }

@@ -12,6 +12,7 @@ import ./periods
 import ./picture { Picture }
 import ./ppm
 import ./report
+import ./rows
 import ./sheets { Sheet }
 import ./twins
 
@@ -56,7 +57,7 @@ fn read_plan(path: Path) -> Picture {
   ppm.decode(bytes) catch problem { fail Failure.bad_input("{path}: {problem.message}") }
 }
 
-fn read_csv<T: Owned>(path: Path, parse: fn(Str) -> T fails inputs.BadRow) -> T {
+fn read_csv<T: Owned>(path: Path, parse: fn(Str) -> T fails rows.BadRow) -> T {
   bytes = read_bytes(path)
   text = bytes.utf8() else fail Failure.bad_input("{path}: the file isn't UTF-8 text")
   parse(text) catch e { fail Failure.bad_input("{path}: line {e.line}: {e.problem}") }
