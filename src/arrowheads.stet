@@ -1,31 +1,42 @@
-// Finds a place on a line for its arrowhead, where no circle covers it.
-import shading { Vec2 }
-import ./bundles { Axis }
+// Gives a line's arrowhead its shape, and finds a place for it where no circle covers it.
+import shading { vec2 }
 import ./circles { Radii, Style }
+import ./geometry { Chord, Span, Stroke }
 
 // How far an arrowhead reaches from its middle, in widths of its line.
 pub const reach: F32 = 2.5
 
-// A part of a line, in pixels from its start.
-pub data Span { start: F32, end: F32 }
+// An arrowhead's length and the width of its barbs, in widths of its line.
+const head_length: F32 = 2.6
+const barb_width: F32 = 0.8
+
+// How far each barb spreads to the side, as a part of the arrowhead's length.
+const spread: F32 = 0.6
+
+// The two halves of an arrowhead whose middle is `at`, from 0 to 1 along the line.
+pub fn barbs(line: Stroke, at: F32) -> [Stroke; 2] {
+  back = (line.start - line.end).normalize_or_zero() * line.width * head_length
+  side = vec2(-back.y, back.x) * spread
+  tip = line.point_at(at) - back / 2
+  barb = Stroke { start: tip, end: tip + (back + side), width: line.width * barb_width }
+  [barb, Stroke { ..barb, end: tip + (back - side) }]
+}
 
 // The parts of the line where an arrowhead would touch a circle, in the order of their starts.
-fn covered(axis: Axis, length: F32, width: F32, radii: Radii) -> List<Span> {
+fn blocked(line: Stroke, radii: Radii) -> List<Span> {
+  (axis, length, room) = (line.axis(), line.length(), reach * line.width)
   var spans = List<Span>()
   for door, radius in radii {
-    clearance = Style.of(radius).outer_radius() + reach * width
-    aside = axis.aside(door.center())
-    if aside.abs() >= clearance { continue }
-    (middle, half) = (axis.along(door.center()), (clearance * clearance - aside * aside).sqrt())
-    if -half < middle < length + half {
-      spans.push(Span { start: middle - half, end: middle + half })
-    }
+    clearance = Style.of(radius).outer_radius() + room
+    if axis.aside(door.center()).abs() >= clearance { continue }
+    chord = axis.in_disc(door.center(), clearance)
+    if -chord.half < chord.middle < length + chord.half { spans.push(chord.span()) }
   }
 
   // A line that ends beside its circle needs room there too.
   for end in [0, length] {
     if not spans.any(span => span.start <= end <= span.end) {
-      spans.push(Span { start: end - reach * width, end: end + reach * width })
+      spans.push(Chord { middle: end, half: room }.span())
     }
   }
 
@@ -49,10 +60,9 @@ pub data Arrowhead { at: F32, is_buried: Bool = false }
 
 // Takes the clear place that's nearest to the `wanted` one, or else the one where circles overlap
 // the least.
-pub fn place(start: Vec2, end: Vec2, width: F32, wanted: F32, radii: Radii) -> Arrowhead {
-  axis = Axis.through(start, end)
-  length = (end - start).length()
-  gaps = gaps_between(covered(axis, length, width, radii))
+pub fn place(line: Stroke, wanted: F32, radii: Radii) -> Arrowhead {
+  length = line.length()
+  gaps = gaps_between(blocked(line, radii))
   clear = gaps
     .filter(gap => gap.start < gap.end)
     .map(gap => wanted.clamp(gap.start / length, gap.end / length))
@@ -62,6 +72,6 @@ pub fn place(start: Vec2, end: Vec2, width: F32, wanted: F32, radii: Radii) -> A
   widest = gaps.max_by(gap => gap.end - gap.start) else Span { start: 0, end: length }
 
   // Its barbs stay off the first circle, which has the same color.
-  middle = max((widest.start + widest.end) / 2, 1.5 * width)
+  middle = max((widest.start + widest.end) / 2, 1.5 * line.width)
   Arrowhead { at: min(middle / length, 1), is_buried: true }
 }

@@ -1,23 +1,9 @@
 // Finds the legs that run along one another, such as those among the doors of one wall, and gives
 // each of them a track where no other is.
-import shading { Vec2, vec2 }
+import shading { Vec2 }
 import ./circles { Radii }
+import ./geometry { Axis }
 import ./stops { Leg }
-
-// A straight line across the plan. `ahead` has a length of 1.
-pub data Axis { origin: Vec2, ahead: Vec2 }
-
-pub fn Axis.through(origin: Vec2, next: Vec2) -> Axis {
-  Axis { origin, ahead: (next - origin).normalize_or_zero() }
-}
-
-pub fn Axis.across(self) -> Vec2 { vec2(-@ahead.y, @ahead.x) }
-
-// How far ahead of the origin a point is.
-pub fn Axis.along(self, point: Vec2) -> F32 { (point - @origin).dot(@ahead) }
-
-// How far to the right of the line a point is.
-pub fn Axis.aside(self, point: Vec2) -> F32 { (point - @origin).dot(@across()) }
 
 // Each track has the positions, in the list of legs, of some legs that don't overlap.
 pub data Bundle { axis: Axis, tracks: List<List<Int>> }

@@ -2,10 +2,10 @@
 // that are along one row of doors, and a line of one bundle can still cover a line of another.
 import shading { Vec2 }
 import ./arrowheads
-import ./bundles { Axis }
 import ./circles { Style }
 import ./doors { Point }
-import ./lanes { Lane, Stroke }
+import ./geometry { Axis, Stroke }
+import ./lanes { Lane }
 import ./tangles { Scene }
 
 // A busier plan is left as it is.
@@ -42,7 +42,7 @@ fn moved(lane: Lane, line: Stroke, arrow_at: F32, scene: Scene) -> Lane {
   claim result.leg == lane.leg
 
   Stroke { start, end, width } = line
-  arrow = arrowheads.place(start, end, width, arrow_at, scene.radii)
+  arrow = arrowheads.place(line, arrow_at, scene.radii)
   links = [(lane.leg.start.point, start), (lane.leg.end.point, end)].filter_map(
     ((door, tip)) => link(door, tip, width, scene)
   )

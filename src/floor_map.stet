@@ -116,8 +116,7 @@ fn draw_marks(edit image: Picture, marks: [Mark], rings: [Outline], radii: Radii
 
 fn may_paint(lane: Lane, point: Vec2) -> Bool {
   reach = arrowheads.reach * lane.width + 2 * casing
-  shapes.distance_to_line(point, lane.start, lane.end) < reach
-    or lane.links.any(link => shapes.distance_to_line(point, link.start, link.end) < reach)
+  lane.line().distance_to(point) < reach or lane.links.any(link => link.distance_to(point) < reach)
 }
 
 // Where circles cover too much of a line, it's drawn again over them. Then so is each outline that

@@ -4,6 +4,7 @@ import shading { gray }
 import server/scenarios { CommandResult, run_command, write_file }
 import ./arrowheads { Arrowhead }
 import ./doors { Point }
+import ./geometry { Stroke }
 import ./main { command, inputs_named, listed_reads, sample_log, saved_map, with_sample }
 import ./ppm
 import ./read_map { blue_ink, is_red, paper, red_ink }
@@ -52,7 +53,7 @@ test "an arrowhead has the shade of the line at its place" {
 }
 
 test "a link has the shade of its own end of the line, and a white edge" {
-  links = [F32(0), 59].map(x => lanes.Stroke { start: vec2(x, 2), end: vec2(x, 20), width: 5 })
+  links = [F32(0), 59].map(x => Stroke { start: vec2(x, 2), end: vec2(x, 20), width: 5 })
   image = draw_lane(Lane { ..level_lane(), links }, 0)
   expect image.pixel(0, 8) == read_map.blue_ink and image.pixel(59, 8) == image.pixel(59, 20)
   expect image.pixel(59, 8) != read_map.blue_ink

@@ -1,10 +1,11 @@
 // Lays legs that run along one another side by side, as on a metro map. On one line, the last
 // visitor to walk a corridor would hide everyone before them.
-import shading { Vec2, sqrt, vec2 }
+import shading { Vec2, sqrt }
 import ./arrowheads { Arrowhead }
-import ./bundles { Axis }
+import ./bundles
 import ./circles { Radii }
 import ./doors { Point }
+import ./geometry { Axis, Stroke }
 import ./stops { Leg }
 
 const min_width: F32 = 1
@@ -34,21 +35,9 @@ pub data Lane {
   links: List<Stroke> = [],
 }
 
-// A straight line with round ends.
-pub data Stroke { start: Vec2, end: Vec2, width: F32 }
-
-pub fn Stroke.axis(self) -> Axis { Axis.through(@start, @end) }
-
 pub fn Lane.line(self) -> Stroke { Stroke { start: @start, end: @end, width: @width } }
 
-// The two halves of the arrowhead.
-pub fn Lane.barbs(self) -> [Stroke; 2] {
-  back = (@start - @end).normalize_or_zero() * @width * 2.6
-  side = vec2(-back.y, back.x) * 0.6
-  tip = @start.mix(@end, @arrow.at) - back / 2
-  barb = Stroke { start: tip, end: tip + (back + side), width: @width * 0.8 }
-  [barb, Stroke { ..barb, end: tip + (back - side) }]
-}
+pub fn Lane.barbs(self) -> [Stroke; 2] { arrowheads.barbs(@line(), @arrow.at) }
 
 // Whether there's any room for a line between the circles at a leg's two ends.
 fn has_room(leg: Leg, radii: Radii) -> Bool {
@@ -144,7 +133,7 @@ fn lane(leg: Leg, slot: Slot, radii: Radii, line_width: F32) -> Lane {
   start = slot.meets(from, radii[leg.start.point], side)
   end = slot.meets(to, radii[leg.end.point], -side)
   stagger = if is_forward { slot.stagger } else { 1 - slot.stagger }
-  arrow = arrowheads.place(start, end, slot.width, stagger, radii)
+  arrow = arrowheads.place(Stroke { start, end, width: slot.width }, stagger, radii)
 
   // Short lines go over longer ones, and narrow lines over wider ones, since they can't hide those.
   length = min(leg.start.point.distance_to(leg.end.point), short_length * line_width)

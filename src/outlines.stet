@@ -2,9 +2,9 @@
 // out, or the plan's edge or a neighbor's circle could hide a visitor.
 import math { tau }
 import shading { Rgb, Vec2, vec2, white }
-import ./bundles { Axis }
 import ./circles { Radii, Style, casing }
 import ./doors { Point }
+import ./geometry { Axis }
 import ./picture { Picture }
 import ./shapes
 

@@ -2,7 +2,7 @@
 // outside the picture is cut off.
 import math { tau }
 import shading { Rgb, Rgba, Vec2, abs, saturate, vec2 }
-import ./bundles { Axis }
+import ./geometry { Axis, progress }
 import ./picture { Picture }
 
 // How much of a pixel a shape covers, if the pixel's center is this far outside the shape's edge.
@@ -54,16 +54,6 @@ pub fn ring(
     if border is some(axis) { distance = max(distance, axis.along(center + offset)) }
     colors[arc].with_alpha(coverage(distance))
   })
-}
-
-// How far along the line from `start` by `course` its nearest point to `point` is, from 0 to 1.
-fn progress(point: Vec2, start: Vec2, course: Vec2) -> F32 {
-  if course.length_squared() == 0 { return 0 }
-  saturate((point - start).dot(course) / course.length_squared())
-}
-
-pub fn distance_to_line(point: Vec2, start: Vec2, end: Vec2) -> F32 {
-  (point - start.mix(end, progress(point, start, end - start))).length()
 }
 
 // A straight line with round ends, whose color goes from `first` to `last`.

@@ -1,10 +1,9 @@
 // Measures how badly the lines of a layout are hidden, by one another and by circles.
 import shading { Vec2 }
-import ./arrowheads { Span }
-import ./bundles { Axis }
 import ./circles { Radii, Style, casing, core_radius }
 import ./doors { Point }
-import ./lanes { Lane, Stroke }
+import ./geometry { Axis, Span, Stroke, between, length_outside, overlap }
+import ./lanes { Lane }
 import ./outlines { Outline }
 
 // Only a walk between doors at least this far apart has to be seen.
@@ -22,63 +21,6 @@ const link_cost: F32 = 0.03
 // What the lines are drawn among. `plan_size` has the plan's width and height.
 pub data Scene { radii: Radii, rings: [Outline], red_doors: Set<Point>, plan_size: Vec2 }
 
-const everywhere = Span { start: -F32.infinity(), end: F32.infinity() }
-const nowhere = Span { start: 0, end: 0 }
-
-// Where a value that begins at `first`, and grows by `step` a pixel, is from `low` to `high`.
-fn between(first: F32, step: F32, low: F32, high: F32) -> Span {
-  if step == 0 {
-    return if low <= first <= high { everywhere } else { nowhere }
-  }
-
-  (one, other) = ((low - first) / step, (high - first) / step)
-  Span { start: min(one, other), end: max(one, other) }
-}
-
-fn overlap(one: Span, other: Span) -> Span {
-  Span { start: max(one.start, other.start), end: min(one.end, other.end) }
-}
-
-// How much of the `whole` is in none of the `spans`.
-fn length_outside(spans: [Span], whole: Span) -> F32 {
-  var length: F32 = 0, reached = whole.start
-  for span in spans.map(span => overlap(span, whole)).sorted_by(span => span.start) {
-    if span.start < span.end {
-      length += max(span.start - reached, 0)
-      reached = max(reached, span.end)
-    }
-  }
-
-  length + max(whole.end - reached, 0)
-}
-
-// Where a disc covers the axis, or anything up to `margin` to the side of it.
-fn in_disc(axis: Axis, door: Point, radius: F32, margin: F32 = 0) -> Span {
-  (middle, aside) = (axis.along(door.center()), max(axis.aside(door.center()).abs() - margin, 0))
-  half = max(radius * radius - aside * aside, 0).sqrt()
-  Span { start: middle - half, end: middle + half }
-}
-
-// The two places where the axis crosses a band around a door.
-fn in_band(axis: Axis, door: Point, inner_radius: F32, outer_radius: F32) -> [Span; 2] {
-  (inner, outer) = (in_disc(axis, door, inner_radius), in_disc(axis, door, outer_radius))
-  [Span { ..outer, end: inner.start }, Span { ..outer, start: inner.end }]
-}
-
-// Where the axis is from `low` to `high` pixels along another.
-fn level_with(axis: Axis, other: Axis, low: F32, high: F32) -> Span {
-  between(other.along(axis.origin), axis.ahead.dot(other.ahead), low, high)
-}
-
-// Where the axis is within `margin` of the stroke, whose ends are taken to be square.
-fn near_stroke(axis: Axis, stroke: Stroke, margin: F32) -> Span {
-  (own, reach) = (stroke.axis(), stroke.width / 2 + margin)
-  overlap(
-    between(own.aside(axis.origin), axis.ahead.dot(own.across()), -reach, reach),
-    level_with(axis, own, -reach, own.along(stroke.end) + reach),
-  )
-}
-
 // The middles of the outer pixels are on the plan, even after rounding.
 fn Scene.on_plan(self, axis: Axis) -> Span {
   overlap(
@@ -92,7 +34,7 @@ fn Scene.whole(self, lane: Lane) -> Span {
   (from, to) = (lane.leg.start.point, lane.leg.end.point)
   (first, last) = (Style.of(@radii[from]).outer_radius(), Style.of(@radii[to]).outer_radius())
   walk = Axis.through(from.center(), to.center())
-  level_with(lane.line().axis(), walk, first, from.distance_to(to) - last)
+  lane.line().axis().level_with(walk, first, from.distance_to(to) - last)
 }
 
 // Where outlines and red cover a line. One that's raised is still under the middles of red doors,
@@ -101,16 +43,20 @@ fn Scene.under_circles(self, lane: Lane) -> List<Span> {
   axis = lane.line().axis()
   var spans = List<Span>()
   for ring in @rings {
-    (door, inner, outer) = (ring.door, ring.style().inner_radius(), ring.style().outer_radius())
-    if axis.aside(door.center()).abs() >= outer { continue }
-    is_red = @red_doors.has(door)
+    (center, style) = (ring.door.center(), ring.style())
+    (inner, outer) = (style.inner_radius(), style.outer_radius())
+    if axis.aside(center).abs() >= outer { continue }
+    is_red = @red_doors.has(ring.door)
     if lane.arrow.is_buried {
-      if is_red { spans.push(in_disc(axis, door, core_radius, lane.width / 2)) }
+      if is_red {
+        spans.push(axis.in_disc(center, core_radius, lane.width / 2).span())
+      }
+
       if ring.is_thick {
-        spans.extend(in_band(axis, door, inner + casing, outer - casing))
+        spans.extend(axis.in_band(center, inner + casing, outer - casing))
       }
     } else {
-      spans.extend(in_band(axis, door, if is_red { 0 } else { inner }, outer))
+      spans.extend(axis.in_band(center, if is_red { 0 } else { inner }, outer))
     }
   }
 
@@ -126,13 +72,10 @@ pub fn Scene.is_mostly_under_circles(self, lane: Lane) -> Bool {
   must_show(lane) and length_outside(@under_circles(lane), whole) < (whole.end - whole.start) / 2
 }
 
-// This is 1 for two strokes that are parallel, and 0 for two that are square to each other.
-fn alignment(one: Stroke, other: Stroke) -> F32 { one.axis().ahead.dot(other.axis().ahead).abs() }
-
 // Where the `later` lines and their arrowheads cover one of a lane's strokes, or run into it.
 fn under_lines(stroke: Stroke, lane: Lane, later: [Lane]) -> List<Span> {
   axis = stroke.axis()
-  band = later.sum(other => (other.width + 2 * casing) * alignment(stroke, other.line()))
+  band = later.sum(other => (other.width + 2 * casing) * stroke.alignment(other.line()))
   var spans = List<Span>()
   for other in later {
     // A wide line still shows on each side of a narrow one.
@@ -141,11 +84,11 @@ fn under_lines(stroke: Stroke, lane: Lane, later: [Lane]) -> List<Span> {
     // Side by side, two lines need half a width of space between them.
     is_cased = other.layer != lane.layer or other.arrow.is_buried != lane.arrow.is_buried
     edge = if is_cased { casing } else { 0 }
-    margin = max(edge, stroke.width * alignment(stroke, other.line()))
-    spans.push(near_stroke(axis, other.line(), margin))
+    margin = max(edge, stroke.width * stroke.alignment(other.line()))
+    spans.push(axis.near_stroke(other.line(), margin))
 
     barb_margin = stroke.width / 4 + if other.arrow.is_buried { edge } else { 0 }
-    for barb in other.barbs() { spans.push(near_stroke(axis, barb, barb_margin)) }
+    for barb in other.barbs() { spans.push(axis.near_stroke(barb, barb_margin)) }
   }
 
   spans
@@ -166,7 +109,7 @@ fn Scene.line_shortfall(self, lane: Lane, later: [Lane]) -> F32 {
 // How much more of an arrowhead should be seen, from 0 to 1. One barb is enough.
 fn arrowhead_shortfall(lane: Lane, later: [Lane]) -> F32 {
   seen = lane.barbs().sum(barb => {
-    length = (barb.end - barb.start).length()
+    length = barb.length()
     length_outside(under_lines(barb, lane, later), Span { start: 0, end: length }) / length
   })
 
