@@ -54,24 +54,23 @@ fn gaps_between(spans: [Span]) -> List<Span> {
   gaps
 }
 
-// `at` is from 0 to 1 along the line. It's buried if circles leave no room for it anywhere on that
-// line, or if they hide most of the line.
-pub data Arrowhead { at: F32, is_buried: Bool = false }
+// `at` is from 0 to 1 along the line. The place is clear if the arrowhead touches no circle there.
+pub data Place { at: F32, is_clear: Bool }
 
 // Takes the clear place that's nearest to the `wanted` one, or else the one where circles overlap
 // the least.
-pub fn place(line: Stroke, wanted: F32, radii: Radii) -> Arrowhead {
+pub fn place(line: Stroke, wanted: F32, radii: Radii) -> Place {
   length = line.length()
   gaps = gaps_between(blocked(line, radii))
   clear = gaps
     .filter(gap => gap.start < gap.end)
     .map(gap => wanted.clamp(gap.start / length, gap.end / length))
-  if clear.min_by(at => (at - wanted).abs()) is some(at) { return Arrowhead { at } }
+  if clear.min_by(at => (at - wanted).abs()) is some(at) { return Place { at, is_clear: true } }
 
   // There's no gap if one circle covers a line that only passes beside its own.
   widest = gaps.max_by(gap => gap.end - gap.start) else Span { start: 0, end: length }
 
   // Its barbs stay off the first circle, which has the same color.
   middle = max((widest.start + widest.end) / 2, 1.5 * line.width)
-  Arrowhead { at: min(middle / length, 1), is_buried: true }
+  Place { at: min(middle / length, 1), is_clear: false }
 }

@@ -1,7 +1,6 @@
 // Moves lines out from under one another, on a plan with few walks. Bundles only part the legs
 // that are along one row of doors, and a line of one bundle can still cover a line of another.
 import shading { Vec2 }
-import ./arrowheads
 import ./circles { Style }
 import ./doors { Point }
 import ./geometry { Axis, Stroke }
@@ -26,9 +25,9 @@ spec fn has_same_legs(one: [Lane], other: [Lane]) -> Bool {
   one.size == other.size and every at, lane in one { lane.leg == other[at].leg }
 }
 
-fn raised_if_covered(lane: Lane, scene: Scene) -> Lane {
-  is_buried = lane.arrow.is_buried or scene.is_mostly_under_circles(lane)
-  Lane { ..lane, arrow: arrowheads.Arrowhead { ..lane.arrow, is_buried } }
+fn raised_if_mostly_under_circles(take lane: Lane, scene: Scene) -> Lane {
+  if not lane.is_raised { lane.is_raised = scene.is_mostly_under_circles(lane) }
+  lane
 }
 
 // Joins a door's circle to the `end` of a line, unless that's on its outline already.
@@ -41,12 +40,11 @@ fn link(door: Point, end: Vec2, width: F32, scene: Scene) -> Stroke? {
 fn moved(lane: Lane, line: Stroke, arrow_at: F32, scene: Scene) -> Lane {
   claim result.leg == lane.leg
 
-  Stroke { start, end, width } = line
-  arrow = arrowheads.place(line, arrow_at, scene.radii)
-  links = [(lane.leg.start.point, start), (lane.leg.end.point, end)].filter_map(
-    ((door, tip)) => link(door, tip, width, scene)
+  var option = Lane(lane.leg, line, lane.layer, arrow_at, scene.radii)
+  option.links = [(lane.leg.start.point, line.start), (lane.leg.end.point, line.end)].filter_map(
+    ((door, end)) => link(door, end, line.width, scene)
   )
-  raised_if_covered(Lane { ..lane, start, end, width, arrow, links }, scene)
+  raised_if_mostly_under_circles(option, scene)
 }
 
 // A line that's shifted this far at both doors. It ends on their circles, or else beside them.
@@ -66,7 +64,7 @@ fn line_at(shift: Int, lane: Lane, is_narrow: Bool, scene: Scene) -> Stroke {
 fn shifted(lane: Lane, is_narrow: Bool, scene: Scene) -> List<Lane> {
   claim every option in result { option.leg == lane.leg }
 
-  shifts.map(shift => moved(lane, line_at(shift, lane, is_narrow, scene), lane.arrow.at, scene))
+  shifts.map(shift => moved(lane, line_at(shift, lane, is_narrow, scene), lane.arrow_at, scene))
 }
 
 // Other ways to draw a line, the tidiest first: with its arrowhead elsewhere, shifted, shifted and
@@ -74,7 +72,7 @@ fn shifted(lane: Lane, is_narrow: Bool, scene: Scene) -> List<Lane> {
 fn choices(lane: Lane, scene: Scene) -> List<Lane> {
   claim every option in result { option.leg == lane.leg }
 
-  line = lane.line()
+  line = lane.line
   tilted = shifts.flat_map(shift => {
     other = line_at(shift, lane, false, scene)
     [Stroke { ..line, start: other.start }, Stroke { ..line, end: other.end }]
@@ -83,7 +81,7 @@ fn choices(lane: Lane, scene: Scene) -> List<Lane> {
   arrow_places.map(at => moved(lane, line, at, scene))
     + shifted(lane, false, scene)
     + shifted(lane, true, scene)
-    + tilted.map(other => moved(lane, other, lane.arrow.at, scene))
+    + tilted.map(other => moved(lane, other, lane.arrow_at, scene))
 }
 
 // Gives one line the option that does the least harm, or the earlier of two that are about as good.
@@ -135,7 +133,7 @@ pub fn untangle(take lanes: List<Lane>, scene: Scene) -> List<Lane> {
 
   if lanes.size > max_walks { return lanes }
 
-  var best = lanes.map(lane => raised_if_covered(lane, scene))
+  var best = lanes.map(lane => raised_if_mostly_under_circles(lane, scene))
   improve(edit best, scene)
   for is_narrow in [false, true] {
     if scene.harm(best) < min_gain { break }

@@ -67,24 +67,24 @@ fn draw_arrowhead(edit image: Picture, lane: Lane, color: Rgb, margin: F32 = 0) 
 fn draw_layer(edit image: Picture, all: [Lane], inks: Map<Text, Ink>, day: Day) {
   // The white edges go first, so that none of them rubs out a line beside it.
   for lane in all {
-    for stroke in [lane.line()] + lane.links {
+    for stroke in [lane.line] + lane.links {
       shapes.line(edit image, stroke.start, stroke.end, stroke.width + 2 * casing, white, white)
     }
 
-    if lane.arrow.is_buried { draw_arrowhead(edit image, lane, white, casing) }
+    if lane.is_raised { draw_arrowhead(edit image, lane, white, casing) }
   }
 
   for lane in all {
     color = color_of(lane.leg.start.visitor, inks)
     first = day.faded(color, lane.leg.start.time)
     last = day.faded(color, lane.leg.end.time)
-    shapes.line(edit image, lane.start, lane.end, lane.width, first, last)
+    shapes.line(edit image, lane.line.start, lane.line.end, lane.line.width, first, last)
     for link in lane.links {
-      shade = if link.end == lane.start { first } else { last }
+      shade = if link.end == lane.line.start { first } else { last }
       shapes.line(edit image, link.start, link.end, link.width, shade, shade)
     }
 
-    draw_arrowhead(edit image, lane, first.mix(last, lane.arrow.at))
+    draw_arrowhead(edit image, lane, first.mix(last, lane.arrow_at))
   }
 }
 
@@ -115,14 +115,14 @@ fn draw_marks(edit image: Picture, marks: [Mark], rings: [Outline], radii: Radii
 }
 
 fn may_paint(lane: Lane, point: Vec2) -> Bool {
-  reach = arrowheads.reach * lane.width + 2 * casing
-  lane.line().distance_to(point) < reach or lane.links.any(link => link.distance_to(point) < reach)
+  reach = arrowheads.reach * lane.line.width + 2 * casing
+  lane.line.distance_to(point) < reach or lane.links.any(link => link.distance_to(point) < reach)
 }
 
 // Where circles cover too much of a line, it's drawn again over them. Then so is each outline that
 // has lost a color by that, and the middle of each red door that either may have crossed, since no
 // number of walks may hide an incident.
-fn raise_buried(
+fn draw_raised(
   edit image: Picture,
   all: [Lane],
   marks: [Mark],
@@ -130,9 +130,9 @@ fn raise_buried(
   inks: Map<Text, Ink>,
   day: Day,
 ) {
-  buried = all.filter(lane => lane.arrow.is_buried)
+  raised = all.filter(lane => lane.is_raised)
   looks = rings.map(ring => ring.look(image))
-  draw_trails(edit image, buried, inks, day)
+  draw_trails(edit image, raised, inks, day)
 
   var spoiled = List<Outline>()
   for at, ring in rings {
@@ -144,7 +144,7 @@ fn raise_buried(
   clear = clear_doors(marks)
   for mark in marks.filter(mark => mark.is_red) {
     center = mark.point.center()
-    if buried.any(lane => may_paint(lane, center)) or spoiled.any(ring => ring.may_paint(center)) {
+    if raised.any(lane => may_paint(lane, center)) or spoiled.any(ring => ring.may_paint(center)) {
       shapes.disc(edit image, center, core_radius, solid_alarm.opaque(), clear)
     }
   }
@@ -234,7 +234,7 @@ pub fn draw(
 
   draw_trails(edit plan, laid_out, inks, day)
   draw_marks(edit plan, marks, rings, radii)
-  raise_buried(edit plan, laid_out, marks, rings, inks, day)
+  draw_raised(edit plan, laid_out, marks, rings, inks, day)
   if is_numbered {
     draw_labels(edit plan, labels.place(marks, radii, laid_out, plan), inks)
   }

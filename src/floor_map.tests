@@ -2,7 +2,6 @@
 // in trails.tests, walks.tests, detours.tests, circles.tests, outlines.tests and labels.tests.
 import shading { gray }
 import server/scenarios { CommandResult, run_command, write_file }
-import ./arrowheads { Arrowhead }
 import ./doors { Point }
 import ./geometry { Stroke }
 import ./main { command, inputs_named, listed_reads, sample_log, saved_map, with_sample }
@@ -31,14 +30,8 @@ expect Day { start: 5, end: 5 }.faded(black, 5) == black
 fn level_lane() -> Lane {
   start = Stop { visitor: "vic", time: 0, point: Point { x: 0, y: 20 }, is_escorted: true }
   leg = Leg { start, end: Stop { ..start, time: 10, point: Point { x: 59, y: 20 } } }
-  Lane {
-    leg,
-    start: vec2(0, 20),
-    end: vec2(59, 20),
-    width: 5,
-    layer: (0, 0),
-    arrow: Arrowhead { at: 44.0 / 59.0 },
-  }
+  line = Stroke { start: vec2(0, 20), end: vec2(59, 20), width: 5 }
+  Lane { leg, line, layer: (0, 0), arrow_at: 44.0 / 59.0 }
 }
 
 fn draw_lane(lane: Lane, shade: u8) -> Picture {

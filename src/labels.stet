@@ -92,12 +92,11 @@ fn choices(label: Label, plan: Picture) -> List<Label> {
   all
 }
 
-// A walk needs its arrowhead. One that's drawn over the circles is so short that it needs its line
-// too.
+// A walk needs its arrowhead. One that's raised is so short that it needs its line too.
 fn hides_walk(area: Area, lane: Lane) -> Bool {
-  arrow = lane.start.mix(lane.end, lane.arrow.at)
-  area.distance_to(arrow) < arrowheads.reach * lane.width
-    or (lane.arrow.is_buried and area.distance_to(lane.start.mix(lane.end, 0.5)) < lane.width)
+  arrow = lane.line.point_at(lane.arrow_at)
+  area.distance_to(arrow) < arrowheads.reach * lane.line.width
+    or (lane.is_raised and area.distance_to(lane.line.point_at(0.5)) < lane.line.width)
 }
 
 // Counts what a label would spoil, worst first: the middles of other doors, walks, other numbers,

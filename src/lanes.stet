@@ -1,7 +1,7 @@
 // Lays legs that run along one another side by side, as on a metro map. On one line, the last
 // visitor to walk a corridor would hide everyone before them.
 import shading { Vec2, sqrt }
-import ./arrowheads { Arrowhead }
+import ./arrowheads
 import ./bundles
 import ./circles { Radii }
 import ./doors { Point }
@@ -23,21 +23,33 @@ const max_width: F32 = 0.25
 // A leg that's shorter than this many widths of a line could vanish under a band that crossed it.
 const short_length: F32 = 30
 
-// Where a leg is drawn. Lanes of a higher `layer` go on top. If a line passes to the side of a
-// circle, one of its `links` joins it to that.
+// Lines of a higher layer go on top.
+pub type Layer = (F32, F32)
+
+// Where a leg is drawn.
 pub data Lane {
   leg: Leg,
-  start: Vec2,
-  end: Vec2,
-  width: F32,
-  layer: (F32, F32),
-  arrow: Arrowhead,
+  line: Stroke,
+  layer: Layer,
+  arrow_at: F32,  // From 0 to 1 along the line.
+
+  // A raised line is drawn over the circles. That's for one whose arrowhead has no clear place, and
+  // on a plan with few walks, also for one that's mostly under circles (see detours.stet).
+  is_raised: Bool = false,
+
+  // If the line passes to the side of a circle, a link joins it to that.
   links: List<Stroke> = [],
 }
 
-pub fn Lane.line(self) -> Stroke { Stroke { start: @start, end: @end, width: @width } }
+// The arrowhead goes as near to `arrow_at` as the circles let it.
+pub fn Lane.new(leg: Leg, line: Stroke, layer: Layer, arrow_at: F32, radii: Radii) -> Lane {
+  claim result.leg == leg
 
-pub fn Lane.barbs(self) -> [Stroke; 2] { arrowheads.barbs(@line(), @arrow.at) }
+  place = arrowheads.place(line, arrow_at, radii)
+  Lane { leg, line, layer, arrow_at: place.at, is_raised: not place.is_clear }
+}
+
+pub fn Lane.barbs(self) -> [Stroke; 2] { arrowheads.barbs(@line, @arrow_at) }
 
 // Whether there's any room for a line between the circles at a leg's two ends.
 fn has_room(leg: Leg, radii: Radii) -> Bool {
@@ -133,11 +145,10 @@ fn lane(leg: Leg, slot: Slot, radii: Radii, line_width: F32) -> Lane {
   start = slot.meets(from, radii[leg.start.point], side)
   end = slot.meets(to, radii[leg.end.point], -side)
   stagger = if is_forward { slot.stagger } else { 1 - slot.stagger }
-  arrow = arrowheads.place(Stroke { start, end, width: slot.width }, stagger, radii)
 
   // Short lines go over longer ones, and narrow lines over wider ones, since they can't hide those.
   length = min(leg.start.point.distance_to(leg.end.point), short_length * line_width)
-  Lane { leg, start, end, width: slot.width, layer: (-length, -slot.full_width), arrow }
+  Lane(leg, Stroke { start, end, width: slot.width }, (-length, -slot.full_width), stagger, radii)
 }
 
 // Each line runs from the edge of one door's circle to the next one's.

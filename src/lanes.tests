@@ -15,7 +15,7 @@ fn lay_out_evenly(legs: [Leg], line_width: F32) -> List<Lane> {
 }
 
 test "a lone leg runs straight from circle to circle" {
-  expect lay_out_evenly([walk(100, 0)], 2).map(lane => (lane.start, lane.end))
+  expect lay_out_evenly([walk(100, 0)], 2).map(lane => (lane.line.start, lane.line.end))
     == [(vec2(90, 50), vec2(10, 50))]
 }
 
@@ -24,9 +24,9 @@ test "legs in one corridor get a lane each, and all of them meet the circles" {
   lanes = lay_out_evenly(legs, 2)
   expect lanes.map(lane => lane.leg) == legs
   for i, lane in lanes {
-    if i > 0 { expect lane.start.y > lanes[i - 1].start.y }
-    expect abs((lane.start - lane.leg.start.point.center()).length() - 10) < 0.001
-    expect abs((lane.end - lane.leg.end.point.center()).length() - 10) < 0.001
+    if i > 0 { expect lane.line.start.y > lanes[i - 1].line.start.y }
+    expect abs((lane.line.start - lane.leg.start.point.center()).length() - 10) < 0.001
+    expect abs((lane.line.end - lane.leg.end.point.center()).length() - 10) < 0.001
   }
 }
 
@@ -40,19 +40,19 @@ test "no line is drawn between overlapping circles, however many walk there" {
 
 test "neighbors' arrowheads keep apart, whichever way they were walked" {
   lanes = lay_out_evenly(List.filled_by(4, _ => each(walk(0, 100), walk(100, 0))), 2)
-  arrows = lanes.map(lane => lane.start.mix(lane.end, lane.arrow.at).x)
+  arrows = lanes.map(lane => lane.line.point_at(lane.arrow_at).x)
   expect arrows[0] > 20 and arrows[3] < 80
   for i in 1..4 { expect arrows[i] - arrows[i - 1] > 10 }
 }
 
 test "legs in a row keep to the middle, unless a longer one runs beside them" {
   expect lay_out_evenly([walk(0, 100), walk(100, 200), walk(300, 200)], 2.4)
-      .map(lane => lane.start.y)
+      .map(lane => lane.line.start.y)
     == [50, 50, 50]
 
   // The short legs share a track, and the one that's farther on isn't moved.
   lanes = lay_out_evenly([walk(0, 200), walk(0, 100), walk(200, 100), walk(200, 300)], 2.4)
-  expect lanes.map(lane => lane.start.y) == [48, 52, 52, 50]
+  expect lanes.map(lane => lane.line.start.y) == [48, 52, 52, 50]
 }
 
 // A small plan, on which legs often run along one another, or nearly do.
@@ -74,8 +74,8 @@ test "wherever the doors are, each line runs from its first circle to its second
   radii = Map.of(points, point => (point, F32(sizes[(point.x + point.y) % 3])))
   for lane in lay_out(legs, radii, 2, vec2(100, 30)) {
     (from, to) = (lane.leg.start.point.center(), lane.leg.end.point.center())
-    expect abs((lane.start - from).length() - radii[lane.leg.start.point]) < 0.001
-    expect abs((lane.end - to).length() - radii[lane.leg.end.point]) < 0.001
-    expect (lane.end - lane.start).dot(to - from) > 0
+    expect abs((lane.line.start - from).length() - radii[lane.leg.start.point]) < 0.001
+    expect abs((lane.line.end - to).length() - radii[lane.leg.end.point]) < 0.001
+    expect (lane.line.end - lane.line.start).dot(to - from) > 0
   }
 }

@@ -34,22 +34,22 @@ fn Scene.whole(self, lane: Lane) -> Span {
   (from, to) = (lane.leg.start.point, lane.leg.end.point)
   (first, last) = (Style.of(@radii[from]).outer_radius(), Style.of(@radii[to]).outer_radius())
   walk = Axis.through(from.center(), to.center())
-  lane.line().axis().level_with(walk, first, from.distance_to(to) - last)
+  lane.line.axis().level_with(walk, first, from.distance_to(to) - last)
 }
 
 // Where outlines and red cover a line. One that's raised is still under the middles of red doors,
 // and under a thick outline, which has no color to spare.
 fn Scene.under_circles(self, lane: Lane) -> List<Span> {
-  axis = lane.line().axis()
+  axis = lane.line.axis()
   var spans = List<Span>()
   for ring in @rings {
     (center, style) = (ring.door.center(), ring.style())
     (inner, outer) = (style.inner_radius(), style.outer_radius())
     if axis.aside(center).abs() >= outer { continue }
     is_red = @red_doors.has(ring.door)
-    if lane.arrow.is_buried {
+    if lane.is_raised {
       if is_red {
-        spans.push(axis.in_disc(center, core_radius, lane.width / 2).span())
+        spans.push(axis.in_disc(center, core_radius, lane.line.width / 2).span())
       }
 
       if ring.is_thick {
@@ -75,19 +75,19 @@ pub fn Scene.is_mostly_under_circles(self, lane: Lane) -> Bool {
 // Where the `later` lines and their arrowheads cover one of a lane's strokes, or run into it.
 fn under_lines(stroke: Stroke, lane: Lane, later: [Lane]) -> List<Span> {
   axis = stroke.axis()
-  band = later.sum(other => (other.width + 2 * casing) * stroke.alignment(other.line()))
+  band = later.sum(other => (other.line.width + 2 * casing) * stroke.alignment(other.line))
   var spans = List<Span>()
   for other in later {
     // A wide line still shows on each side of a narrow one.
-    if max(other.width + 2 * casing, band) < stroke.width / 2 { continue }
+    if max(other.line.width + 2 * casing, band) < stroke.width / 2 { continue }
 
     // Side by side, two lines need half a width of space between them.
-    is_cased = other.layer != lane.layer or other.arrow.is_buried != lane.arrow.is_buried
+    is_cased = other.layer != lane.layer or other.is_raised != lane.is_raised
     edge = if is_cased { casing } else { 0 }
-    margin = max(edge, stroke.width * stroke.alignment(other.line()))
-    spans.push(axis.near_stroke(other.line(), margin))
+    margin = max(edge, stroke.width * stroke.alignment(other.line))
+    spans.push(axis.near_stroke(other.line, margin))
 
-    barb_margin = stroke.width / 4 + if other.arrow.is_buried { edge } else { 0 }
+    barb_margin = stroke.width / 4 + if other.is_raised { edge } else { 0 }
     for barb in other.barbs() { spans.push(axis.near_stroke(barb, barb_margin)) }
   }
 
@@ -101,9 +101,9 @@ fn Scene.line_shortfall(self, lane: Lane, later: [Lane]) -> F32 {
   (whole, circled) = (@whole(lane), @under_circles(lane))
   (length, open) = (whole.end - whole.start, length_outside(circled, whole))
   least = min(length / 2, length - 2 * core_radius)
-  wanted = max(open - min(open / 4, crossing_length * lane.width), least)
-  seen = length_outside(circled + under_lines(lane.line(), lane, later), whole)
-  (max(wanted - seen, 0) + length_outside([@on_plan(lane.line().axis())], whole)) / length
+  wanted = max(open - min(open / 4, crossing_length * lane.line.width), least)
+  seen = length_outside(circled + under_lines(lane.line, lane, later), whole)
+  (max(wanted - seen, 0) + length_outside([@on_plan(lane.line.axis())], whole)) / length
 }
 
 // How much more of an arrowhead should be seen, from 0 to 1. One barb is enough.
@@ -118,7 +118,7 @@ fn arrowhead_shortfall(lane: Lane, later: [Lane]) -> F32 {
 
 // The positions of the lanes, in the order that they're drawn.
 pub fn drawing_order(all: [Lane]) -> List<Int> {
-  List.filled_by(all.size, at => at).sorted_by(at => (all[at].arrow.is_buried, all[at].layer))
+  List.filled_by(all.size, at => at).sorted_by(at => (all[at].is_raised, all[at].layer))
 }
 
 // This is 0 if every line is plain to follow.
@@ -131,7 +131,7 @@ pub fn Scene.harm(self, all: [Lane]) -> F32 {
 
     // One line that's lost counts for more than several that are a little hidden.
     later = ordered[at + 1..]
-    loss = @line_shortfall(lane, later) + max(plain_width - lane.width, 0) / 4
+    loss = @line_shortfall(lane, later) + max(plain_width - lane.line.width, 0) / 4
     total += loss + 8 * loss * loss + arrowhead_shortfall(lane, later) / 10
   }
 
