@@ -5,6 +5,7 @@ import ./circles { Style }
 import ./doors { Point }
 import ./geometry { Axis, Stroke }
 import ./lanes { Lane }
+import ./layers
 import ./tangles { Scene }
 
 // A busier plan is left as it is.
@@ -106,7 +107,7 @@ fn improve(edit all: List<Lane>, scene: Scene) {
 
   var harm = scene.harm(all)
   while harm >= min_gain {
-    for at in tangles.drawing_order(all) { choose(edit all, at, choices(all[at], scene), scene) }
+    for at in layers.stacking_order(all) { choose(edit all, at, choices(all[at], scene), scene) }
     if scene.harm(all) == harm { return }
     harm = scene.harm(all)
   }

@@ -7,7 +7,8 @@ import ./doors { Doors }
 import ./escort { BadgeRead, Crossing, Time }
 import ./labels { Label }
 import ./lanes { Lane }
-import ./outlines { Outline }
+import ./layers
+import ./outlines { Look, Outline }
 import ./palette { Ink }
 import ./periods { Period }
 import ./picture { Picture }
@@ -90,7 +91,7 @@ fn draw_layer(edit image: Picture, all: [Lane], inks: Map<Text, Ink>, day: Day) 
 
 // Each layer's white edges set it off from the lines below it.
 fn draw_trails(edit image: Picture, all: [Lane], inks: Map<Text, Ink>, day: Day) {
-  ordered = all.sorted_by(lane => lane.layer)
+  ordered = layers.drawing_order(all).map(at => all[at])
   for layer in ordered.chunks_by(lane => lane.layer) { draw_layer(edit image, layer, inks, day) }
 }
 
@@ -119,32 +120,25 @@ fn may_paint(lane: Lane, point: Vec2) -> Bool {
   lane.line.distance_to(point) < reach or lane.links.any(link => link.distance_to(point) < reach)
 }
 
-// Where circles cover too much of a line, it's drawn again over them. Then so is each outline that
-// has lost a color by that, and the middle of each red door that either may have crossed, since no
-// number of walks may hide an incident.
-fn draw_raised(
-  edit image: Picture,
-  all: [Lane],
-  marks: [Mark],
-  rings: [Outline],
-  inks: Map<Text, Ink>,
-  day: Day,
-) {
-  raised = all.filter(lane => lane.is_raised)
-  looks = rings.map(ring => ring.look(image))
-  draw_trails(edit image, raised, inks, day)
-
+// Draws each outline again that has lost a color since the `earlier` looks, and returns those.
+fn restore_outlines(edit image: Picture, rings: [Outline], earlier: [Look]) -> List<Outline> {
   var spoiled = List<Outline>()
   for at, ring in rings {
-    if ring.has_lost_a_color(looks[at], image) { spoiled.push(ring) }
+    if ring.has_lost_a_color(earlier[at], image) { spoiled.push(ring) }
   }
 
   for ring in spoiled { ring.draw(edit image) }
 
+  spoiled
+}
+
+// Draws the middle of each red door again, if a raised line or a restored outline may have crossed
+// it, since no number of walks may hide an incident.
+fn restore_red(edit image: Picture, marks: [Mark], raised: [Lane], restored: [Outline]) {
   clear = clear_doors(marks)
   for mark in marks.filter(mark => mark.is_red) {
     center = mark.point.center()
-    if raised.any(lane => may_paint(lane, center)) or spoiled.any(ring => ring.may_paint(center)) {
+    if raised.any(lane => may_paint(lane, center)) or restored.any(ring => ring.may_paint(center)) {
       shapes.disc(edit image, center, core_radius, solid_alarm.opaque(), clear)
     }
   }
@@ -234,7 +228,13 @@ pub fn draw(
 
   draw_trails(edit plan, laid_out, inks, day)
   draw_marks(edit plan, marks, rings, radii)
-  draw_raised(edit plan, laid_out, marks, rings, inks, day)
+
+  raised = laid_out.filter(lane => lane.is_raised)
+  looks = rings.map(ring => ring.look(plan))
+  draw_trails(edit plan, raised, inks, day)
+  restored = restore_outlines(edit plan, rings, looks)
+  restore_red(edit plan, marks, raised, restored)
+
   if is_numbered {
     draw_labels(edit plan, labels.place(marks, radii, laid_out, plan), inks)
   }

@@ -160,7 +160,9 @@ pub fn Outline.draw(self, edit image: Picture) {
 }
 
 // What the picture has in the middle of each open arc.
-pub fn Outline.look(self, image: Picture) -> List<[u8; 3]> {
+pub type Look = List<[u8; 3]>
+
+pub fn Outline.look(self, image: Picture) -> Look {
   @open.map(arc => {
     point = @circle.point(arc)
     (some(x), some(y)) =
@@ -170,7 +172,7 @@ pub fn Outline.look(self, image: Picture) -> List<[u8; 3]> {
 }
 
 // Whether too little is left of a color, after what's been drawn since an `earlier` look.
-pub fn Outline.has_lost_a_color(self, earlier: [[u8; 3]], image: Picture) -> Bool {
+pub fn Outline.has_lost_a_color(self, earlier: Look, image: Picture) -> Bool {
   now = @look(image)
   if not @must_show or now == earlier { return false }
   var kept = List.filled(@colors.size, 0)

@@ -4,6 +4,7 @@ import ./circles { Radii, Style, casing, core_radius }
 import ./doors { Point }
 import ./geometry { Axis, Span, Stroke, between, length_outside, overlap }
 import ./lanes { Lane }
+import ./layers
 import ./outlines { Outline }
 
 // Only a walk between doors at least this far apart has to be seen.
@@ -82,8 +83,7 @@ fn under_lines(stroke: Stroke, lane: Lane, later: [Lane]) -> List<Span> {
     if max(other.line.width + 2 * casing, band) < stroke.width / 2 { continue }
 
     // Side by side, two lines need half a width of space between them.
-    is_cased = other.layer != lane.layer or other.is_raised != lane.is_raised
-    edge = if is_cased { casing } else { 0 }
+    edge = if layers.are_drawn_together(lane, other) { 0 } else { casing }
     margin = max(edge, stroke.width * stroke.alignment(other.line))
     spans.push(axis.near_stroke(other.line, margin))
 
@@ -116,14 +116,9 @@ fn arrowhead_shortfall(lane: Lane, later: [Lane]) -> F32 {
   max(1 - seen, 0)
 }
 
-// The positions of the lanes, in the order that they're drawn.
-pub fn drawing_order(all: [Lane]) -> List<Int> {
-  List.filled_by(all.size, at => at).sorted_by(at => (all[at].is_raised, all[at].layer))
-}
-
 // This is 0 if every line is plain to follow.
 pub fn Scene.harm(self, all: [Lane]) -> F32 {
-  ordered = drawing_order(all).map(at => all[at])
+  ordered = layers.stacking_order(all).map(at => all[at])
   var total: F32 = 0
   for at, lane in ordered {
     if not lane.links.is_empty() { total += link_cost }
