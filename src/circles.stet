@@ -4,10 +4,14 @@ import ./doors { Point }
 
 pub const min_radius: F32 = 8
 
+// Doors this far apart have room for a walk between their circles, and for a number in each. The
+// claims spell out the 30, so that they don't follow a slip here.
+pub const roomy_distance: F32 = 30
+
 // A door that's nearer than this, such as the reader on a door's other side, is no reason to
-// shrink, since even the smallest circles would overlap. Any more than half of 30, and a door in
-// the middle of a walk could keep a circle that covered it.
-const min_distance: F32 = 15
+// shrink, since even the smallest circles would overlap. Any farther, and a door in the middle of a
+// walk could keep a circle that covered it.
+const min_distance: F32 = roomy_distance / 2
 
 // How far the white edge reaches that sets a shape off from a dark or a busy plan.
 pub const casing: F32 = 1

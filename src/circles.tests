@@ -19,8 +19,8 @@ test "circles 30 pixels apart never touch, and only crowded ones shrink" (
   var outer_radii = List<F32>()
   for at, door in doors {
     radii = read_map.scan(map, door, 80, (x, y) => {
-      is_ring = map.pixel(x, y) == samples_of(Ink.all[at])
-      if is_ring { some((vec2(F32(x), F32(y)) - door).length()) } else { none }
+      is_outline = map.pixel(x, y) == samples_of(Ink.all[at])
+      if is_outline { some((vec2(F32(x), F32(y)) - door).length()) } else { none }
     })
 
     outer_radii.push(radii.max() else 0)  // A door within a pixel or two may cover all of it.

@@ -11,9 +11,18 @@ import ./tangles { Scene }
 // A busier plan is left as it is.
 const max_walks = 5
 
-// Where a line may pass a door, in eighths of its circle's radius to the right: 0, 1, -1, 2 and so
-// on. At the plan's edge, five lines that go around a small circle need up to 18.
-const shifts: List<Int> = List.filled_by(37, at => if at % 2 == 1 { (at + 1) / 2 } else { -at / 2 })
+// A line moves aside in steps, of which a circle's radius has this many.
+const steps_per_radius = 8
+
+// At the plan's edge, five lines that go around a small circle need this many steps.
+const max_shift = 18
+
+// Where a line may pass a door, in steps to the right: 0, 1, -1, 2 and so on.
+const shifts: List<Int> =
+  List.filled_by(2 * max_shift + 1, at => if at % 2 == 1 { (at + 1) / 2 } else { -at / 2 })
+
+// How much of its usual width a narrowed line keeps.
+const narrow_share: F32 = 0.6
 
 // Where an arrowhead may go, from 0 to 1 along its line.
 const arrow_places: List<F32> = [0.5, 0.3, 0.7, 0.1, 0.9]
@@ -52,13 +61,14 @@ fn moved(lane: Lane, line: Stroke, arrow_at: F32, scene: Scene) -> Lane {
 fn line_at(shift: Int, lane: Lane, is_narrow: Bool, scene: Scene) -> Stroke {
   (from, to) = (lane.leg.start.point, lane.leg.end.point)
   axis = Axis.through(from.center(), to.center())
-  aside = axis.across() * F32(shift) / 8
-  ahead = axis.ahead * F32(max(64 - shift * shift, 0)).sqrt() / 8
+  steps_ahead = F32(max(steps_per_radius * steps_per_radius - shift * shift, 0)).sqrt()
+  aside = axis.across() * F32(shift) / F32(steps_per_radius)
+  ahead = axis.ahead * steps_ahead / F32(steps_per_radius)
   usual = Style.of(min(scene.radii[from], scene.radii[to])).line_width
   Stroke {
     start: from.center() + (aside + ahead) * scene.radii[from],
     end: to.center() + (aside - ahead) * scene.radii[to],
-    width: if is_narrow { max(0.6 * usual, tangles.plain_width) } else { usual },
+    width: if is_narrow { max(narrow_share * usual, tangles.plain_width) } else { usual },
   }
 }
 

@@ -99,10 +99,10 @@ fn clear_doors(marks: [Mark]) -> List<Vec2> {
   marks.filter(mark => not mark.is_red).map(mark => mark.point.center())
 }
 
-fn draw_marks(edit image: Picture, marks: [Mark], rings: [Outline], radii: Radii) {
+fn draw_marks(edit image: Picture, marks: [Mark], outlines: [Outline], radii: Radii) {
   // The white edges go first, so that none of them rubs out a neighbor's colors.
-  for ring in rings { ring.draw_casing(edit image) }
-  for ring in rings { ring.draw(edit image) }
+  for outline in outlines { outline.draw_casing(edit image) }
+  for outline in outlines { outline.draw(edit image) }
 
   // Red goes on last, so that a neighboring door's circle can't hide it. It stops halfway to a
   // door with no incident, which would otherwise look red too.
@@ -121,13 +121,13 @@ fn may_paint(lane: Lane, point: Vec2) -> Bool {
 }
 
 // Draws each outline again that has lost a color since the `earlier` looks, and returns those.
-fn restore_outlines(edit image: Picture, rings: [Outline], earlier: [Look]) -> List<Outline> {
+fn restore_outlines(edit image: Picture, outlines: [Outline], earlier: [Look]) -> List<Outline> {
   var spoiled = List<Outline>()
-  for at, ring in rings {
-    if ring.has_lost_a_color(earlier[at], image) { spoiled.push(ring) }
+  for at, outline in outlines {
+    if outline.has_lost_a_color(earlier[at], image) { spoiled.push(outline) }
   }
 
-  for ring in spoiled { ring.draw(edit image) }
+  for outline in spoiled { outline.draw(edit image) }
 
   spoiled
 }
@@ -138,7 +138,8 @@ fn restore_red(edit image: Picture, marks: [Mark], raised: [Lane], restored: [Ou
   clear = clear_doors(marks)
   for mark in marks.filter(mark => mark.is_red) {
     center = mark.point.center()
-    if raised.any(lane => may_paint(lane, center)) or restored.any(ring => ring.may_paint(center)) {
+    if raised.any(lane => may_paint(lane, center))
+        or restored.any(outline => outline.may_paint(center)) {
       shapes.disc(edit image, center, core_radius, solid_alarm.opaque(), clear)
     }
   }
@@ -187,7 +188,7 @@ pub fn draw(
   claim any draw_marks(_, drawn, outlined, _) returned _ {
     drawn == stops.marks(crossings, site)
       and outlined.size == drawn.size
-      and every at, ring in outlined { ring.door == drawn[at].point }
+      and every at, outline in outlined { outline.door == drawn[at].point }
   }
 
   // Each circle gets its number, which is its place among the marks, as in the itinerary.
@@ -213,13 +214,13 @@ pub fn draw(
   }
 
   plan_size = vec2(F32(plan.width), F32(plan.height))
-  rings = marks.map(mark => {
+  outlines = marks.map(mark => {
     Outline(mark.point, mark.visitors.map(visitor => color_of(visitor, inks)), radii, plan)
   })
 
   red_doors = Set.of(marks.filter(mark => mark.is_red).map(mark => mark.point))
   bundled = lanes.lay_out(legs, radii, style.line_width, plan_size)
-  laid_out = detours.untangle(bundled, Scene { radii, rings, red_doors, plan_size })
+  laid_out = detours.untangle(bundled, Scene { radii, outlines, red_doors, plan_size })
   prove every leg in legs {
     if leg.start.point.distance_to(leg.end.point) >= 30 {
       any lane in laid_out { lane.leg == leg }
@@ -227,12 +228,12 @@ pub fn draw(
   }
 
   draw_trails(edit plan, laid_out, inks, day)
-  draw_marks(edit plan, marks, rings, radii)
+  draw_marks(edit plan, marks, outlines, radii)
 
   raised = laid_out.filter(lane => lane.is_raised)
-  looks = rings.map(ring => ring.look(plan))
+  looks = outlines.map(outline => outline.look(plan))
   draw_trails(edit plan, raised, inks, day)
-  restored = restore_outlines(edit plan, rings, looks)
+  restored = restore_outlines(edit plan, outlines, looks)
   restore_red(edit plan, marks, raised, restored)
 
   if is_numbered {

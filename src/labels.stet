@@ -2,15 +2,12 @@
 // read on any plan.
 import shading { Rgb, Vec2, vec2 }
 import ./arrowheads
-import ./circles { Radii, Style, core_radius }
+import ./circles { Radii, Style, core_radius, roomy_distance }
 import ./digits
 import ./doors { Point }
 import ./lanes { Lane }
 import ./picture { Picture }
 import ./stops { Mark }
-
-// With no other door nearer than this, a number is in nobody's way inside its own circle.
-const roomy_distance: F32 = 30
 
 // Some whole pixels.
 pub data Area { left: Int, top: Int, width: Int, height: Int }

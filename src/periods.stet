@@ -12,8 +12,7 @@ pub data Period { from: Edge? = none, until: Edge? = none }
 // The problem names each option that's at fault.
 pub data BadPeriod { problem: Text }
 
-// The rule, in the ticket's words: it includes the moment of --from, and stops just short
-// of --until.
+// A period includes the moment of --from, and stops just short of --until.
 pub spec fn is_during(time: Int, period: Period) -> Bool {
   (if period.from is some(start) { start.time <= time })
     and (if period.until is some(end) { time < end.time })

@@ -1,14 +1,11 @@
 // Measures how badly the lines of a layout are hidden, by one another and by circles.
 import shading { Vec2 }
-import ./circles { Radii, Style, casing, core_radius }
+import ./circles { Radii, Style, casing, core_radius, roomy_distance }
 import ./doors { Point }
 import ./geometry { Axis, Span, Stroke, between, length_outside, overlap }
 import ./lanes { Lane }
 import ./layers
 import ./outlines { Outline }
-
-// Only a walk between doors at least this far apart has to be seen.
-const min_length: F32 = 30
 
 // A line that's thinner than this is faint, unless it happens to fill a row of pixels.
 pub const plain_width: F32 = 1.6
@@ -16,11 +13,22 @@ pub const plain_width: F32 = 1.6
 // How much of a line others may cover by crossing it, in its own widths.
 const crossing_length: F32 = 20
 
-// What a line that needs links counts for, so that it's only chosen where nothing else will do.
+// Harm is measured in lines, so a line that's short of a tenth of its length does about 0.1.
+// A line that needs links costs a little, so that it's only chosen where nothing else will do.
 const link_cost: F32 = 0.03
 
+// What a line loses for each pixel that it's thinner than the plain width.
+const thinness_cost: F32 = 0.25
+
+// A loss is also squared, so that one lost line counts for more than several that are a little
+// hidden.
+const squared_loss_weight: F32 = 8
+
+// This many lost arrowheads do one line's harm.
+const arrowheads_per_line: F32 = 10
+
 // What the lines are drawn among. `plan_size` has the plan's width and height.
-pub data Scene { radii: Radii, rings: [Outline], red_doors: Set<Point>, plan_size: Vec2 }
+pub data Scene { radii: Radii, outlines: [Outline], red_doors: Set<Point>, plan_size: Vec2 }
 
 // The middles of the outer pixels are on the plan, even after rounding.
 fn Scene.on_plan(self, axis: Axis) -> Span {
@@ -43,17 +51,17 @@ fn Scene.whole(self, lane: Lane) -> Span {
 fn Scene.under_circles(self, lane: Lane) -> List<Span> {
   axis = lane.line.axis()
   var spans = List<Span>()
-  for ring in @rings {
-    (center, style) = (ring.door.center(), ring.style())
+  for outline in @outlines {
+    (center, style) = (outline.door.center(), outline.style())
     (inner, outer) = (style.inner_radius(), style.outer_radius())
     if axis.aside(center).abs() >= outer { continue }
-    is_red = @red_doors.has(ring.door)
+    is_red = @red_doors.has(outline.door)
     if lane.is_raised {
       if is_red {
         spans.push(axis.in_disc(center, core_radius, lane.line.width / 2).span())
       }
 
-      if ring.is_thick {
+      if outline.is_thick {
         spans.extend(axis.in_band(center, inner + casing, outer - casing))
       }
     } else {
@@ -64,8 +72,9 @@ fn Scene.under_circles(self, lane: Lane) -> List<Span> {
   spans
 }
 
+// Only a walk between doors that have room for it has to be seen.
 fn must_show(lane: Lane) -> Bool {
-  lane.leg.start.point.distance_to(lane.leg.end.point) >= min_length
+  lane.leg.start.point.distance_to(lane.leg.end.point) >= roomy_distance
 }
 
 pub fn Scene.is_mostly_under_circles(self, lane: Lane) -> Bool {
@@ -95,8 +104,8 @@ fn under_lines(stroke: Stroke, lane: Lane, later: [Lane]) -> List<Span> {
 }
 
 // How much more of a line should be seen, as a part of its length. Other lines may cover up to a
-// quarter of what the circles leave, and none of it may be off the plan. Half of it has to show,
-// unless it's so short that the middle of one red door covers more.
+// quarter of what the circles leave, and none of it may be off the plan. This aims for half of it
+// to show, a little more than NOTES.md asks, unless the middle of one red door would cover more.
 fn Scene.line_shortfall(self, lane: Lane, later: [Lane]) -> F32 {
   (whole, circled) = (@whole(lane), @under_circles(lane))
   (length, open) = (whole.end - whole.start, length_outside(circled, whole))
@@ -124,10 +133,10 @@ pub fn Scene.harm(self, all: [Lane]) -> F32 {
     if not lane.links.is_empty() { total += link_cost }
     if not must_show(lane) { continue }
 
-    // One line that's lost counts for more than several that are a little hidden.
     later = ordered[at + 1..]
-    loss = @line_shortfall(lane, later) + max(plain_width - lane.line.width, 0) / 4
-    total += loss + 8 * loss * loss + arrowhead_shortfall(lane, later) / 10
+    loss = @line_shortfall(lane, later) + max(plain_width - lane.line.width, 0) * thinness_cost
+    arrowhead_loss = arrowhead_shortfall(lane, later) / arrowheads_per_line
+    total += loss + squared_loss_weight * loss * loss + arrowhead_loss
   }
 
   total
