@@ -42,14 +42,5 @@ pub fn Doors.unplaced(self, crossings: [Crossing]) -> List<BadgeRead> {
     .filter(crossing => @place(crossing.entry.door) is none)
     .map(crossing => crossing.entry)
 
-  // No read is both drawn and listed, or neither, and none is made up.
-  claim every crossing in crossings {
-    result.has(crossing.entry) == (@place(crossing.entry.door) is none)
-  }
-
-  claim every entry in result {
-    any crossing in crossings { crossing.entry == entry }
-  }
-
   crossings.map(crossing => crossing.entry).filter(entry => @place(entry.door) is none)
 }

@@ -155,13 +155,13 @@ fn lane(leg: Leg, slot: Slot, radii: Radii, line_width: F32) -> Lane {
 pub fn lay_out(legs: [Leg], radii: Radii, line_width: F32, plan_size: Vec2) -> List<Lane> {
   // Every leg that there's room for gets one lane, and nothing else does.
   claim result.map(found => found.leg) == legs.filter(leg => has_room(leg, radii))
+
+  // This follows from that. It's the form that floor_map.draw needs, to prove that no walk is lost.
   claim every leg in legs {
     if has_room(leg, radii) {
       any found in result { found.leg == leg }
     }
   }
-
-  claim every found in result { legs.has(found.leg) and has_room(found.leg, radii) }
 
   drawn = legs.filter(leg => has_room(leg, radii))
   slots = slots_for(drawn, radii, line_width, plan_size)

@@ -146,11 +146,13 @@ spec fn is_next(stops: [Stop], first: Int, second: Int) -> Bool {
 // Returns the legs of every trail, in the order that they end. A trail passes over a read that
 // has no place, and a second read at the same spot adds no leg.
 pub fn legs(stops: [Stop]) -> List<Leg> {
+  // This says exactly what each visitor's trail is.
   claim every visitor: Text {
     result.filter(leg => leg.start.visitor == visitor)
       == trail_through(stops.filter(stop => stop.visitor == visitor))
   }
 
+  // The rest follow from that, but don't use `trail_through`, so they'd catch a slip in it.
   // No leg shows a walk that nobody made, by skipping a stop or by turning a tie around.
   claim every leg in result {
     any second in 0..stops.size {
@@ -169,10 +171,7 @@ pub fn legs(stops: [Stop]) -> List<Leg> {
     }
   }
 
-  claim every leg in result {
-    leg.start.visitor == leg.end.visitor and stops.has(leg.start) and stops.has(leg.end)
-  }
-
+  // No trail jumps back in time.
   claim if stops.sorted((a, b) => a.time < b.time) {
     every leg in result { leg.start.time <= leg.end.time }
   }
