@@ -36,10 +36,45 @@ Options is cli.Cli {
   until as "--until TIME"
 }
 
+// These are the claims that an officer relies on directly.
+
 // Nothing is saved but pictures, and only where no input is.
 claim before io.save(path, _) { is_an_input(out: path) returned false }
 claim never uses files except [files.read, io.save, io.make_folders]
 claim never uses io.save except [save_picture, save_sheet]
+
+// Nothing is saved, and no folder is made, while a visitor's reads may be under a twin badge.
+claim before io.save(_, _) {
+  any escort.judge(log, pairings, _) returned _ {
+    every pairing in pairings { not twins.is_mistyped(pairing.visitor, log) }
+  }
+}
+
+claim before io.make_folders(_, _) { twins.find returned none }
+
+// Nor until the period has been checked against the log.
+claim before io.save(_, _) { periods.Period.check_form returned _ }
+claim before io.make_folders(_, _) { periods.Period.check_form returned _ }
+
+// Every picture that's saved has the plan's own size.
+claim before io.save(_, bytes) {
+  any read_plan(_) returned plan {
+    any ppm.encode(image) returned encoded {
+      bytes == encoded and image.width == plan.width and image.height == plan.height
+    }
+  }
+}
+
+// No report is printed without its pictures, so none is printed after any of those refusals.
+claim before io.write_stdout(_) { io.save returned _ and save_picture returned _ }
+
+claim before io.write_stdout(_) {
+  any cli.read<Options> returned options {
+    if options.sheets is some(folder) {
+      any sheets.deal returned all { save_sheets(all, folder: folder.path()) returned _ }
+    }
+  }
+}
 
 type Failure =
   | bad_input(Text)
@@ -174,124 +209,8 @@ fn save_sheets(
 }
 
 fn run(options: Options) {
-  // The whole log is judged, by all of the pairings and the seconds that were asked for.
-  claim before escort.judge(log, pairings, allowed) {
-    allowed == options.seconds
-      and read_csv<List<BadgeRead>>(path: options.log.path()) returned log
-      and read_csv<List<Pairing>>(path: options.pairings.path()) returned pairings
-  }
-
-  // Nothing is saved, and so nothing is printed, while a visitor's reads may be under a twin badge.
-  claim before io.save(_, _) {
-    any escort.judge(log, pairings, _) returned _ {
-      every pairing in pairings { not twins.is_mistyped(pairing.visitor, log) }
-    }
-  }
-
-  // Nor is a folder made.
-  claim before io.make_folders(_, _) { twins.find returned none }
-
-  // Those verdicts are narrowed to the period that was asked for.
-  claim before periods.Period.select(period, judged) {
-    periods.parse(options.from, options.until) returned period and escort.judge returned judged
-  }
-
-  // Nothing is saved, and no folder is made, until that period has been checked against the log.
-  claim before io.save(_, _) { periods.Period.check_form returned _ }
-  claim before io.make_folders(_, _) { periods.Period.check_form returned _ }
-  claim before periods.Period.check_form(period, log) {
-    periods.parse returned period
-      and read_csv<List<BadgeRead>>(path: options.log.path()) returned log
-  }
-
-  // The heading counts the crossings that were left out.
-  claim before report.period_heading(period, outside) {
-    any periods.Period.select(selected, judged) returned kept {
-      selected == period and outside == judged.size - kept.size
-    }
-  }
-
-  // Every picture fades over the period's reads.
-  claim before floor_map.draw(_, _, _, _, day, _) { Day.of returned day }
-  claim before Day.of(log, period) { periods.Period.check_form(period, log) returned _ }
-
-  // The day's picture and the tables are all made from the period's verdicts.
-  claim before floor_map.draw(_, crossings, _, _, _, is_numbered) {
-    is_numbered or periods.Period.select returned crossings
-  }
-
-  claim before report.incident_table(crossings, _, _) { periods.Period.select returned crossings }
-  claim before report.unplaced_table(crossings, _) { periods.Period.select returned crossings }
-  claim before report.visitor_table(crossings, _) { periods.Period.select returned crossings }
-
-  // So are the sheets, which cite the same whole log and pairings.
-  claim before escort.cite(crossings, log, pairings) {
-    escort.judge(log, pairings) returned _ and periods.Period.select returned crossings
-  }
-
-  claim before sheets.deal(citations, visitors) {
-    escort.cite returned citations and any palette.assign returned inks { visitors == inks.keys() }
-  }
-
-  claim before floor_map.draw(_, crossings, _, _, _, is_numbered) {
-    if is_numbered {
-      any sheets.deal returned all {
-        any sheet in all { crossings == sheet.crossings() }
-      }
-    }
-  }
-
-  // Doors are placed by the file of positions, and on the plan that was read.
-  claim before floor_map.draw(plan, _, site, _, _) {
-    read_plan(path: options.plan.path()) returned plan
-      and read_csv<Map<Text, Point?>>(path: options.doors.path()) returned site.positions
-  }
-
-  claim before report.unplaced_table(_, site) { floor_map.draw(site: site) returned _ }
-  claim before report.itineraries(_, site) { floor_map.draw(site: site) returned _ }
-
-  // What's saved is the picture that was drawn, and what's printed is any heading, all three tables
-  // and each sheet's itinerary.
-  claim before ppm.encode(image) { floor_map.draw returned image }
-  claim before save_picture(image, _) { floor_map.draw(is_numbered: false) returned image }
+  // The other claims about a run are at the top of this file, and at its end.
   claim if succeeds { io.write_stdout returned _ }
-  claim before io.write_stdout(printed) {
-    any report.incident_table returned first {
-      any report.unplaced_table returned second {
-        any report.visitor_table returned third {
-          any report.itineraries returned rest {
-            any report.period_heading returned heading {
-              printed == "{heading}{first}\n{second}\n{third}{rest}".bytes
-            }
-          }
-        }
-      }
-    }
-  }
-
-  claim before report.itineraries(all, _) {
-    if options.sheets is none { all.is_empty() } else { sheets.deal returned all }
-  }
-
-  // The picture that's saved has the plan's own size.
-  claim before io.save(_, bytes) {
-    any read_plan(_) returned plan {
-      any ppm.encode(image) returned encoded {
-        bytes == encoded and image.width == plan.width and image.height == plan.height
-      }
-    }
-  }
-
-  // The day's picture exists by the time that a sheet's path is last compared with it.
-  claim before save_sheet(_, _, _) { save_picture returned _ }
-
-  // No report is printed without its pictures.
-  claim before io.write_stdout(_) { io.save returned _ and save_picture returned _ }
-  claim before io.write_stdout(_) {
-    if options.sheets is some(folder) {
-      any sheets.deal returned all { save_sheets(all, folder: folder.path()) returned _ }
-    }
-  }
 
   period = periods.parse(options.from, options.until) catch e { fail Failure.bad_period(e.problem) }
   log = read_csv(options.log.path(), inputs.parse_log)
@@ -356,4 +275,118 @@ fn main() -> u8 {
   }
 
   0
+}
+
+// The rest of this file claims that `run` hands each step what the steps before it made. The rules
+// are proved in their own modules, and these carry them through to what's saved and printed.
+// They're by subject, in the order of a run, and matter when you change how the steps are joined.
+
+// --- The verdicts
+
+// The whole log is judged, by all of the pairings and the seconds that were asked for.
+claim before escort.judge(log, pairings, allowed) {
+  any cli.read<Options> returned options {
+    allowed == options.seconds
+      and read_csv<List<BadgeRead>>(path: options.log.path()) returned log
+      and read_csv<List<Pairing>>(path: options.pairings.path()) returned pairings
+  }
+}
+
+// --- The period
+
+// It's checked against that same log.
+claim before periods.Period.check_form(period, log) {
+  any cli.read<Options> returned options {
+    periods.parse returned period
+      and read_csv<List<BadgeRead>>(path: options.log.path()) returned log
+  }
+}
+
+// The verdicts are narrowed to the period that was asked for.
+claim before periods.Period.select(period, judged) {
+  any cli.read<Options> returned options {
+    periods.parse(options.from, options.until) returned period and escort.judge returned judged
+  }
+}
+
+// --- The sheets
+
+// They have the period's verdicts, and cite the whole log and pairings that those were judged by.
+claim before escort.cite(crossings, log, pairings) {
+  escort.judge(log, pairings) returned _ and periods.Period.select returned crossings
+}
+
+claim before sheets.deal(citations, visitors) {
+  escort.cite returned citations and any palette.assign returned inks { visitors == inks.keys() }
+}
+
+// --- The pictures
+
+// The day's is drawn from the period's verdicts, and a sheet's from its own.
+claim before floor_map.draw(_, crossings, _, _, _, is_numbered) {
+  if is_numbered {
+    any sheets.deal returned all {
+      any sheet in all { crossings == sheet.crossings() }
+    }
+  } else {
+    periods.Period.select returned crossings
+  }
+}
+
+// Doors are placed by the file of positions, and on the plan that was read.
+claim before floor_map.draw(plan, _, site, _, _) {
+  any cli.read<Options> returned options {
+    read_plan(path: options.plan.path()) returned plan
+      and read_csv<Map<Text, Point?>>(path: options.doors.path()) returned site.positions
+  }
+}
+
+// Every picture fades over the period's reads.
+claim before Day.of(log, period) { periods.Period.check_form(period, log) returned _ }
+claim before floor_map.draw(_, _, _, _, day, _) { Day.of returned day }
+
+// What's saved is what was drawn.
+claim before ppm.encode(image) { floor_map.draw returned image }
+claim before save_picture(image, _) { floor_map.draw(is_numbered: false) returned image }
+
+// The day's picture exists by the time that a sheet's path is last compared with it.
+claim before save_sheet(_, _, _) { save_picture returned _ }
+
+// --- The report
+
+// The heading counts the crossings that were left out.
+claim before report.period_heading(period, outside) {
+  any periods.Period.select(selected, judged) returned kept {
+    selected == period and outside == judged.size - kept.size
+  }
+}
+
+// The tables have the period's verdicts, and place the doors as the pictures do.
+claim before report.incident_table(crossings, _, _) { periods.Period.select returned crossings }
+claim before report.visitor_table(crossings, _) { periods.Period.select returned crossings }
+
+claim before report.unplaced_table(crossings, site) {
+  periods.Period.select returned crossings and floor_map.draw(site: site) returned _
+}
+
+// So do the itineraries, of which there's one for each sheet.
+claim before report.itineraries(all, site) {
+  floor_map.draw(site: site) returned _ and any cli.read<Options> returned options {
+    if options.sheets is none { all.is_empty() } else { sheets.deal returned all }
+  }
+}
+
+// What's printed is any heading, all three tables and those itineraries.
+claim before io.write_stdout(printed) {
+  any report.incident_table returned first {
+    any report.unplaced_table returned second {
+      any report.visitor_table returned third {
+        any report.itineraries returned rest {
+          any report.period_heading returned heading {
+            printed == "{heading}{first}\n{second}\n{third}{rest}".bytes
+          }
+        }
+      }
+    }
+  }
 }
