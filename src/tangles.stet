@@ -13,7 +13,8 @@ pub const plain_width: F32 = 1.6
 // How much of a line others may cover by crossing it, in its own widths.
 const crossing_length: F32 = 20
 
-// Harm is measured in lines, so a line that's short of a tenth of its length does about 0.1.
+// Harm adds up each line's loss, which is the part of it that should be seen and isn't, and these.
+
 // A line that needs links costs a little, so that it's only chosen where nothing else will do.
 const link_cost: F32 = 0.03
 
@@ -24,7 +25,7 @@ const thinness_cost: F32 = 0.25
 // hidden.
 const squared_loss_weight: F32 = 8
 
-// This many lost arrowheads do one line's harm.
+// Losing this many arrowheads counts as a loss of one whole line, before that's squared.
 const arrowheads_per_line: F32 = 10
 
 // What the lines are drawn among. `plan_size` has the plan's width and height.
