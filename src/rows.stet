@@ -1,5 +1,4 @@
 // Reads a CSV file a row at a time, and finds its columns by their titles.
-import arrays
 import csv
 import unicode
 
@@ -90,4 +89,8 @@ pub fn Rows.line(self) -> Size { @reader.line }
 pub fn Rows.cell_at(self, position: Int) -> Str { unicode.trim(@reader.row[position]) }
 
 // The row's cells in the `columns`, in their order.
-pub fn Rows.cells(self) -> [Str; n] { arrays.map(@positions, position => @cell_at(position)) }
+pub fn Rows.cells(self) -> [Str; n] {
+  var cells: [Str; n] = [""; n]
+  for at, position in @positions { cells[at] = @cell_at(position) }
+  cells
+}
