@@ -198,7 +198,8 @@ These things are proved:
   just the visitors who crossed there, and is red exactly when one of those crossings was unescorted.
 - **A trail joins each of a visitor's placed reads to their next,** and never skips one or jumps back.
   Every walk between doors at least 30 pixels apart is passed on to be drawn, between circles whose radii
-  are at least 8 and add up to less than that distance. Measuring the distance is only tested.
+  are at least 8 and add up to less than that distance. Measuring the distance, and that the circles'
+  outlines don't touch, are only tested.
 - **Every saved picture has the plan's width and height,** and fades between the period's earliest and
   latest reads. With up to eight visitors, no two are given the same color.
 - **A sheet has each of its visitor's crossings once, in order, and nobody else's.** Its picture is drawn
@@ -208,8 +209,9 @@ These things are proved:
 - **No file is changed but the pictures.** None is saved until the system has said that its path doesn't
   lead to an input or, for a sheet, to the day's picture. A run that succeeds has saved them all, and only
   then printed the tables.
-- **Nothing is saved or reported if a visitor has no read but has a twin in the log,** or unless `--from`
-  and `--until` can be read, share a form and are in order. No folder is made then either.
+- **Nothing is saved or reported if a visitor has no read but has a twin in the log.**
+- **Nothing is saved or reported, and no folder is made, unless `--from` and `--until` can be read,** share
+  a form and are in order.
 
 These things are only tested:
 - **The files are read correctly.** That covers CSV, times, PPM and names that look the same. It also
